@@ -1,0 +1,19 @@
+# Notes
+
+## Open questions about the spec
+- **Does a null on the determined side count against a dependency?** The spec applies the choice
+  about nulls "throughout", so here it does. If nulls are distinct, two rows that match on `zip` and
+  both have a null `city` break `zip -> city`. Some SQL profilers ignore those nulls instead.
+- **How near is a near miss?** The spec doesn't say. The caller gives the most rows that may stand
+  in the way. A near miss is reported only if none of its fields can be spared within that number.
+- **Can a rule have no fields?** Here it can. A field that never varies is determined by no fields,
+  and no fields are needed to identify the rows of a table that has at most one.
+
+## Rules that must always hold
+1. A key or a dependency that I'm told is exact holds in all of my records.
+2. None of its determining fields can be spared.
+3. Nothing is missed: every such key and dependency, up to the number of fields that I chose, is
+   reported, and so is every near miss.
+4. If I remove the rows that I'm told stand in the way, the rule holds, and no fewer rows would do.
+5. Each counterexample is a real pair of rows that breaks the rule.
+6. My choice about whether nulls match is applied everywhere, on both sides of a rule.
