@@ -1,0 +1,9 @@
+fn codes_of(cells: [Text?], nulls: Nulls) -> List<Row> {
+  var column = Column.new(nulls)
+  for cell in cells { column.push(cell) }
+  column.codes
+}
+
+expect codes_of(["a", "b", "a", "A", "a "], :matching) == [0, 1, 0, 3, 4]
+expect codes_of(["", none, "", none], :matching) == [0, 1, 0, 1]
+expect codes_of(["", none, "", none], :distinct) == [0, 1, 0, 3]
