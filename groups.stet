@@ -24,6 +24,8 @@ pub fn Tally.add(edit self, code: Row) -> Size {
   @counts[code]
 }
 
+pub fn Tally.count(self, code: Row) -> Size { @counts[code] }
+
 pub fn Tally.clear(edit self) {
   for code in @seen { @counts[code] = 0 }
   @seen.clear()

@@ -3,11 +3,33 @@
 pub module
 
 import ./column { Column, max_rows }
+import ./exceptions
+import ./groups { Groups, Tally }
 
 // Whether one null matches another, `:matching` as in SQL's GROUP BY, or `:distinct` as in its `=`.
 pub type Nulls = column.Nulls
 
+pub type Rule =
+  // No two rows match on all of these fields.
+  | key(fields: List<Text>)
+  // Any two rows that match on all of these fields also match on the dependent one.
+  | dependency(fields: List<Text>, dependent: Text)
+
+Rule is Shown {
+  fn text(self) -> Text {
+    match self {
+      :key(fields) => "key ({fields.join(", ")})"
+      :dependency(fields, dependent) => "({fields.join(", ")}) -> {dependent}"
+    }
+  }
+}
+
+// A `row` that stands in a rule's way, and a row that stays, which it `conflicts_with`. The two
+// are a counterexample to the rule.
+pub type Exception = exceptions.Exception
+
 pub type Problem =
+  | unknown_field(Text)
   | repeated_field(Text)
   | wrong_cell_count(expected: Int, found: Int)
   | too_many_rows
@@ -15,6 +37,7 @@ pub type Problem =
 Problem is Shown {
   fn text(self) -> Text {
     match self {
+      :unknown_field(name) => "the table has no field named \"{name}\""
       :repeated_field(name) => "two fields are both named \"{name}\""
       :wrong_cell_count(expected, found) => {
         "the row has {found.with_noun("cell", "cells")}, and should have {expected}"
@@ -29,6 +52,8 @@ pub type Table {
   pub readonly fields: List<Text>,
   pub readonly nulls: Nulls,
   pub readonly row_count: Size,
+  // A column for each field, and then one in which no two rows match. A key is a set of fields
+  // that determines that last column, so keys need no logic of their own.
   columns: List<Column>,
 }
 
@@ -40,7 +65,8 @@ pub fn Table.new(fields: [Text], nulls: Nulls) -> Table fails Problem {
     seen.add(name)
   }
 
-  Table { fields, nulls, row_count: 0, columns: fields.map(_ => Column.new(nulls)) }
+  columns = fields.map(_ => Column.new(nulls)) + [Column.new(:distinct)]
+  Table { fields, nulls, row_count: 0, columns }
 }
 
 // Adds a row that has a cell for each field, where `none` is a null. Texts match only if they're
@@ -50,5 +76,30 @@ pub fn Table.add(edit self, cells: [Text?]) fails Problem {
   if @row_count >= max_rows { fail :too_many_rows }
 
   for field, cell in cells { @columns[field].push(cell) }
+  @columns[@fields.size].push(none)
   @row_count += 1
+}
+
+// Returns the fewest rows that would have to go for a rule to hold, in order. There are none if it
+// holds already. Where there's a choice, earlier rows stay.
+pub fn Table.exceptions(self, rule: Rule) -> List<Exception> fails Problem {
+  match rule {
+    :key(fields) => @exceptions_to(@positions(fields), @fields.size)
+    :dependency(fields, dependent) => @exceptions_to(@positions(fields), @position(dependent))
+  }
+}
+
+fn Table.exceptions_to(self, fields: [Size], target: Size) -> List<Exception> {
+  var tally = Tally.new(@row_count), groups = Groups.whole(@row_count)
+  for field in fields { groups = groups.refined(@columns[field].codes, edit tally) }
+  exceptions.find(groups, @columns[target].codes, @row_count, edit tally)
+    else panic("there can't be more exceptions than rows")
+}
+
+fn Table.position(self, name: Text) -> Size fails Problem {
+  @fields.find(name) else fail :unknown_field(name)
+}
+
+fn Table.positions(self, names: [Text]) -> List<Size> fails Problem {
+  names.map(name => @position(name))
 }

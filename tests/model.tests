@@ -1,0 +1,81 @@
+// A slow model, written from the spec's words. It compares cells pair by pair, tries every way of
+// removing rows, and calls none of the package's logic.
+
+import keydeps { Nulls, Rule, Table }
+
+pub data Model { fields: List<Text>, rows: List<List<Text?>>, nulls: Nulls }
+
+// There are few values, so that rows often match. An empty text must not be taken for a null.
+pub type Cell = null | empty | x | y
+
+// A generated table. It's small because the model takes exponential time.
+pub data Sample { rows: List<[Cell; 4]>, nulls: Nulls } where rows.size <= 8
+
+pub fn Sample.model(self) -> Model {
+  Model { fields: ["a", "b", "c", "d"], rows: @rows.map(row => row.map(text_of)), nulls: @nulls }
+}
+
+fn text_of(cell: Cell) -> Text? {
+  match cell {
+    :null => none
+    :empty => ""
+    :x => "x"
+    :y => "y"
+  }
+}
+
+pub fn Model.table(self) -> Table {
+  var records = Table.new(@fields, @nulls)
+  for row in @rows { records.add(row) }
+  records
+}
+
+fn Model.rows_match(self, a: Int, b: Int, name: Text) -> Bool {
+  field = @fields.find(name) else panic("the model has no such field")
+  @rows[a][field] == @rows[b][field] and (@rows[a][field] is not none or @nulls is :matching)
+}
+
+pub fn Model.breaks(self, rule: Rule, a: Int, b: Int) -> Bool {
+  a != b and match rule {
+    :key(fields) => fields.all(name => @rows_match(a, b, name))
+    :dependency(fields, dependent) => {
+      fields.all(name => @rows_match(a, b, name)) and not @rows_match(a, b, dependent)
+    }
+  }
+}
+
+// Every pair of rows that breaks a rule.
+pub fn Model.conflicts(self, rule: Rule) -> List<(Int, Int)> {
+  var pairs = List<(Int, Int)>()
+  for a in 0..@rows.size {
+    for b in 0..a {
+      if @breaks(rule, a, b) { pairs.push((a, b)) }
+    }
+  }
+
+  pairs
+}
+
+pub fn Model.fewest_to_remove(self, rule: Rule) -> Int { fewest_to_part(@conflicts(rule)) }
+
+// One of the first pair's rows has to go, so this tries each.
+fn fewest_to_part(pairs: [(Int, Int)]) -> Int {
+  (a, b) = pairs.first() else return 0
+  1 + min(fewest_to_part(without_row(pairs, a)), fewest_to_part(without_row(pairs, b)))
+}
+
+fn without_row(pairs: [(Int, Int)], row: Int) -> List<(Int, Int)> {
+  pairs.filter(((a, b)) => a != row and b != row)
+}
+
+// Every key and dependency that could be stated, including those such as (a, b) -> a.
+pub fn Model.rules(self) -> List<Rule> {
+  var sets: List<List<Text>> = [[]], rules = List<Rule>()
+  for name in @fields { sets.append(sets.map(fields => fields + [name])) }
+  for fields in sets {
+    rules.push(:key(fields))
+    for dependent in @fields { rules.push(:dependency(fields, dependent)) }
+  }
+
+  rules
+}
