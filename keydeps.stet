@@ -5,6 +5,7 @@ pub module
 import ./column { Column, max_rows }
 import ./exceptions
 import ./groups { Groups, Tally }
+import ./search
 
 // Whether one null matches another, `:matching` as in SQL's GROUP BY, or `:distinct` as in its `=`.
 pub type Nulls = column.Nulls
@@ -27,6 +28,17 @@ Rule is Shown {
 // A `row` that stands in a rule's way, and a row that stays, which it `conflicts_with`. The two
 // are a counterexample to the rule.
 pub type Exception = exceptions.Exception
+
+// What `discover` found. Rules with fewer fields come first.
+pub data Findings {
+  // Every rule that holds in all the rows, and has no field to spare.
+  exact: List<Rule>,
+}
+
+// The fields of each exact key.
+pub fn Findings.keys(self) -> List<List<Text>> {
+  @exact.filter_map(rule => if rule is :key(fields) { fields } else { none })
+}
 
 pub type Problem =
   | unknown_field(Text)
@@ -78,6 +90,17 @@ pub fn Table.add(edit self, cells: [Text?]) fails Problem {
   for field, cell in cells { @columns[field].push(cell) }
   @columns[@fields.size].push(none)
   @row_count += 1
+}
+
+// Finds the keys and dependencies that have up to `max_fields` determining fields.
+pub fn Table.discover(self, max_fields: Size) -> Findings {
+  found = search.run(@columns, @row_count, max_fields)
+  Findings { exact: found.map(finding => @rule(finding.fields, finding.target)) }
+}
+
+fn Table.rule(self, fields: [Size], target: Size) -> Rule {
+  names = fields.map(field => @fields[field])
+  if target == @fields.size { :key(names) } else { :dependency(names, @fields[target]) }
 }
 
 // Returns the fewest rows that would have to go for a rule to hold, in order. There are none if it

@@ -79,3 +79,28 @@ pub fn Model.rules(self) -> List<Rule> {
 
   rules
 }
+
+// The rules that hold if `limit` rows may go, and wouldn't with any smaller set of their fields.
+pub fn Model.minimal_rules(self, max_fields: Int, limit: Int) -> List<Rule> {
+  within = @rules().filter(rule => @fewest_to_remove(rule) <= limit)
+  within.filter(rule => {
+    fields = fields_of(rule)
+    fields.size <= max_fields
+      and not (dependent_of(rule) is some(name) and fields.has(name))
+      and not within.any(other => is_simpler(other, rule))
+  })
+}
+
+fn is_simpler(a: Rule, b: Rule) -> Bool {
+  a != b and dependent_of(a) == dependent_of(b) and fields_of(a).all(it => fields_of(b).has(it))
+}
+
+pub fn fields_of(rule: Rule) -> List<Text> {
+  match rule {
+    :key(fields) | :dependency(fields, _) => fields
+  }
+}
+
+fn dependent_of(rule: Rule) -> Text? {
+  if rule is :dependency(_, name) { name } else { none }
+}

@@ -1,0 +1,85 @@
+import keydeps { Nulls, Rule, Table }
+import ./model { Model, Sample, fields_of }
+
+// Reads a header and rows whose cells are separated by spaces. A - is a null.
+fn table_of(lines: [Str], nulls: Nulls = :matching) -> Table {
+  var records = Table.new(lines[0].words().map(name => "{name}"), nulls)
+  for line in lines[1..] {
+    records.add(line.words().map(cell => if cell == "-" { none } else { some("{cell}") }))
+  }
+
+  records
+}
+
+fn texts(rules: [Rule]) -> List<Text> { rules.map(rule => "{rule}") }
+
+fn order_lines() -> Table {
+  table_of([
+    "order line item  unit",
+    "1     1    bolts box",
+    "1     2    bolts box",
+    "2     1    bolts box",
+    "2     2    nuts  box",
+  ])
+}
+
+test "it finds a key of two fields, a dependency and a field that never varies" {
+  found = order_lines().discover(3)
+  expect texts(found.exact) == ["() -> unit", "(order, line) -> item", "key (order, line)"]
+  expect found.keys() == [["order", "line"]]
+}
+
+test "it stops at the chosen number of fields" {
+  expect texts(order_lines().discover(0).exact) == ["() -> unit"]
+  expect texts(order_lines().discover(1).exact) == ["() -> unit"]
+  expect order_lines().discover(1 << 56) == order_lines().discover(2)
+}
+
+test "a table with a repeated row has dependencies, but no key" {
+  expect texts(table_of(["a b", "1 x", "1 x", "2 y"]).discover(2).exact) == ["(a) -> b", "(b) -> a"]
+}
+
+test "with at most one row, no fields are needed" {
+  expect texts(each(table_of(["a"]), table_of(["a", "-"], :distinct)).discover(1).exact)
+    == ["() -> a", "key ()"]
+}
+
+test "a table may have no fields" {
+  expect table_of(["", ""]).discover(3).keys() == [[]]
+  expect table_of(["", "", ""]).discover(3).exact == []
+}
+
+test "a field of nulls is a constant if they match, and a key if they don't" {
+  expect texts(table_of(["a", "-", "-"], :matching).discover(1).exact) == ["() -> a"]
+  expect texts(table_of(["a", "-", "-"], :distinct).discover(1).exact) == ["key (a)"]
+}
+
+test "rows that are added later count in the next search" {
+  var records = table_of(["id", "1", "2"])
+  expect records.discover(1).keys() == [["id"]]
+  records.add(["1"])
+  expect records.discover(1).keys() == []
+}
+
+// The last field is the parity of the other six, so any six determine the seventh, and no five do.
+test "it finds rules that only appear at a deep level" {
+  var records = Table.new(List.filled_by(7, field => "f{field}"), :matching)
+  for n in 0..64 {
+    bits = List.filled_by(6, at => (n >> at) & 1)
+    records.add((bits + [bits.sum() % 2]).map(bit => some("{bit}")))
+  }
+
+  expect records.discover(5).exact == []
+  found = records.discover(7)
+  expect found.keys().size == 7 and found.exact.size == 14
+  expect found.exact.all(rule => fields_of(rule).size == 6)
+}
+
+type MaxFields = Int where 0 <= it <= 5
+
+test "it finds just what the model does" (sample: Sample, max_fields: MaxFields) {
+  model = sample.model()
+  found = model.table().discover(max_fields)
+  expect texts(found.exact).sorted() == texts(model.minimal_rules(max_fields, 0)).sorted()
+  expect found.exact.map(rule => fields_of(rule).size).is_sorted()
+}
