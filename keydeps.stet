@@ -29,10 +29,16 @@ Rule is Shown {
 // are a counterexample to the rule.
 pub type Exception = exceptions.Exception
 
+// A rule that would hold without these rows, and with no fewer gone.
+pub data NearMiss { rule: Rule, exceptions: List<Exception> }
+
 // What `discover` found. Rules with fewer fields come first.
 pub data Findings {
   // Every rule that holds in all the rows, and has no field to spare.
   exact: List<Rule>,
+  // Every rule that has exceptions, but no more than were allowed, and that would have too many if
+  // it lost a field.
+  near_misses: List<NearMiss>,
 }
 
 // The fields of each exact key.
@@ -92,10 +98,20 @@ pub fn Table.add(edit self, cells: [Text?]) fails Problem {
   @row_count += 1
 }
 
-// Finds the keys and dependencies that have up to `max_fields` determining fields.
-pub fn Table.discover(self, max_fields: Size) -> Findings {
-  found = search.run(@columns, @row_count, max_fields)
-  Findings { exact: found.map(finding => @rule(finding.fields, finding.target)) }
+// Finds the keys and dependencies that have up to `max_fields` determining fields, and the near
+// misses that have up to `max_exceptions` rows in their way.
+pub fn Table.discover(self, max_fields: Size, max_exceptions: Size = 0) -> Findings {
+  var exact = List<Rule>(), near_misses = List<NearMiss>()
+  for finding in search.run(@columns, @row_count, max_fields, max_exceptions) {
+    rule = @rule(finding.fields, finding.target)
+    if finding.exceptions.is_empty() {
+      exact.push(rule)
+    } else {
+      near_misses.push(NearMiss { rule, exceptions: finding.exceptions })
+    }
+  }
+
+  Findings { exact, near_misses }
 }
 
 fn Table.rule(self, fields: [Size], target: Size) -> Rule {

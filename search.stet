@@ -5,25 +5,41 @@
 // rows match in it, so a set that determines it is a key.
 
 import ./column { Column }
-import ./exceptions
+import ./exceptions { Exception }
 import ./groups { Groups, Tally }
 
-// The fields, in ascending order, determine the target.
-pub data Finding { fields: List<Size>, target: Size }
+// The fields, in ascending order, determine the target once the exceptions are gone.
+pub data Finding { fields: List<Size>, target: Size, exceptions: List<Exception> }
 
 // What's still worth reporting about a target, for a set of fields and those that contain it.
-type Wanted = exact | nothing
+type Wanted =
+  | near_or_exact
+  // Some of the fields come near already, but more of them may make the rule exact.
+  | exact
+  | nothing
+
+table narrower(a: Wanted, b: Wanted) -> Wanted {
+  :nothing       | _        => :nothing
+  _              | :nothing => :nothing
+  :exact         | _        => :exact
+  :near_or_exact | _        => b
+}
 
 // The sets of one size that are worth extending, in dictionary order, with what's wanted for each
 // target.
 type Level = Map<List<Size>, List<Wanted>>
 
-pub fn run(columns: [Column], row_count: Size, max_fields: Size) -> List<Finding> {
+pub fn run(
+  columns: [Column],
+  row_count: Size,
+  max_fields: Size,
+  max_exceptions: Size,
+) -> List<Finding> {
   key = columns.size - 1
   var found = List<Finding>(), tally = Tally.new(row_count), trail = Trail.new(row_count)
 
-  var at_start = List.filled(columns.size, Wanted.exact)
-  examine(columns, [], trail.groups(), edit at_start, edit found, edit tally)
+  var at_start = List.filled(columns.size, Wanted.near_or_exact)
+  examine(columns, [], trail.groups(), max_exceptions, edit at_start, edit found, edit tally)
   var level = Level()
   if at_start[key] is not :nothing { level[[]] = at_start }
 
@@ -35,7 +51,7 @@ pub fn run(columns: [Column], row_count: Size, max_fields: Size) -> List<Finding
         var wanted = inherited(level, fields, columns.size) else continue
         trail.move_to(parent, columns, edit tally)
         groups = trail.groups().refined(columns[field].codes, edit tally)
-        examine(columns, fields, groups, edit wanted, edit found, edit tally)
+        examine(columns, fields, groups, max_exceptions, edit wanted, edit found, edit tally)
 
         // A key determines everything, so it leaves nothing for a larger set to find.
         if size < max_fields and wanted[key] is not :nothing { next[fields] = wanted }
@@ -51,14 +67,11 @@ pub fn run(columns: [Column], row_count: Size, max_fields: Size) -> List<Finding
 // Works out what's wanted of a set from the sets that have one field fewer. Returns none if it has
 // a field that the others determine, since then it and every larger set could spare that field.
 fn inherited(level: Level, fields: [Size], target_count: Size) -> List<Wanted>? {
-  var wanted = List.filled(target_count, Wanted.exact)
+  var wanted = List.filled(target_count, Wanted.near_or_exact)
   for at, field in fields {
     before = try level.get(fields[..at] + fields[at + 1..])
     if before[field] is :nothing { return none }
-    for target in 0..target_count {
-      if before[target] is :nothing { wanted[target] = :nothing }
-    }
-
+    for target in 0..target_count { wanted[target] = narrower(wanted[target], before[target]) }
     wanted[field] = :nothing  // A set always determines its own fields.
   }
 
@@ -70,15 +83,21 @@ fn examine(
   columns: [Column],
   fields: [Size],
   groups: Groups,
+  max_exceptions: Size,
   edit wanted: [Wanted],
   edit found: List<Finding>,
   edit tally: Tally,
 ) {
   for target, column in columns {
-    if wanted[target] is :nothing { continue }
-    if exceptions.find(groups, column.codes, 0, edit tally) is none { continue }
-    found.push(Finding { fields, target })
-    wanted[target] = :nothing
+    limit = match wanted[target] {
+      :near_or_exact => max_exceptions
+      :exact => 0
+      :nothing => continue
+    }
+
+    in_the_way = exceptions.find(groups, column.codes, limit, edit tally) else continue
+    wanted[target] = if in_the_way.is_empty() { :nothing } else { :exact }
+    found.push(Finding { fields, target, exceptions: in_the_way })
   }
 }
 

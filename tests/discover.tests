@@ -1,4 +1,4 @@
-import keydeps { Nulls, Rule, Table }
+import keydeps { Exception, Nulls, Rule, Table }
 import ./model { Model, Sample, fields_of }
 
 // Reads a header and rows whose cells are separated by spaces. A - is a null.
@@ -75,11 +75,46 @@ test "it finds rules that only appear at a deep level" {
   expect found.exact.all(rule => fields_of(rule).size == 6)
 }
 
-type MaxFields = Int where 0 <= it <= 5
+fn addresses() -> Table {
+  table_of([
+    "zip street city",
+    "1   Elm    Oslo",
+    "1   Elm    Oslo",
+    "1   Oak    Olso",
+    "2   Elm    Rome",
+    "2   Oak    Rome",
+    "2   Oak    Rome",
+  ])
+}
 
-test "it finds just what the model does" (sample: Sample, max_fields: MaxFields) {
+test "a near miss comes with its rows, and doesn't hide the exact rule that has more fields" {
+  found = addresses().discover(2, max_exceptions: 1)
+  expect texts(found.exact) == ["(city) -> zip", "(zip, street) -> city"]
+  expect texts(found.near_misses.map(miss => miss.rule)) == ["(zip) -> city", "(city) -> street"]
+  expect found.near_misses[0].exceptions == [Exception { row: 2, conflicts_with: 0 }]
+}
+
+test "there are no near misses unless they're asked for" {
+  expect addresses().discover(3).near_misses == []
+}
+
+test "if any number of rows may go, no near miss needs a field" {
+  found = addresses().discover(3, max_exceptions: 1 << 56)
+  expect found.near_misses.map(miss => "{miss.rule}: {miss.exceptions.size}")
+    == ["() -> zip: 3", "() -> street: 3", "() -> city: 3", "key (): 5"]
+  expect found.exact == addresses().discover(3).exact
+}
+
+type Small = Int where 0 <= it <= 5
+
+test "it finds just what the model does" (sample: Sample, max_fields: Small, limit: Small) {
   model = sample.model()
-  found = model.table().discover(max_fields)
+  records = model.table()
+  found = records.discover(max_fields, limit)
   expect texts(found.exact).sorted() == texts(model.minimal_rules(max_fields, 0)).sorted()
   expect found.exact.map(rule => fields_of(rule).size).is_sorted()
+
+  near = model.minimal_rules(max_fields, limit).filter(rule => model.fewest_to_remove(rule) > 0)
+  expect texts(found.near_misses.map(miss => miss.rule)).sorted() == texts(near).sorted()
+  expect found.near_misses.all(miss => miss.exceptions == records.exceptions(miss.rule))
 }
