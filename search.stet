@@ -47,7 +47,7 @@ pub fn run(
     var next = Level()
     for parent, _ in level {
       for field in (if parent.last() is some(last) { last + 1 } else { 0 })..key {
-        fields = parent + [field]
+        fields = copy parent + [field]
         var wanted = inherited(level, fields, columns.size) else continue
         trail.move_to(parent, columns, edit tally)
         groups = trail.groups().refined(columns[field].codes, edit tally)

@@ -1,0 +1,13 @@
+const orders: Str = embed "orders.csv"
+
+test "the sample's key is found, and so is its misspelled city" {
+  printed = report(orders, 2, 1, :matching)
+  expect printed.contains("\n  key (order, line)\n")
+  expect printed.contains("\n  (zip) -> city, but for 1 row\n    line 7 conflicts with line 2\n")
+}
+
+test "empty cells are nulls" {
+  text = "id,note\n,x\n,x\n"
+  expect report(text, 1, 0, :matching) == "Exact:\n  () -> id\n  () -> note\nNear misses:\n"
+  expect report(text, 1, 0, :distinct) == "Exact:\n  () -> note\n  key (id)\nNear misses:\n"
+}
