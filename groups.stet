@@ -43,6 +43,23 @@ pub fn Groups.group(self, index: Int) -> [Row] {
   @rows[if index == 0 { 0 } else { @ends[index - 1] }..@ends[index]]
 }
 
+// How many rows are in a group.
+pub fn Groups.size(self) -> Size { @rows.size }
+
+// The first `size` rows, still in their groups. The last group may be cut short.
+pub fn Groups.sample(self, size: Size) -> Groups {
+  require 0 < size <= @size()
+
+  var ends = List<Size>()
+  for end in @ends {
+    if end >= size { break }
+    ends.push(end)
+  }
+
+  ends.push(size)
+  Groups { rows: copy @rows[..size], ends }
+}
+
 // Splits each group by one more field, whose codes are given.
 pub fn Groups.refined(self, codes: [Row], edit tally: Tally) -> Groups {
   var refined = Groups { rows: [], ends: [] }

@@ -7,6 +7,13 @@ test "refining splits the groups, and drops the rows that are left alone" {
   expect by_one.refined([0, 0, 2, 0, 0, 0, 0], edit tally).lists() == [[0, 5], [1, 4, 6]]
 }
 
+test "a sample is the first rows, in their groups" {
+  groups = Groups { rows: [0, 2, 5, 1, 4, 6], ends: [3, 6] }
+  expect groups.sample(3).lists() == [[0, 2, 5]]
+  expect groups.sample(4).lists() == [[0, 2, 5], [1]]
+  expect groups.sample(6) == groups
+}
+
 expect Groups.whole(0).count() == 0 and Groups.whole(1).count() == 0
 
 type Code = Int where 0 <= it < 4

@@ -18,6 +18,11 @@ type Wanted =
   | exact
   | nothing
 
+// The most exceptions that a finding may have.
+fn Wanted.limit(self, max_exceptions: Size) -> Size {
+  if self is :near_or_exact { max_exceptions } else { 0 }
+}
+
 table narrower(a: Wanted, b: Wanted) -> Wanted {
   :nothing       | _        => :nothing
   _              | :nothing => :nothing
@@ -29,6 +34,18 @@ table narrower(a: Wanted, b: Wanted) -> Wanted {
 // target.
 type Level = Map<List<Size>, List<Wanted>>
 
+// The first sample's rows, and how much larger each next one is.
+const first_sample = 256
+const sample_growth = 4
+
+type Search {
+  columns: [Column],
+  max_exceptions: Size,
+  trail: Trail,
+  tally: Tally,
+  found: List<Finding> = [],
+}
+
 pub fn run(
   columns: [Column],
   row_count: Size,
@@ -36,11 +53,15 @@ pub fn run(
   max_exceptions: Size,
 ) -> List<Finding> {
   key = columns.size - 1
-  var found = List<Finding>(), tally = Tally.new(row_count), trail = Trail.new(row_count)
+  var search = Search {
+    columns,
+    max_exceptions,
+    trail: Trail.new(row_count),
+    tally: Tally.new(row_count),
+  }
 
-  var at_start = List.filled(columns.size, Wanted.near_or_exact)
-  examine(columns, [], trail.groups(), max_exceptions, edit at_start, edit found, edit tally)
-  var level = Level()
+  var level = Level(), at_start = List.filled(columns.size, Wanted.near_or_exact)
+  search.examine([], edit at_start)
   if at_start[key] is not :nothing { level[[]] = at_start }
 
   for size in 1..=min(max_fields, key) {
@@ -49,9 +70,7 @@ pub fn run(
       for field in (if parent.last() is some(last) { last + 1 } else { 0 })..key {
         fields = copy parent + [field]
         var wanted = inherited(level, fields, columns.size) else continue
-        trail.move_to(parent, columns, edit tally)
-        groups = trail.groups().refined(columns[field].codes, edit tally)
-        examine(columns, fields, groups, max_exceptions, edit wanted, edit found, edit tally)
+        search.examine(fields, edit wanted)
 
         // A key determines everything, so it leaves nothing for a larger set to find.
         if size < max_fields and wanted[key] is not :nothing { next[fields] = wanted }
@@ -61,7 +80,7 @@ pub fn run(
     level = next
   }
 
-  found
+  search.found
 }
 
 // Works out what's wanted of a set from the sets that have one field fewer. Returns none if it has
@@ -78,27 +97,46 @@ fn inherited(level: Level, fields: [Size], target_count: Size) -> List<Wanted>? 
   wanted
 }
 
-// Tries a set of fields, whose groups are given, on each target that's still wanted.
-fn examine(
-  columns: [Column],
-  fields: [Size],
-  groups: Groups,
-  max_exceptions: Size,
-  edit wanted: [Wanted],
-  edit found: List<Finding>,
-  edit tally: Tally,
-) {
-  for target, column in columns {
-    limit = match wanted[target] {
-      :near_or_exact => max_exceptions
-      :exact => 0
-      :nothing => continue
+// Tries a set of fields on each target that's still wanted.
+fn Search.examine(edit self, fields: [Size], edit wanted: [Wanted]) {
+  open = @unrefuted(fields, wanted)
+  if open.is_empty() { return }
+
+  @trail.move_to(fields, @columns, edit @tally)
+  for target in open {
+    limit = wanted[target].limit(@max_exceptions)
+    in_the_way =
+      exceptions.find(@trail.groups(), @columns[target].codes, limit, edit @tally) else continue
+    wanted[target] = if in_the_way.is_empty() { :nothing } else { :exact }
+    @found.push(Finding { fields, target, exceptions: in_the_way })
+  }
+}
+
+// Returns the wanted targets, less some that have too many exceptions in just a sample of the rows.
+// Most sets determine nothing, and this shows it without grouping all the rows by their last field.
+fn Search.unrefuted(edit self, fields: [Size], wanted: [Wanted]) -> List<Size> {
+  var open = List<Size>()
+  for target in 0..wanted.size {
+    if wanted[target] is not :nothing { open.push(target) }
+  }
+
+  last = fields.last() else return open
+  @trail.move_to(fields[..fields.size - 1], @columns, edit @tally)
+  var size = first_sample
+  while not open.is_empty() and size * sample_growth <= @trail.groups().size() {
+    sample = @trail.groups().sample(size).refined(@columns[last].codes, edit @tally)
+
+    // One target that survives is enough to call for a larger sample.
+    while open.last() is some(target) {
+      limit = wanted[target].limit(@max_exceptions)
+      if exceptions.find(sample, @columns[target].codes, limit, edit @tally) is not none { break }
+      _ = open.pop()
     }
 
-    in_the_way = exceptions.find(groups, column.codes, limit, edit tally) else continue
-    wanted[target] = if in_the_way.is_empty() { :nothing } else { :exact }
-    found.push(Finding { fields, target, exceptions: in_the_way })
+    size *= sample_growth
   }
+
+  open
 }
 
 // The groups for a list of fields, and for each list that it starts with.

@@ -1,5 +1,6 @@
 import keydeps { Exception, Nulls, Rule, Table }
-import ./model { Model, Sample, fields_of }
+import random
+import ./model { Model, Sample, fields_of, simplest }
 
 // Reads a header and rows whose cells are separated by spaces. A - is a null.
 fn table_of(lines: [Str], nulls: Nulls = :matching) -> Table {
@@ -117,4 +118,43 @@ test "it finds just what the model does" (sample: Sample, max_fields: Small, lim
   near = model.minimal_rules(max_fields, limit).filter(rule => model.fewest_to_remove(rule) > 0)
   expect texts(found.near_misses.map(miss => miss.rule)).sorted() == texts(near).sorted()
   expect found.near_misses.all(miss => miss.exceptions == records.exceptions(miss.rule))
+}
+
+// A table that's large enough to be sampled. Most fields are worked out from two earlier ones, with
+// a few typos and nulls, so some rules look exact until late in the table.
+fn large_model(seed: Int, nulls: Nulls) -> Model {
+  var rng = random.new(seed), columns = List<List<Int>>()
+  for field in 0..6 {
+    values = [2, 3, 10, 60, 2000][rng.below(5)]
+    var column = List.filled_by(4500, _ => rng.below(values))
+    if field >= 2 and rng.below(4) > 0 {
+      left = columns[rng.below(field)]
+      right = columns[rng.below(field)]
+      for row, edit cell in column { cell = (left[row] * 7 + right[row] * 4) % values }
+    }
+
+    for _ in 0..rng.below(4) { column[rng.below(column.size)] = rng.below(3) - 1 }
+    columns.push(column)
+  }
+
+  rows = List.filled_by(4500, row => {
+    columns.map(column => if column[row] < 0 { none } else { some("{column[row]}") })
+  })
+
+  Model { fields: ["a", "b", "c", "d", "e", "f"], rows, nulls }
+}
+
+test "on a large table, it finds what asking about every rule does" {
+  model = large_model(each(0..8), each(Nulls.all))
+  records = model.table()
+  rules = model.rules().filter(rule => fields_of(rule).size <= 4)
+  counts = Map.of(rules, rule => (rule, records.exceptions(rule).size))
+  exact = simplest(rules.filter(rule => counts[rule] == 0), 4)
+  for limit in [0, 1, 3, 100] {
+    found = records.discover(4, limit)
+    near = simplest(rules.filter(rule => counts[rule] <= limit), 4).filter(it => counts[it] > 0)
+    expect texts(found.exact).sorted() == texts(exact).sorted()
+    expect texts(found.near_misses.map(miss => miss.rule)).sorted() == texts(near).sorted()
+    expect found.near_misses.all(miss => miss.exceptions.size == counts[miss.rule])
+  }
 }

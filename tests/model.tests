@@ -82,7 +82,11 @@ pub fn Model.rules(self) -> List<Rule> {
 
 // The rules that hold if `limit` rows may go, and wouldn't with any smaller set of their fields.
 pub fn Model.minimal_rules(self, max_fields: Int, limit: Int) -> List<Rule> {
-  within = @rules().filter(rule => @fewest_to_remove(rule) <= limit)
+  simplest(@rules().filter(rule => @fewest_to_remove(rule) <= limit), max_fields)
+}
+
+// Leaves out each rule that's too long, says nothing, or has a simpler form among the others.
+pub fn simplest(within: [Rule], max_fields: Int) -> List<Rule> {
   within.filter(rule => {
     fields = fields_of(rule)
     fields.size <= max_fields
