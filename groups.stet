@@ -62,14 +62,21 @@ pub fn Groups.sample(self, size: Size) -> Groups {
 
 // Splits each group by one more field, whose codes are given.
 pub fn Groups.refined(self, codes: [Row], edit tally: Tally) -> Groups {
-  var refined = Groups { rows: [], ends: [] }
-  for index in 0..@count() { refined.add_parts(@group(index), codes, edit tally) }
+  // These reads miss the cache. In a loop of their own, many of them can wait at once.
+  gathered = @rows.map(row => codes[row])
+
+  var refined = Groups { rows: [], ends: [] }, start = 0
+  for end in @ends {
+    refined.add_parts(@rows[start..end], gathered[start..end], edit tally)
+    start = end
+  }
+
   refined
 }
 
-// Adds the parts that a group splits into, by a counting sort.
+// Adds the parts that a group splits into, by a counting sort. There's a code for each of its rows.
 fn Groups.add_parts(edit self, group: [Row], codes: [Row], edit tally: Tally) {
-  for row in group { _ = tally.add(codes[row]) }
+  for code in codes { _ = tally.add(code) }
 
   // Each count becomes the end of its part, or 0 if the part is a single row.
   var end = @rows.size
@@ -85,8 +92,8 @@ fn Groups.add_parts(edit self, group: [Row], codes: [Row], edit tally: Tally) {
 
   // The parts are filled from their ends, which keeps their rows in order.
   @rows.grow_to(end, 0)
-  for row in reverse group {
-    edit place = tally.counts[codes[row]]
+  for at, row in reverse group {
+    edit place = tally.counts[codes[at]]
     if place > 0 {
       place -= 1
       @rows[place] = row
