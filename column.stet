@@ -21,6 +21,13 @@ pub type Column {
 
 pub fn Column.new(nulls: Nulls) -> Column { Column { nulls } }
 
+// How many sets of matching cells there are.
+pub fn Column.variety(self) -> Size {
+  var firsts = 0
+  for row, code in @codes { firsts += Int(code == row) }
+  firsts
+}
+
 pub fn Column.push(edit self, cell: Text?) {
   require @codes.size < max_rows
 

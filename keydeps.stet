@@ -32,7 +32,8 @@ pub type Exception = exceptions.Exception
 // A rule that would hold without these rows, and with no fewer gone.
 pub data NearMiss { rule: Rule, exceptions: List<Exception> }
 
-// What `discover` found. Rules with fewer fields come first.
+// What `discover` found. Rules with fewer fields come first, and the rest of the order follows the
+// table's fields.
 pub data Findings {
   // Every rule that holds in all the rows, and has no field to spare.
   exact: List<Rule>,
@@ -101,8 +102,12 @@ pub fn Table.add(edit self, cells: [Text?]) fails Problem {
 // Finds the keys and dependencies that have up to `max_fields` determining fields, and the near
 // misses that have up to `max_exceptions` rows in their way.
 pub fn Table.discover(self, max_fields: Size, max_exceptions: Size = 0) -> Findings {
+  var found = search.run(@columns, @row_count, max_fields, max_exceptions)
+  for edit finding in found { finding.fields.sort() }
+  found.sort_by(finding => (finding.fields.size, finding.fields[..], finding.target))
+
   var exact = List<Rule>(), near_misses = List<NearMiss>()
-  for finding in search.run(@columns, @row_count, max_fields, max_exceptions) {
+  for finding in found {
     rule = @rule(finding.fields, finding.target)
     if finding.exceptions.is_empty() {
       exact.push(rule)

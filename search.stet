@@ -8,7 +8,7 @@ import ./column { Column }
 import ./exceptions { Exception }
 import ./groups { Groups, Tally }
 
-// The fields, in ascending order, determine the target once the exceptions are gone.
+// The fields determine the target once the exceptions are gone.
 pub data Finding { fields: List<Size>, target: Size, exceptions: List<Exception> }
 
 // What's still worth reporting about a target, for a set of fields and those that contain it.
@@ -30,8 +30,8 @@ table narrower(a: Wanted, b: Wanted) -> Wanted {
   :near_or_exact | _        => b
 }
 
-// The sets of one size that are worth extending, in dictionary order, with what's wanted for each
-// target.
+// The sets of one size that are worth extending, with what's wanted for each target. Sets that
+// start with the same fields are next to each other.
 type Level = Map<List<Size>, List<Wanted>>
 
 // The first sample's rows, and how much larger each next one is.
@@ -60,6 +60,11 @@ pub fn run(
     tally: Tally.new(row_count),
   }
 
+  // A set lists its fields in this order. The most varied come first, since they leave the fewest
+  // rows in groups for the other fields to split.
+  varieties = columns[..key].map(column => column.variety())
+  order = List.filled_by(key, field => field).sorted_by(field => -varieties[field])
+
   var level = Level(), at_start = List.filled(columns.size, Wanted.near_or_exact)
   search.examine([], edit at_start)
   if at_start[key] is not :nothing { level[[]] = at_start }
@@ -67,7 +72,8 @@ pub fn run(
   for size in 1..=min(max_fields, key) {
     var next = Level()
     for parent, _ in level {
-      for field in (if parent.last() is some(last) { last + 1 } else { 0 })..key {
+      for field in reverse order {
+        if parent.last() == field { break }
         fields = copy parent + [field]
         var wanted = inherited(level, fields, columns.size) else continue
         search.examine(fields, edit wanted)
