@@ -17,9 +17,35 @@ pub type Column {
   pub readonly codes: List<Row> = [],
   first_with_text: Map<Text, Row> = Map(),
   first_null: Row? = none,
+  pub readonly cells: ProofOnly<List<Text?>> = proof_only([]),
+}
+  claim @codes.size == @cells.size <= max_rows
+  claim every row, code in @codes { code <= row }
+  claim every a in 0..@codes.size {
+    every b in 0..@codes.size {
+      (@codes[a] == @codes[b]) == (a == b or cells_match(@cells[a], @cells[b], @nulls))
+    }
+  }
+  // The lookups have the code of every cell that a later one could match, and nothing else.
+  claim every row, cell in @cells {
+    if cell is some(text) {
+      @first_with_text.get(text) == @codes[row]
+    } else {
+      @nulls is :distinct or @first_null == @codes[row]
+    }
+  }
+  claim every text, row in @first_with_text { row < @cells.size and @cells[row] == text }
+  claim if @first_null is some(row) { row < @cells.size and @cells[row] is none }
+
+pub spec fn cells_match(a: Text?, b: Text?, nulls: Nulls) -> Bool {
+  a == b and (a is not none or nulls is :matching)
 }
 
-pub fn Column.new(nulls: Nulls) -> Column { Column { nulls } }
+pub fn Column.new(nulls: Nulls) -> Column {
+  claim result.nulls == nulls and result.cells.size == 0
+
+  Column { nulls }
+}
 
 // How many sets of matching cells there are.
 pub fn Column.variety(self) -> Size {
@@ -30,7 +56,9 @@ pub fn Column.variety(self) -> Size {
 
 pub fn Column.push(edit self, cell: Text?) {
   require @codes.size < max_rows
+  claim @cells == old @cells + [cell] and @nulls == old @nulls
 
+  @cells = proof_only(@cells + [cell])
   row = Row(@codes.size)
   if cell is some(text) {
     @codes.push(@first_with_text.get_or_insert(text, row))

@@ -75,11 +75,29 @@ pub type Table {
   // that determines that last column, so keys need no logic of their own.
   columns: List<Column>,
 }
+  claim @columns.size == @fields.size + 1
+  claim @fields.all_distinct(name => name)
+  claim every it in @columns { it.codes.size == @row_count }
+  claim every field in 0..@fields.size { @columns[field].nulls == @nulls }
+  claim @columns[@fields.size].nulls is :distinct
+  claim every cell in @columns[@fields.size].cells { cell is none }
+
+// The cells that were added for the field at this position. Only claims can read them.
+pub spec fn Table.cells(self, field: Int) -> [Text?] {
+  if 0 <= field < @columns.size { @columns[field].cells } else { [] }
+}
 
 // Makes an empty table. Its choice about nulls applies to every question that it's asked.
 pub fn Table.new(fields: [Text], nulls: Nulls) -> Table fails Problem {
+  claim succeeds == fields.all_distinct(name => name)
+  claim if succeeds {
+    result.fields == fields and result.nulls == nulls and result.row_count == 0
+  }
+
   var seen = Set<Text>()
-  for name in fields {
+  for at, name in fields {
+    invariant every other: Text { seen.has(other) == fields[..at].has(other) }
+
     if seen.has(name) { fail :repeated_field(name) }
     seen.add(name)
   }
@@ -91,6 +109,14 @@ pub fn Table.new(fields: [Text], nulls: Nulls) -> Table fails Problem {
 // Adds a row that has a cell for each field, where `none` is a null. Texts match only if they're
 // the same byte for byte. A row that's refused leaves the table as it was.
 pub fn Table.add(edit self, cells: [Text?]) fails Problem {
+  claim succeeds == (cells.size == @fields.size and old @row_count < max_rows)
+  claim if fails { identical(self, old self) }
+  claim @fields == old @fields and @nulls == old @nulls
+  claim if succeeds {
+    @row_count == old @row_count + 1
+      and every field, cell in cells { @cells(field) == (old self).cells(field) + [cell] }
+  }
+
   if cells.size != @fields.size { fail :wrong_cell_count(@fields.size, cells.size) }
   if @row_count >= max_rows { fail :too_many_rows }
 

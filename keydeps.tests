@@ -8,7 +8,8 @@ test "a row of the wrong width is refused, and changes nothing" {
   before = copy people
   expect people.add(["2"]) fails :wrong_cell_count(2, 1)
   expect people.add(["2", "Ann", "Oslo"]) fails :wrong_cell_count(2, 3)
-  expect people == before and people.row_count == 1
+  expect people.columns.map(it => it.codes) == before.columns.map(it => it.codes)
+  expect people.row_count == 1
 }
 
 expect "{Problem.wrong_cell_count(2, 1)}" == "the row has 1 cell, and should have 2"
