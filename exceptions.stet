@@ -1,7 +1,8 @@
 // Finds the fewest rows that would have to go for each group to agree on a field.
 
 import ./column { Row }
-import ./groups { Groups, Tally }
+import ./groups { Groups }
+import ./tally { Tally }
 
 // A row that stands in a rule's way. It breaks the rule together with `conflicts_with`, which is a
 // row that stays, so the two are a counterexample.
@@ -28,18 +29,14 @@ pub fn find(groups: Groups, codes: [Row], limit: Size, edit tally: Tally) -> Lis
 // Returns the first row whose code is as common as any, or none if more than `limit` rows have
 // other codes.
 fn commonest(group: [Row], codes: [Row], limit: Size, edit tally: Tally) -> Row? {
+  tally.clear()
   var most = 0
   for at, row in group {
     most = max(most, tally.add(codes[row]))
 
     // More rows can't lower this number, so most rules are refuted by a group's first few.
-    if at + 1 - most > limit {
-      tally.clear()
-      return none
-    }
+    if at + 1 - most > limit { return none }
   }
 
-  kept = group.first_where(row => tally.count(codes[row]) == most) else panic("a group has rows")
-  tally.clear()
-  kept
+  group.first_where(row => tally.count(codes[row]) == most) else panic("a group has rows")
 }

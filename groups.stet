@@ -1,45 +1,70 @@
 // Groups of rows that match on some fields, and how to refine them by one more field.
 
 import ./column { Row }
+import ./tally { Tally, ends_with_at, rows_with, start_of }
+
+part proofs/groups
 
 // A row that matches no other can't break a rule, so it's left out. That makes the groups shrink
 // quickly as fields are added. Each group's rows are in ascending order.
 pub type Groups {
   // The groups, end to end.
-  rows: List<Row>,
+  rows: List<Row> = [],
   // Where each group ends in `rows`.
-  ends: List<Size>,
+  ends: List<Size> = [],
+  pub readonly lists: ProofOnly<List<List<Row>>> = proof_only([]),
+}
+  claim is_layout(@rows, @ends, @lists)
+  claim are_disjoint(@lists)
+
+spec fn is_layout(rows: [Row], ends: [Size], lists: [[Row]]) -> Bool {
+  ends.size == lists.size and start_of(ends, ends.size) == rows.size and every index, end in ends {
+    start_of(ends, index) <= end <= rows.size and lists[index] == rows[start_of(ends, index)..end]
+  }
 }
 
-// Working space, with a counter for each code. The counters are all 0 between uses, so the work on
-// a group is in proportion to its size, and not to the table's.
-pub type Tally { counts: List<Size>, seen: List<Row> }
-
-pub fn Tally.new(row_count: Size) -> Tally { Tally { counts: List.filled(row_count, 0), seen: [] } }
-
-// Counts a row with this code, and returns how many there have been.
-pub fn Tally.add(edit self, code: Row) -> Size {
-  if @counts[code] == 0 { @seen.push(code) }
-  @counts[code] += 1
-  @counts[code]
+// No row is in two groups, or twice in one.
+pub spec fn are_disjoint(lists: [[Row]]) -> Bool {
+  every index, list in lists {
+    list.all_distinct(row => row) and every other in 0..index {
+      every row in list { not lists[other].has(row) }
+    }
+  }
 }
 
-pub fn Tally.count(self, code: Row) -> Size { @counts[code] }
-
-pub fn Tally.clear(edit self) {
-  for code in @seen { @counts[code] = 0 }
-  @seen.clear()
+pub spec fn together(lists: [[Row]], a: Row, b: Row) -> Bool {
+  any list in lists { list.has(a) and list.has(b) }
 }
+
+pub spec fn code_of(codes: [Row], row: Int) -> Row { codes.get(row) else 0 }
 
 // The grouping by no fields, on which every row matches every other.
 pub fn Groups.whole(row_count: Size) -> Groups {
-  if row_count < 2 { return Groups { rows: [], ends: [] } }
-  Groups { rows: List.filled_by(row_count, row => Row(row)), ends: [row_count] }
+  claim every a: Row {
+    every b: Row {
+      a == b or together(result.lists, a, b) == (a < row_count and b < row_count)
+    }
+  }
+
+  if row_count < 2 { return Groups {} }
+  rows = List.filled_by(row_count, row => Row(row))
+  prove every row: Row {
+    if row < row_count { rows[row] == row }
+  }
+
+  Groups { rows, ends: [row_count], lists: proof_only([rows]) }
 }
 
-pub fn Groups.count(self) -> Size { @ends.size }
+pub fn Groups.count(self) -> Size {
+  claim result == @lists.size
+
+  @ends.size
+}
 
 pub fn Groups.group(self, index: Int) -> [Row] {
+  require 0 <= index < @count()
+  claim result == @lists[index]
+
   @rows[if index == 0 { 0 } else { @ends[index - 1] }..@ends[index]]
 }
 
@@ -49,56 +74,101 @@ pub fn Groups.size(self) -> Size { @rows.size }
 // The first `size` rows, still in their groups. The last group may be cut short.
 pub fn Groups.sample(self, size: Size) -> Groups {
   require 0 < size <= @size()
+  claim every a: Row {
+    every b: Row {
+      if together(result.lists, a, b) { together(@lists, a, b) }
+    }
+  }
 
   var ends = List<Size>()
-  for end in @ends {
+  for at, end in @ends {
+    invariant ends == @ends[..at] and every it in ends { it < size }
+
     if end >= size { break }
     ends.push(end)
   }
 
+  spec whole = ends.size
+  spec lists = @lists[..whole] + [@rows[start_of(ends, whole)..size]]
+  prove every index, list in lists { list.is_prefix_of(@lists[index]) }
+  proof prefixes(lists, @lists)
   ends.push(size)
-  Groups { rows: copy @rows[..size], ends }
+  Groups { rows: copy @rows[..size], ends, lists: proof_only(lists) }
 }
 
 // Splits each group by one more field, whose codes are given.
 pub fn Groups.refined(self, codes: [Row], edit tally: Tally) -> Groups {
+  claim is_refinement(result.lists, @lists, codes)
+
   // These reads miss the cache. In a loop of their own, many of them can wait at once.
   gathered = @rows.map(row => codes[row])
 
-  var refined = Groups { rows: [], ends: [] }, start = 0
-  for end in @ends {
+  var refined = Groups {}, start = 0
+  for at, end in @ends {
+    invariant start == start_of(@ends, at)
+    invariant is_refinement(refined.lists, @lists[..at], codes)
+
+    spec before = refined.lists
+    prove @lists[at] == @rows[start..end]
+    prove every i, row in @lists[at] { gathered[start..end][i] == code_of(codes, row) }
+    proof next_is_new(before, @lists, at, codes)
     refined.add_parts(@rows[start..end], gathered[start..end], edit tally)
+    proof refine_one(before, refined.lists, @lists, at, gathered[start..end], codes)
     start = end
   }
 
+  prove @lists[..@ends.size] == @lists
   refined
+}
+
+// Two rows are together afterward exactly if they were before, and have the same code.
+pub spec fn is_refinement(after: [[Row]], before: [[Row]], codes: [Row]) -> Bool {
+  every a: Row {
+    every b: Row {
+      if a == b {
+        if together(after, a, b) { together(before, a, b) }
+      } else {
+        together(after, a, b) == (together(before, a, b) and code_of(codes, a) == code_of(codes, b))
+      }
+    }
+  }
 }
 
 // Adds the parts that a group splits into, by a counting sort. There's a code for each of its rows.
 fn Groups.add_parts(edit self, group: [Row], codes: [Row], edit tally: Tally) {
-  for code in codes { _ = tally.add(code) }
-
-  // Each count becomes the end of its part, or 0 if the part is a single row.
-  var end = @rows.size
-  for code in tally.seen {
-    if tally.counts[code] == 1 {
-      tally.counts[code] = 0
-    } else {
-      end += tally.counts[code]
-      tally.counts[code] = end
-      @ends.push(end)
-    }
-  }
-
-  // The parts are filled from their ends, which keeps their rows in order.
-  @rows.grow_to(end, 0)
-  for at, row in reverse group {
-    edit place = tally.counts[codes[at]]
-    if place > 0 {
-      place -= 1
-      @rows[place] = row
-    }
-  }
+  require group.size == codes.size
+  proved require is_new(group, @lists)
+  claim adds_parts(old @lists, @lists, group, codes)
 
   tally.clear()
+  for at, code in codes {
+    invariant tally.is_counting() and every it: Row { tally.at(it) == codes[..at].count_of(it) }
+
+    _ = tally.add(code)
+  }
+
+  prove every it: Row { tally.at(it) == codes.count_of(it) }
+  spec shared = tally.shared_codes()
+  spec parts = shared.map(code => rows_with(group, codes, code))
+  prove shared.all_distinct(code => code)
+  prove every code: Row { shared.has(code) == (codes.count_of(code) > 1) }
+  proof parts_are_right(@lists, parts, group, codes, shared)
+
+  start = @rows.size
+  @rows.grow_by(tally.lay_out(start, edit @ends), 0)
+  spec laid = tally
+  tally.place(group, codes, edit @rows[start..])
+  spec base = @lists.size
+  prove every k, code in shared {
+    laid.at(code) > 0 and ends_with_at(@rows[start..], laid.at(code), parts[k])
+  }
+
+  prove every k, part in parts {
+    start <= start_of(@ends, base + k) <= @ends[base + k] <= @rows.size
+      and @ends[base + k] == start_of(@ends, base + k) + part.size
+  }
+
+  prove every k, part in parts { part == @rows[start_of(@ends, base + k)..@ends[base + k]] }
+  proof longer_layout(old @rows, old @ends, @lists, @rows, @ends, parts)
+  @lists = proof_only(@lists + parts)
 }

@@ -4,7 +4,8 @@ pub module
 
 import ./column { Column, max_rows }
 import ./exceptions
-import ./groups { Groups, Tally }
+import ./groups { Groups }
+import ./tally { Tally }
 import ./search
 
 // Whether one null matches another, `:matching` as in SQL's GROUP BY, or `:distinct` as in its `=`.

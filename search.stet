@@ -6,7 +6,8 @@
 
 import ./column { Column }
 import ./exceptions { Exception }
-import ./groups { Groups, Tally }
+import ./groups { Groups }
+import ./tally { Tally }
 
 // The fields determine the target once the exceptions are gone.
 pub data Finding { fields: List<Size>, target: Size, exceptions: List<Exception> }

@@ -1,0 +1,176 @@
+part of groups
+
+spec fn is_new(group: [Row], lists: [[Row]]) -> Bool {
+  group.all_distinct(row => row) and every row in group { not together(lists, row, row) }
+}
+
+// Whether both rows are in the group, with the same code.
+spec fn are_twins(group: [Row], codes: [Row], a: Row, b: Row) -> Bool {
+  any code in codes {
+    rows_with(group, codes, code).has(a) and rows_with(group, codes, code).has(b)
+  }
+}
+
+spec fn adds_parts(before: [[Row]], after: [[Row]], group: [Row], codes: [Row]) -> Bool {
+  opaque
+  every a: Row {
+    every b: Row {
+      if a == b {
+        if together(after, a, b) { together(before, a, b) or group.has(a) }
+      } else {
+        together(after, a, b) == (together(before, a, b) or are_twins(group, codes, a, b))
+      }
+    }
+  }
+}
+
+proof fn rows_with_has(rows: [Row], codes: [Row], code: Row) {
+  require rows.size == codes.size
+  decreases rows.size
+  claim every i, row in rows {
+    if codes[i] == code { rows_with(rows, codes, code).has(row) }
+  }
+
+  claim every row in rows_with(rows, codes, code) {
+    any i in 0..rows.size { rows[i] == row and codes[i] == code }
+  }
+
+  claim if rows.all_distinct(row => row) { rows_with(rows, codes, code).all_distinct(row => row) }
+
+  if rows.size > 0 { rows_with_has(rows[1..], codes[1..], code) }
+}
+
+proof fn parts_are_right(
+  lists: [[Row]],
+  parts: [[Row]],
+  group: [Row],
+  codes: [Row],
+  shared: [Row],
+) {
+  require group.size == codes.size, is_new(group, lists), are_disjoint(lists)
+  require shared.all_distinct(code => code)
+  require every code: Row { shared.has(code) == (codes.count_of(code) > 1) }
+  require parts.size == shared.size,
+    every k, part in parts { part == rows_with(group, codes, shared[k]) }
+  claim are_disjoint(lists + parts)
+  claim adds_parts(lists, lists + parts, group, codes)
+
+  prove every k, part in parts {
+    part.all_distinct(row => row) and every row in part {
+      any i in 0..group.size { group[i] == row and codes[i] == shared[k] }
+    }
+  } by {
+    rows_with_has(group, codes, shared[k])
+  }
+
+  prove are_disjoint(parts)
+  prove every part in parts {
+    every row in part { group.has(row) and not together(lists, row, row) }
+  }
+
+  joined(lists, parts)
+  prove every a: Row {
+    every b: Row {
+      a == b or together(parts, a, b) == are_twins(group, codes, a, b)
+    }
+  } by {
+    prove every code in codes {
+      if a != b and rows_with(group, codes, code).has(a) and rows_with(group, codes, code).has(b) {
+        shared.has(code) and together(parts, a, b)
+      }
+    }
+  }
+}
+
+proof fn joined(first: [[Row]], second: [[Row]]) {
+  require are_disjoint(first), are_disjoint(second)
+  require every list in second {
+    every row in list { not together(first, row, row) }
+  }
+
+  claim are_disjoint(first + second)
+  claim every a: Row {
+    every b: Row {
+      together(first + second, a, b) == (together(first, a, b) or together(second, a, b))
+    }
+  }
+}
+
+proof fn longer_layout(
+  rows: [Row],
+  ends: [Size],
+  lists: [[Row]],
+  new_rows: [Row],
+  new_ends: [Size],
+  parts: [[Row]],
+) {
+  require is_layout(rows, ends, lists), rows.is_prefix_of(new_rows), ends.is_prefix_of(new_ends)
+  require new_ends.size == ends.size + parts.size,
+    start_of(new_ends, new_ends.size) == new_rows.size
+  require every k, part in parts {
+    start_of(new_ends, ends.size + k) <= new_ends[ends.size + k] <= new_rows.size
+      and part == new_rows[start_of(new_ends, ends.size + k)..new_ends[ends.size + k]]
+  }
+
+  claim is_layout(new_rows, new_ends, lists + parts)
+}
+
+proof fn next_is_new(refined: [[Row]], lists: [[Row]], at: Int, codes: [Row]) {
+  require 0 <= at < lists.size, are_disjoint(lists), is_refinement(refined, lists[..at], codes)
+  claim is_new(lists[at], refined)
+
+  prove every row in lists[at] { not together(lists[..at], row, row) }
+}
+
+proof fn refine_one(
+  before: [[Row]],
+  after: [[Row]],
+  lists: [[Row]],
+  at: Int,
+  gathered: [Row],
+  codes: [Row],
+) {
+  require 0 <= at < lists.size, is_refinement(before, lists[..at], codes)
+  require gathered.size == lists[at].size,
+    every i, row in lists[at] { gathered[i] == code_of(codes, row) }
+  require adds_parts(before, after, lists[at], gathered)
+  claim is_refinement(after, lists[..at + 1], codes)
+
+  group = lists[at]
+  prove every code: Row {
+    every row: Row {
+      rows_with(group, gathered, code).has(row) == (group.has(row) and code_of(codes, row) == code)
+    }
+  } by {
+    rows_with_has(group, gathered, code)
+  }
+
+  prove every a: Row {
+    every b: Row {
+      are_twins(group, gathered, a, b)
+        == (group.has(a) and group.has(b) and code_of(codes, a) == code_of(codes, b))
+    }
+  }
+
+  prove every a: Row {
+    every b: Row {
+      together(lists[..at + 1], a, b)
+        == (together(lists[..at], a, b) or (group.has(a) and group.has(b)))
+    }
+  }
+}
+
+proof fn prefixes(short: [[Row]], long: [[Row]]) {
+  require are_disjoint(long), short.size <= long.size
+  require every index, list in short { list.is_prefix_of(long[index]) }
+  claim are_disjoint(short)
+  claim every a: Row {
+    every b: Row {
+      if together(short, a, b) { together(long, a, b) }
+    }
+  }
+
+  prove every index, list in short {
+    every row in list { long[index].has(row) }
+  }
+}
