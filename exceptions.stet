@@ -1,8 +1,10 @@
 // Finds the fewest rows that would have to go for each group to agree on a field.
 
-import ./column { Row }
-import ./groups { Groups }
+import ./column { Row, max_rows }
+import ./groups { Groups, are_disjoint, code_of, together }
 import ./tally { Tally }
+
+part proofs/exceptions
 
 // A row that stands in a rule's way. It breaks the rule together with `conflicts_with`, which is a
 // row that stays, so the two are a counterexample.
@@ -11,32 +13,140 @@ pub data Exception { row: Int, conflicts_with: Int }
 // Returns the exceptions in order of their rows, or none as soon as there are more than `limit`.
 // Each group keeps the rows that have its commonest code.
 pub fn find(groups: Groups, codes: [Row], limit: Size, edit tally: Tally) -> List<Exception>? {
-  var found = List<Exception>()
-  for index in 0..groups.count() {
-    group = groups.group(index)
-    if group.all(row => codes[row] == codes[group[0]]) { continue }
+  spec lists = groups.lists
 
-    kept = try commonest(group, codes, limit - found.size, edit tally)
-    for row in group {
-      if codes[row] != codes[kept] { found.push(Exception { row, conflicts_with: kept }) }
-    }
+  claim if result is some(list) {
+    list.size <= limit and resolves(lists, codes, list) and needs(lists, codes, list.size)
+  } else {
+    needs(lists, codes, limit + 1)
   }
 
+  var found = List<Exception>()
+  for index in 0..groups.count() {
+    invariant found.size <= limit and resolves(lists[..index], codes, found)
+    invariant loses(lists, index, codes, found.size)
+
+    group = groups.group(index)
+    proof loses_more(lists, index, codes, found.size, 0)
+    if group.all(row => codes[row] == codes[group[0]]) {
+      proof resolves_one_more(
+        lists,
+        index,
+        codes,
+        found,
+        found,
+        if group.size == 0 { 0 } else { group[0] },
+      )
+      continue
+    }
+
+    kept = commonest(group, codes, limit - found.size, edit tally) else {
+      proof loses_more(lists, index, codes, found.size, limit - found.size + 1)
+      proof loses_so_needs(lists, index + 1, codes, limit + 1)
+      return none
+    }
+
+    spec before = found
+    for at, row in group {
+      invariant found.size == before.size + others(group[..at], codes, code_of(codes, kept))
+      invariant adds_others(before, found, group[..at], codes, kept)
+
+      if codes[row] != codes[kept] { found.push(Exception { row, conflicts_with: kept }) }
+    }
+
+    prove group[..group.size] == group
+    proof loses_more(lists, index, codes, before.size, found.size - before.size)
+    proof resolves_one_more(lists, index, codes, before, found, kept)
+  }
+
+  prove lists[..lists.size] == lists
+  proof loses_so_needs(lists, lists.size, codes, found.size)
+  spec unsorted = found
   found.sort_by_int(exception => exception.row)
+  proof resolves_in_any_order(lists, codes, unsorted, found)
   found
 }
 
 // Returns the first row whose code is as common as any, or none if more than `limit` rows have
 // other codes.
 fn commonest(group: [Row], codes: [Row], limit: Size, edit tally: Tally) -> Row? {
+  claim if result is some(kept) {
+    group.has(kept) and others(group, codes, code_of(codes, kept)) <= limit and every code: Row {
+      others(group, codes, code) >= others(group, codes, code_of(codes, kept))
+    }
+  } else {
+    every code: Row { others(group, codes, code) > limit }
+  }
+
   tally.clear()
   var most = 0
   for at, row in group {
+    invariant at - most <= limit
+    invariant every code: Row {
+      tally.at(code) <= most and tally.at(code) == at - others(group[..at], codes, code)
+    }
+
     most = max(most, tally.add(codes[row]))
+    prove every code: Row {
+      others(group[..at + 1], codes, code)
+        == others(group[..at], codes, code) + Int(code != codes[row])
+    }
+
+    prove every code: Row {
+      others(group[..at + 1], codes, code) <= others(group, codes, code)
+    }
 
     // More rows can't lower this number, so most rules are refuted by a group's first few.
     if at + 1 - most > limit { return none }
   }
 
+  prove group[..group.size] == group
   group.first_where(row => tally.count(codes[row]) == most) else panic("a group has rows")
+}
+
+// The claims above are written in terms of these definitions.
+
+// How many of a group's rows don't have this code.
+spec fn others(group: [Row], codes: [Row], code: Row) -> Int {
+  group.count(row => code_of(codes, row) != code)
+}
+
+pub spec fn conflict(lists: [[Row]], codes: [Row], a: Int, b: Int) -> Bool {
+  0 <= a <= max_rows
+    and 0 <= b <= max_rows
+    and together(lists, Row(a), Row(b))
+    and code_of(codes, a) != code_of(codes, b)
+}
+
+pub spec fn removes(found: [Exception], row: Int) -> Bool {
+  any it in found { it.row == row }
+}
+
+// Each exception conflicts with a row that stays, and no two rows that stay conflict.
+pub spec fn resolves(lists: [[Row]], codes: [Row], found: [Exception]) -> Bool {
+  opaque
+  (every it in found {
+    conflict(lists, codes, it.row, it.conflicts_with) and not removes(found, it.conflicts_with)
+  })
+    and every a: Int {
+      every b: Int {
+        if conflict(lists, codes, a, b) { removes(found, a) or removes(found, b) }
+      }
+    }
+}
+
+pub spec fn is_enough(lists: [[Row]], codes: [Row], gone: [Int]) -> Bool {
+  every a: Int {
+    every b: Int {
+      if conflict(lists, codes, a, b) { gone.has(a) or gone.has(b) }
+    }
+  }
+}
+
+// Any way to end the conflicts removes at least this many rows.
+pub spec fn needs(lists: [[Row]], codes: [Row], count: Int) -> Bool {
+  opaque
+  every gone: List<Int> {
+    if is_enough(lists, codes, gone) { gone.size >= count }
+  }
 }

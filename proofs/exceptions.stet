@@ -1,0 +1,122 @@
+part of exceptions
+
+spec fn is_in(group: [Row], row: Int) -> Bool { 0 <= row <= max_rows and group.has(Row(row)) }
+
+spec fn is_in_first(lists: [[Row]], count: Int, row: Int) -> Bool {
+  any index in 0..min(count, lists.size) { is_in(lists[index], row) }
+}
+
+// Any way to end the conflicts removes at least `count` rows from the first `done` groups.
+spec fn loses(lists: [[Row]], done: Int, codes: [Row], count: Int) -> Bool {
+  every gone: List<Int> {
+    if is_enough(lists, codes, gone) { gone.count(row => is_in_first(lists, done, row)) >= count }
+  }
+}
+
+// The rows that stay in a group all have one code, so the others are among those that are gone.
+proof fn group_loses(lists: [[Row]], index: Int, codes: [Row], gone: [Int], count: Int) {
+  require 0 <= index < lists.size, are_disjoint(lists), is_enough(lists, codes, gone)
+  require every code: Row { others(lists[index], codes, code) >= count }
+  claim gone.count(row => is_in(lists[index], row)) >= count
+
+  group = lists[index]
+  stays = group.first_where(row => not gone.has(row)) else 0
+  lost = group.filter(row => code_of(codes, row) != code_of(codes, stays))
+  prove lost.size == others(group, codes, code_of(codes, stays))
+  prove every row in lost { gone.has(row) } by {
+    prove if not gone.has(row) { conflict(lists, codes, row, stays) }
+  }
+
+  pigeonhole(lost, row => Int(row), gone.filter(row => is_in(group, row)))
+}
+
+proof fn counts_add_up(lists: [[Row]], index: Int, gone: [Int]) {
+  require 0 <= index < lists.size, are_disjoint(lists)
+  claim gone.count(row => is_in_first(lists, index + 1, row))
+    == gone.count(row => is_in_first(lists, index, row))
+      + gone.count(row => is_in(lists[index], row))
+}
+
+proof fn loses_more(lists: [[Row]], index: Int, codes: [Row], so_far: Int, more: Int) {
+  require 0 <= index < lists.size, are_disjoint(lists), loses(lists, index, codes, so_far)
+  require every code: Row { others(lists[index], codes, code) >= more }
+  claim loses(lists, index + 1, codes, so_far + more)
+
+  prove every gone: List<Int> {
+    if is_enough(lists, codes, gone) {
+      gone.count(row => is_in_first(lists, index + 1, row)) >= so_far + more
+    }
+  } by {
+    group_loses(lists, index, codes, gone, more)
+    counts_add_up(lists, index, gone)
+  }
+}
+
+proof fn loses_so_needs(lists: [[Row]], done: Int, codes: [Row], count: Int) {
+  require loses(lists, done, codes, count)
+  claim needs(lists, codes, count)
+}
+
+// `after` is `before`, and an exception for each of the rows whose code isn't that of `kept`.
+spec fn adds_others(
+  before: [Exception],
+  after: [Exception],
+  rows: [Row],
+  codes: [Row],
+  kept: Row,
+) -> Bool {
+  before.is_prefix_of(after)
+    and (every at in before.size..after.size {
+      after[at].conflicts_with == kept
+        and is_in(rows, after[at].row)
+        and code_of(codes, after[at].row) != code_of(codes, kept)
+    })
+    and every row in rows {
+      code_of(codes, row) == code_of(codes, kept) or removes(after, row)
+    }
+}
+
+proof fn resolves_one_more(
+  lists: [[Row]],
+  index: Int,
+  codes: [Row],
+  before: [Exception],
+  after: [Exception],
+  kept: Row,
+) {
+  require 0 <= index < lists.size, are_disjoint(lists), resolves(lists[..index], codes, before)
+  require lists[index].size == 0 or lists[index].has(kept)
+  require adds_others(before, after, lists[index], codes, kept)
+  claim resolves(lists[..index + 1], codes, after)
+
+  group = lists[index]
+  prove every a: Int {
+    every b: Int {
+      conflict(lists[..index + 1], codes, a, b)
+        == (conflict(lists[..index], codes, a, b)
+          or (is_in(group, a) and is_in(group, b) and code_of(codes, a) != code_of(codes, b)))
+    }
+  }
+
+  prove every it in before {
+    not is_in(group, it.row) and not is_in(group, it.conflicts_with)
+  }
+
+  prove every row: Int {
+    removes(after, row)
+      == (removes(before, row)
+        or (is_in(group, row) and code_of(codes, row) != code_of(codes, kept)))
+  }
+}
+
+proof fn resolves_in_any_order(
+  lists: [[Row]],
+  codes: [Row],
+  found: [Exception],
+  sorted: [Exception],
+) {
+  require resolves(lists, codes, found), is_permutation(sorted, found)
+  claim resolves(lists, codes, sorted)
+
+  prove every row: Int { removes(sorted, row) == removes(found, row) }
+}
