@@ -6,7 +6,10 @@ import ./column { Column, max_rows }
 import ./exceptions
 import ./groups { Groups }
 import ./tally { Tally }
+import ./rules
 import ./search
+
+part proofs/keydeps
 
 // Whether one null matches another, `:matching` as in SQL's GROUP BY, or `:distinct` as in its `=`.
 pub type Nulls = column.Nulls
@@ -16,6 +19,18 @@ pub type Rule =
   | key(fields: List<Text>)
   // Any two rows that match on all of these fields also match on the dependent one.
   | dependency(fields: List<Text>, dependent: Text)
+
+// The fields that identify a row, or that determine the dependent one.
+pub fn Rule.fields(self) -> [Text] {
+  match self {
+    :key(fields) | :dependency(fields, _) => fields
+  }
+}
+
+// The field that's determined, or none for a key.
+pub fn Rule.dependent(self) -> Text? {
+  if self is :dependency(_, name) { name } else { none }
+}
 
 Rule is Shown {
   fn text(self) -> Text {
@@ -83,11 +98,6 @@ pub type Table {
   claim @columns[@fields.size].nulls is :distinct
   claim every cell in @columns[@fields.size].cells { cell is none }
 
-// The cells that were added for the field at this position. Only claims can read them.
-pub spec fn Table.cells(self, field: Int) -> [Text?] {
-  if 0 <= field < @columns.size { @columns[field].cells } else { [] }
-}
-
 // Makes an empty table. Its choice about nulls applies to every question that it's asked.
 pub fn Table.new(fields: [Text], nulls: Nulls) -> Table fails Problem {
   claim succeeds == fields.all_distinct(name => name)
@@ -154,17 +164,27 @@ fn Table.rule(self, fields: [Size], target: Size) -> Rule {
 // Returns the fewest rows that would have to go for a rule to hold, in order. There are none if it
 // holds already. Where there's a choice, earlier rows stay.
 pub fn Table.exceptions(self, rule: Rule) -> List<Exception> fails Problem {
-  match rule {
-    :key(fields) => @exceptions_to(@positions(fields), @fields.size)
-    :dependency(fields, dependent) => @exceptions_to(@positions(fields), @position(dependent))
-  }
-}
+  claim succeeds == @has_fields_of(rule)
+  claim if succeeds { @has_exceptions(rule, result) }
 
-fn Table.exceptions_to(self, fields: [Size], target: Size) -> List<Exception> {
+  fields = @positions(rule.fields())
+  target = if rule.dependent() is some(name) { @position(name) } else { @fields.size }
   var tally = Tally.new(@row_count), groups = Groups.whole(@row_count)
-  for field in fields { groups = groups.refined(@columns[field].codes, edit tally) }
-  exceptions.find(groups, @columns[target].codes, @row_count, edit tally)
+  for at, field in fields {
+    invariant rules.is_grouping(groups.lists, @columns, fields[..at])
+
+    spec before = groups.lists
+    groups = groups.refined(@columns[field].codes, edit tally)
+    proof rules.one_more_field(groups.lists, before, @columns, fields[..at], field)
+    prove fields[..at] + [field] == fields[..at + 1]
+  }
+
+  found = exceptions.find(groups, @columns[target].codes, @row_count, edit tally)
     else panic("there can't be more exceptions than rows")
+  prove fields[..fields.size] == fields
+  proof rules.grouping_answers(groups.lists, @columns, fields, target, found)
+  proof same_answer(self, rule, fields, target, found)
+  found
 }
 
 fn Table.position(self, name: Text) -> Size fails Problem {
@@ -172,5 +192,67 @@ fn Table.position(self, name: Text) -> Size fails Problem {
 }
 
 fn Table.positions(self, names: [Text]) -> List<Size> fails Problem {
+  claim succeeds == every name in names { @fields.has(name) }
+  claim if succeeds { @are_at(names, result) }
+
   names.map(name => @position(name))
+}
+
+// The claims above are written in terms of these definitions, which are never compiled. They speak
+// only of the cells that were added, and not of codes or groups.
+
+// The cells that were added for the field at this position. Only claims can read them.
+pub spec fn Table.cells(self, field: Int) -> [Text?] {
+  if 0 <= field < @columns.size { @columns[field].cells } else { [] }
+}
+
+pub spec fn Table.has_fields_of(self, rule: Rule) -> Bool {
+  (every name in rule.fields() { @fields.has(name) })
+    and if rule.dependent() is some(name) { @fields.has(name) } else { true }
+}
+
+pub spec fn Table.rows_match(self, name: Text, a: Int, b: Int) -> Bool {
+  field = @fields.find(name) else return false
+  cells = @cells(field)
+  0 <= a < cells.size
+    and 0 <= b < cells.size
+    and cells[a] == cells[b]
+    and (cells[a] is not none or @nulls is :matching)
+}
+
+// Whether two rows break a dependency, or a key if there's no dependent field.
+pub spec fn Table.breaks(self, fields: [Text], dependent: Text?, a: Int, b: Int) -> Bool {
+  a != b
+    and 0 <= a < @row_count
+    and 0 <= b < @row_count
+    and (every name in fields { @rows_match(name, a, b) })
+    and not (dependent is some(name) and @rows_match(name, a, b))
+}
+
+pub spec fn Table.holds_without(self, fields: [Text], dependent: Text?, gone: [Int]) -> Bool {
+  every a: Int {
+    every b: Int {
+      if @breaks(fields, dependent, a, b) { gone.has(a) or gone.has(b) }
+    }
+  }
+}
+
+// At least this many rows would have to go for a rule to hold.
+pub spec fn Table.needs(self, fields: [Text], dependent: Text?, count: Int) -> Bool {
+  every gone: List<Int> {
+    if @holds_without(fields, dependent, gone) { gone.size >= count }
+  }
+}
+
+// Each exception breaks the rule with a row that stays, the rule holds among the rows that stay,
+// and no fewer would do.
+pub spec fn Table.has_exceptions(self, rule: Rule, found: [Exception]) -> Bool {
+  opaque
+  gone = found.map(it => it.row)
+  (every it in found {
+    @breaks(rule.fields(), rule.dependent(), it.row, it.conflicts_with)
+      and not gone.has(it.conflicts_with)
+  })
+    and @holds_without(rule.fields(), rule.dependent(), gone)
+    and @needs(rule.fields(), rule.dependent(), found.size)
 }

@@ -56,5 +56,7 @@ test "exceptions are real, are enough, and are as few as the model's" (sample: S
   }
 }
 
+expect zip_gives_city.fields() == ["zip"] and zip_gives_city.dependent() == "city"
+expect Rule.key(["id"]).fields() == ["id"] and Rule.key(["id"]).dependent() is none
 expect "{zip_gives_city}" == "(zip) -> city"
 expect "{Rule.key(["order", "line"])}" == "key (order, line)"

@@ -1,0 +1,78 @@
+part of keydeps
+
+// Whether these names are those of the fields at these positions.
+spec fn Table.are_at(self, names: [Text], fields: [Size]) -> Bool {
+  (every field in fields { field < @fields.size and names.has(@fields[field]) })
+    and every name in names {
+      any field in fields { field < @fields.size and @fields[field] == name }
+    }
+}
+
+spec fn Table.is_target(self, dependent: Text?, target: Int) -> Bool {
+  if dependent is some(name) {
+    0 <= target < @fields.size and @fields[target] == name
+  } else {
+    target == @fields.size
+  }
+}
+
+proof fn codes_match(records: Table, field: Int, a: Int, b: Int) {
+  require 0 <= field <= records.fields.size,
+    a != b,
+    0 <= a < records.row_count,
+    0 <= b < records.row_count
+  claim rules.same_code(records.columns, field, a, b)
+    == (field < records.fields.size and records.rows_match(records.fields[field], a, b))
+}
+
+// A rule means the same by its cells and names as by its codes and positions.
+proof fn same_breaks(records: Table, names: [Text], dependent: Text?, fields: [Size], target: Int) {
+  require records.are_at(names, fields), records.is_target(dependent, target)
+  claim every a: Int {
+    every b: Int {
+      records.breaks(names, dependent, a, b) == rules.breaks(records.columns, fields, target, a, b)
+    }
+  }
+
+  prove every a in 0..records.row_count {
+    every b in 0..records.row_count {
+      every field in 0..records.fields.size + 1 {
+        if a != b {
+          rules.same_code(records.columns, field, a, b)
+            == (field < records.fields.size and records.rows_match(records.fields[field], a, b))
+        }
+      }
+    }
+  } by {
+    codes_match(records, field, a, b)
+  }
+}
+
+proof fn same_needs(
+  records: Table,
+  names: [Text],
+  dependent: Text?,
+  fields: [Size],
+  target: Int,
+  count: Int,
+) {
+  require records.are_at(names, fields), records.is_target(dependent, target)
+  require rules.needs(records.columns, fields, target, count)
+  claim records.needs(names, dependent, count)
+
+  same_breaks(records, names, dependent, fields, target)
+  prove every gone: List<Int> {
+    if records.holds_without(names, dependent, gone) {
+      rules.holds_without(records.columns, fields, target, gone)
+    }
+  }
+}
+
+proof fn same_answer(records: Table, rule: Rule, fields: [Size], target: Int, found: [Exception]) {
+  require records.are_at(rule.fields(), fields), records.is_target(rule.dependent(), target)
+  require rules.is_answer(records.columns, fields, target, found)
+  claim records.has_exceptions(rule, found)
+
+  same_breaks(records, rule.fields(), rule.dependent(), fields, target)
+  same_needs(records, rule.fields(), rule.dependent(), fields, target, found.size)
+}

@@ -1,0 +1,142 @@
+// What a rule means in terms of the columns' codes, and what a grouping says about that. This
+// module is only for proofs. A rule's fields and target are positions in the list of columns.
+
+import ./column { Column, Row, max_rows }
+import ./exceptions { Exception, conflict, is_enough, removes }
+import ./groups { code_of, is_refinement, together }
+
+pub spec fn codes_of(columns: [Column], field: Int) -> [Row] {
+  if 0 <= field < columns.size { columns[field].codes } else { [] }
+}
+
+// Whether two rows are different, are both in the table, and match on all of these fields.
+pub spec fn agree(columns: [Column], fields: [Size], a: Int, b: Int) -> Bool {
+  a != b
+    and 0 <= a < codes_of(columns, 0).size
+    and 0 <= b < codes_of(columns, 0).size
+    and every field in fields { same_code(columns, field, a, b) }
+}
+
+pub spec fn same_code(columns: [Column], field: Int, a: Int, b: Int) -> Bool {
+  code_of(codes_of(columns, field), a) == code_of(codes_of(columns, field), b)
+}
+
+pub spec fn breaks(columns: [Column], fields: [Size], target: Int, a: Int, b: Int) -> Bool {
+  agree(columns, fields, a, b) and not same_code(columns, target, a, b)
+}
+
+pub spec fn holds_without(columns: [Column], fields: [Size], target: Int, gone: [Int]) -> Bool {
+  every a: Int {
+    every b: Int {
+      if breaks(columns, fields, target, a, b) { gone.has(a) or gone.has(b) }
+    }
+  }
+}
+
+// At least this many rows would have to go for the rule to hold.
+pub spec fn needs(columns: [Column], fields: [Size], target: Int, count: Int) -> Bool {
+  every gone: List<Int> {
+    if holds_without(columns, fields, target, gone) { gone.size >= count }
+  }
+}
+
+// Each exception breaks the rule with a row that stays, the rule holds among the rows that stay,
+// and no fewer would do.
+pub spec fn is_answer(columns: [Column], fields: [Size], target: Int, found: [Exception]) -> Bool {
+  opaque
+  (every it in found {
+    breaks(columns, fields, target, it.row, it.conflicts_with)
+      and not removes(found, it.conflicts_with)
+  })
+    and (every a: Int {
+      every b: Int {
+        if breaks(columns, fields, target, a, b) { removes(found, a) or removes(found, b) }
+      }
+    })
+    and needs(columns, fields, target, found.size)
+}
+
+// Two rows are in a group exactly if they agree on the fields.
+pub spec fn is_grouping(lists: [[Row]], columns: [Column], fields: [Size]) -> Bool {
+  every a: Row {
+    every b: Row {
+      a == b or together(lists, a, b) == agree(columns, fields, a, b)
+    }
+  }
+}
+
+// Rows that are in a group agree on the fields, but some that agree may be missing.
+pub spec fn is_sample(lists: [[Row]], columns: [Column], fields: [Size]) -> Bool {
+  every a: Row {
+    every b: Row {
+      if a != b and together(lists, a, b) { agree(columns, fields, a, b) }
+    }
+  }
+}
+
+pub proof fn one_more_field(
+  after: [[Row]],
+  before: [[Row]],
+  columns: [Column],
+  fields: [Size],
+  field: Size,
+) {
+  require is_refinement(after, before, codes_of(columns, field))
+  claim if is_grouping(before, columns, fields) { is_grouping(after, columns, fields + [field]) }
+  claim if is_sample(before, columns, fields) { is_sample(after, columns, fields + [field]) }
+
+  prove every a: Int {
+    every b: Int {
+      agree(columns, fields + [field], a, b)
+        == (agree(columns, fields, a, b) and same_code(columns, field, a, b))
+    }
+  }
+}
+
+// The rows that have to go from a sample have to go from the whole table too.
+pub proof fn sample_needs(
+  lists: [[Row]],
+  columns: [Column],
+  fields: [Size],
+  target: Int,
+  count: Int,
+) {
+  require is_sample(lists, columns, fields)
+  require exceptions.needs(lists, codes_of(columns, target), count)
+  claim needs(columns, fields, target, count)
+
+  prove every gone: List<Int> {
+    if holds_without(columns, fields, target, gone) {
+      is_enough(lists, codes_of(columns, target), gone)
+    }
+  } by {
+    prove every a: Int {
+      every b: Int {
+        if conflict(lists, codes_of(columns, target), a, b) {
+          breaks(columns, fields, target, a, b)
+        }
+      }
+    }
+  }
+}
+
+pub proof fn grouping_answers(
+  lists: [[Row]],
+  columns: [Column],
+  fields: [Size],
+  target: Int,
+  found: [Exception],
+) {
+  require is_grouping(lists, columns, fields), codes_of(columns, 0).size <= max_rows
+  require exceptions.resolves(lists, codes_of(columns, target), found)
+  require exceptions.needs(lists, codes_of(columns, target), found.size)
+  claim is_answer(columns, fields, target, found)
+
+  prove every a: Int {
+    every b: Int {
+      conflict(lists, codes_of(columns, target), a, b) == breaks(columns, fields, target, a, b)
+    }
+  }
+
+  sample_needs(lists, columns, fields, target, found.size)
+}
