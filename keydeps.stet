@@ -139,14 +139,26 @@ pub fn Table.add(edit self, cells: [Text?]) fails Problem {
 // Finds the keys and dependencies that have up to `max_fields` determining fields, and the near
 // misses that have up to `max_exceptions` rows in their way.
 pub fn Table.discover(self, max_fields: Size, max_exceptions: Size = 0) -> Findings {
-  var found = search.run(@columns, @row_count, max_fields, max_exceptions)
-  for edit finding in found { finding.fields.sort() }
-  found.sort_by(finding => (finding.fields.size, finding.fields[..], finding.target))
+  claim every rule in result.exact {
+    rule.fields().size <= max_fields and @has_exceptions(rule, []) and @spares_none(rule, 0)
+  }
+
+  claim every miss in result.near_misses {
+    miss.rule.fields().size <= max_fields
+      and 1 <= miss.exceptions.size <= max_exceptions
+      and @has_exceptions(miss.rule, miss.exceptions)
+      and @spares_none(miss.rule, max_exceptions)
+  }
+
+  var found = search.run(@columns, max_fields, max_exceptions)
+  found.sort_by(finding => (finding.fields.size, finding.fields.sorted(), finding.target))
 
   var exact = List<Rule>(), near_misses = List<NearMiss>()
   for finding in found {
-    rule = @rule(finding.fields, finding.target)
+    rule = @rule(finding.fields.sorted(), finding.target)
+    proof same_finding(self, rule, finding, max_fields, max_exceptions)
     if finding.exceptions.is_empty() {
+      prove finding.exceptions == []
       exact.push(rule)
     } else {
       near_misses.push(NearMiss { rule, exceptions: finding.exceptions })
@@ -157,6 +169,9 @@ pub fn Table.discover(self, max_fields: Size, max_exceptions: Size = 0) -> Findi
 }
 
 fn Table.rule(self, fields: [Size], target: Size) -> Rule {
+  claim result.fields().size == fields.size
+  claim @are_at(result.fields(), fields) and @is_target(result.dependent(), target)
+
   names = fields.map(field => @fields[field])
   if target == @fields.size { :key(names) } else { :dependency(names, @fields[target]) }
 }
@@ -255,4 +270,12 @@ pub spec fn Table.has_exceptions(self, rule: Rule, found: [Exception]) -> Bool {
   })
     and @holds_without(rule.fields(), rule.dependent(), gone)
     and @needs(rule.fields(), rule.dependent(), found.size)
+}
+
+// Without any one of a rule's determining fields, more than `limit` rows would have to go.
+pub spec fn Table.spares_none(self, rule: Rule, limit: Int) -> Bool {
+  opaque
+  every spared in rule.fields() {
+    @needs(rule.fields().filter(name => name != spared), rule.dependent(), limit + 1)
+  }
 }

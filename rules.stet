@@ -140,3 +140,26 @@ pub proof fn grouping_answers(
 
   sample_needs(lists, columns, fields, target, found.size)
 }
+
+// Taking fields away can't lower the number of rows that have to go.
+pub proof fn fewer_fields(
+  columns: [Column],
+  fewer: [Size],
+  fields: [Size],
+  target: Int,
+  count: Int,
+) {
+  require every field in fewer { fields.has(field) }
+  require needs(columns, fields, target, count)
+  claim needs(columns, fewer, target, count)
+
+  prove every a: Int {
+    every b: Int {
+      if breaks(columns, fields, target, a, b) { breaks(columns, fewer, target, a, b) }
+    }
+  }
+
+  prove every gone: List<Int> {
+    if holds_without(columns, fewer, target, gone) { holds_without(columns, fields, target, gone) }
+  }
+}

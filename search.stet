@@ -6,8 +6,11 @@
 
 import ./column { Column }
 import ./exceptions { Exception }
-import ./groups { Groups }
+import ./rules
 import ./tally { Tally }
+import ./trail { Trail }
+
+part proofs/search
 
 // The fields determine the target once the exceptions are gone.
 pub data Finding { fields: List<Size>, target: Size, exceptions: List<Exception> }
@@ -41,24 +44,25 @@ const sample_growth = 4
 
 type Search {
   columns: [Column],
+  max_fields: Size,
   max_exceptions: Size,
   trail: Trail,
   tally: Tally,
   found: List<Finding> = [],
 }
+  claim @trail.is_of(@columns)
+  claim every finding in @found { finding.is_right(@columns, @max_fields, @max_exceptions) }
 
-pub fn run(
-  columns: [Column],
-  row_count: Size,
-  max_fields: Size,
-  max_exceptions: Size,
-) -> List<Finding> {
+pub fn run(columns: [Column], max_fields: Size, max_exceptions: Size) -> List<Finding> {
+  claim every finding in result { finding.is_right(columns, max_fields, max_exceptions) }
+
   key = columns.size - 1
   var search = Search {
     columns,
+    max_fields,
     max_exceptions,
-    trail: Trail.new(row_count),
-    tally: Tally.new(row_count),
+    trail: Trail.new(columns),
+    tally: Tally.new(columns[key].codes.size),
   }
 
   // A set lists its fields in this order. The most varied come first, since they leave the fewest
@@ -70,13 +74,21 @@ pub fn run(
   search.examine([], edit at_start)
   if at_start[key] is not :nothing { level[[]] = at_start }
 
+  prove every field in order { field < key }
   for size in 1..=min(max_fields, key) {
+    invariant is_level(level, size - 1, columns, max_exceptions)
+
     var next = Level()
     for parent, _ in level {
+      invariant is_level(next, size, columns, max_exceptions)
+
       for field in reverse order {
+        invariant is_level(next, size, columns, max_exceptions)
+
         if parent.last() == field { break }
         fields = copy parent + [field]
         var wanted = inherited(level, fields, columns.size) else continue
+        proof inherits_open(level, size - 1, columns, fields, wanted, max_exceptions)
         search.examine(fields, edit wanted)
 
         // A key determines everything, so it leaves nothing for a larger set to find.
@@ -93,8 +105,14 @@ pub fn run(
 // Works out what's wanted of a set from the sets that have one field fewer. Returns none if it has
 // a field that the others determine, since then it and every larger set could spare that field.
 fn inherited(level: Level, fields: [Size], target_count: Size) -> List<Wanted>? {
+  claim if result is some(list) {
+    list.size == target_count and inherits(level, fields, fields.size, list)
+  }
+
   var wanted = List.filled(target_count, Wanted.near_or_exact)
   for at, field in fields {
+    invariant wanted.size == target_count and inherits(level, fields, at, wanted)
+
     before = try level.get(fields[..at] + fields[at + 1..])
     if before[field] is :nothing { return none }
     for target in 0..target_count { wanted[target] = narrower(wanted[target], before[target]) }
@@ -106,14 +124,31 @@ fn inherited(level: Level, fields: [Size], target_count: Size) -> List<Wanted>? 
 
 // Tries a set of fields on each target that's still wanted.
 fn Search.examine(edit self, fields: [Size], edit wanted: [Wanted]) {
+  proved require fields.size <= @max_fields and every field in fields { field < @columns.size - 1 }
+  proved require is_open(@columns, fields, wanted, @max_exceptions)
+  claim is_spent(@columns, fields, wanted, @max_exceptions)
+  claim @has_settings_of(old self)
+
   open = @unrefuted(fields, wanted)
   if open.is_empty() { return }
 
   @trail.move_to(fields, @columns, edit @tally)
-  for target in open {
+  for at, target in open {
+    invariant every finding in @found { finding.is_right(@columns, @max_fields, @max_exceptions) }
+    invariant every later in open[at..] { wanted[later] == (old wanted)[later] }
+    invariant is_spent_but(@columns, fields, wanted, @max_exceptions, open[at..])
+
     limit = wanted[target].limit(@max_exceptions)
-    in_the_way =
-      exceptions.find(@trail.groups(), @columns[target].codes, limit, edit @tally) else continue
+    spec lists = @trail.groups().lists
+    in_the_way = exceptions.find(@trail.groups(), @columns[target].codes, limit, edit @tally) else {
+      proof rules.sample_needs(lists, @columns, fields, target, limit + 1)
+      continue
+    }
+
+    proof rules.grouping_answers(lists, @columns, fields, target, in_the_way)
+    prove rules.needs(@columns, fields, target, in_the_way.size)
+    prove spares_none(@columns, fields, target, limit)
+    prove spares_none(@columns, fields, target, 0)
     wanted[target] = if in_the_way.is_empty() { :nothing } else { :exact }
     @found.push(Finding { fields, target, exceptions: in_the_way })
   }
@@ -122,8 +157,16 @@ fn Search.examine(edit self, fields: [Size], edit wanted: [Wanted]) {
 // Returns the wanted targets, less some that have too many exceptions in just a sample of the rows.
 // Most sets determine nothing, and this shows it without grouping all the rows by their last field.
 fn Search.unrefuted(edit self, fields: [Size], wanted: [Wanted]) -> List<Size> {
+  proved require wanted.size == @columns.size
+  claim is_open_list(result, wanted)
+  claim is_spent_but(@columns, fields, wanted, @max_exceptions, result)
+  claim @has_settings_of(old self)
+
   var open = List<Size>()
   for target in 0..wanted.size {
+    invariant is_open_list(open, wanted) and every it in open { it < target }
+    invariant every it in 0..target { wanted[it] is :nothing or open.has(it) }
+
     if wanted[target] is not :nothing { open.push(target) }
   }
 
@@ -131,12 +174,29 @@ fn Search.unrefuted(edit self, fields: [Size], wanted: [Wanted]) -> List<Size> {
   @trail.move_to(fields[..fields.size - 1], @columns, edit @tally)
   var size = first_sample
   while not open.is_empty() and size * sample_growth <= @trail.groups().size() {
-    sample = @trail.groups().sample(size).refined(@columns[last].codes, edit @tally)
+    invariant is_open_list(open, wanted)
+      and is_spent_but(@columns, fields, wanted, @max_exceptions, open)
+
+    first_rows = @trail.groups().sample(size)
+    sample = first_rows.refined(@columns[last].codes, edit @tally)
+    prove fields[..fields.size - 1] + [last] == fields
+    proof rules.one_more_field(
+      sample.lists,
+      first_rows.lists,
+      @columns,
+      fields[..fields.size - 1],
+      last,
+    )
+    prove rules.is_sample(sample.lists, @columns, fields)
 
     // One target that survives is enough to call for a larger sample.
     while open.last() is some(target) {
+      invariant is_open_list(open, wanted)
+        and is_spent_but(@columns, fields, wanted, @max_exceptions, open)
+
       limit = wanted[target].limit(@max_exceptions)
       if exceptions.find(sample, @columns[target].codes, limit, edit @tally) is not none { break }
+      proof rules.sample_needs(sample.lists, @columns, fields, target, limit + 1)
       _ = open.pop()
     }
 
@@ -146,27 +206,30 @@ fn Search.unrefuted(edit self, fields: [Size], wanted: [Wanted]) -> List<Size> {
   open
 }
 
-// The groups for a list of fields, and for each list that it starts with.
-//
-// Keeping a whole level's groups would take memory for every set in it. Neighbors in a level mostly
-// start with the same fields, so this gets by with one grouping for each field.
-type Trail { fields: List<Size>, steps: List<Groups> }
+// The claims above are written in terms of these definitions.
 
-fn Trail.new(row_count: Size) -> Trail { Trail { fields: [], steps: [Groups.whole(row_count)] } }
-
-fn Trail.groups(self) -> read Groups { @steps[@fields.size] }
-
-fn Trail.move_to(edit self, fields: [Size], columns: [Column], edit tally: Tally) {
-  var shared = 0
-  while shared < min(fields.size, @fields.size) and fields[shared] == @fields[shared] {
-    shared += 1
+// Without any one of these fields, more than `limit` rows would have to go.
+pub spec fn spares_none(columns: [Column], fields: [Size], target: Int, limit: Int) -> Bool {
+  every at in 0..fields.size {
+    rules.needs(columns, fields[..at] + fields[at + 1..], target, limit + 1)
   }
+}
 
-  @fields.truncate(shared)
-  @steps.truncate(shared + 1)
-
-  for field in fields[shared..] {
-    @steps.push(@groups().refined(columns[field].codes, edit tally))
-    @fields.push(field)
-  }
+pub spec fn Finding.is_right(
+  self,
+  columns: [Column],
+  max_fields: Int,
+  max_exceptions: Int,
+) -> Bool {
+  @fields.size <= max_fields
+    and (every field in @fields { field < columns.size - 1 })
+    and @target < columns.size
+    and @exceptions.size <= max_exceptions
+    and rules.is_answer(columns, @fields, @target, @exceptions)
+    and spares_none(
+      columns,
+      @fields,
+      @target,
+      if @exceptions.size == 0 { 0 } else { max_exceptions },
+    )
 }

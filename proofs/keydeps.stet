@@ -76,3 +76,46 @@ proof fn same_answer(records: Table, rule: Rule, fields: [Size], target: Int, fo
   same_breaks(records, rule.fields(), rule.dependent(), fields, target)
   same_needs(records, rule.fields(), rule.dependent(), fields, target, found.size)
 }
+
+proof fn same_finding(
+  records: Table,
+  rule: Rule,
+  finding: search.Finding,
+  max_fields: Int,
+  max_exceptions: Int,
+) {
+  spec limit = if finding.exceptions.size == 0 { 0 } else { max_exceptions }
+
+  require records.are_at(rule.fields(), finding.fields),
+    records.is_target(rule.dependent(), finding.target)
+  require finding.is_right(records.columns, max_fields, max_exceptions)
+
+  claim records.has_exceptions(rule, finding.exceptions) and records.spares_none(rule, limit)
+
+  same_answer(records, rule, finding.fields, finding.target, finding.exceptions)
+  fields = finding.fields
+  prove every at, field in fields {
+    records.needs(
+      rule.fields().filter(name => name != records.fields[field]),
+      rule.dependent(),
+      limit + 1,
+    )
+  } by {
+    rest = fields.filter(it => it != field)
+    rules.fewer_fields(
+      records.columns,
+      rest,
+      fields[..at] + fields[at + 1..],
+      finding.target,
+      limit + 1,
+    )
+    same_needs(
+      records,
+      rule.fields().filter(name => name != records.fields[field]),
+      rule.dependent(),
+      rest,
+      finding.target,
+      limit + 1,
+    )
+  }
+}
