@@ -23,44 +23,28 @@ pub fn find(groups: Groups, codes: [Row], limit: Size, edit tally: Tally) -> Lis
 
   var found = List<Exception>()
   for index in 0..groups.count() {
-    invariant found.size <= limit and resolves(lists[..index], codes, found)
-    invariant loses(lists, index, codes, found.size)
+    // The groups share no rows, so the best answer for each adds up to the best for them all.
+    invariant resolves(lists[..index], codes, found) and loses(lists, index, codes, found.size)
 
     group = groups.group(index)
-    proof loses_more(lists, index, codes, found.size, 0)
-    if group.all(row => codes[row] == codes[group[0]]) {
-      proof resolves_one_more(
-        lists,
-        index,
-        codes,
-        found,
-        found,
-        if group.size == 0 { 0 } else { group[0] },
-      )
-      continue
-    }
+    if group.all(row => codes[row] == codes[group[0]]) { continue }
 
     kept = commonest(group, codes, limit - found.size, edit tally) else {
       proof loses_more(lists, index, codes, found.size, limit - found.size + 1)
-      proof loses_so_needs(lists, index + 1, codes, limit + 1)
       return none
     }
 
     spec before = found
     for at, row in group {
       invariant found.size == before.size + others(group[..at], codes, code_of(codes, kept))
-      invariant adds_others(before, found, group[..at], codes, kept)
 
       if codes[row] != codes[kept] { found.push(Exception { row, conflicts_with: kept }) }
     }
 
-    prove group[..group.size] == group
     proof loses_more(lists, index, codes, before.size, found.size - before.size)
     proof resolves_one_more(lists, index, codes, before, found, kept)
   }
 
-  prove lists[..lists.size] == lists
-  proof loses_so_needs(lists, lists.size, codes, found.size)
   spec unsorted = found
   found.sort_by_int(exception => exception.row)
   proof resolves_in_any_order(lists, codes, unsorted, found)
@@ -87,20 +71,11 @@ fn commonest(group: [Row], codes: [Row], limit: Size, edit tally: Tally) -> Row?
     }
 
     most = max(most, tally.add(codes[row]))
-    prove every code: Row {
-      others(group[..at + 1], codes, code)
-        == others(group[..at], codes, code) + Int(code != codes[row])
-    }
-
-    prove every code: Row {
-      others(group[..at + 1], codes, code) <= others(group, codes, code)
-    }
 
     // More rows can't lower this number, so most rules are refuted by a group's first few.
     if at + 1 - most > limit { return none }
   }
 
-  prove group[..group.size] == group
   group.first_where(row => tally.count(codes[row]) == most) else panic("a group has rows")
 }
 

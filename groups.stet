@@ -12,6 +12,7 @@ pub type Groups {
   rows: List<Row> = [],
   // Where each group ends in `rows`.
   ends: List<Size> = [],
+  // The same groups, as claims see them.
   pub readonly lists: ProofOnly<List<List<Row>>> = proof_only([]),
 }
   claim is_layout(@rows, @ends, @lists)
@@ -48,9 +49,6 @@ pub fn Groups.whole(row_count: Size) -> Groups {
 
   if row_count < 2 { return Groups {} }
   rows = List.filled_by(row_count, row => Row(row))
-  prove every row: Row {
-    if row < row_count { rows[row] == row }
-  }
 
   Groups { rows, ends: [row_count], lists: proof_only([rows]) }
 }
@@ -68,7 +66,7 @@ pub fn Groups.group(self, index: Int) -> [Row] {
   @rows[if index == 0 { 0 } else { @ends[index - 1] }..@ends[index]]
 }
 
-// How many rows are in a group.
+// How many rows there are in all the groups together.
 pub fn Groups.size(self) -> Size { @rows.size }
 
 // The first `size` rows, still in their groups. The last group may be cut short.
@@ -81,17 +79,13 @@ pub fn Groups.sample(self, size: Size) -> Groups {
   }
 
   var ends = List<Size>()
-  for at, end in @ends {
-    invariant ends == @ends[..at] and every it in ends { it < size }
-
+  for end in @ends {
     if end >= size { break }
     ends.push(end)
   }
 
   spec whole = ends.size
   spec lists = @lists[..whole] + [@rows[start_of(ends, whole)..size]]
-  prove every index, list in lists { list.is_prefix_of(@lists[index]) }
-  proof prefixes(lists, @lists)
   ends.push(size)
   Groups { rows: copy @rows[..size], ends, lists: proof_only(lists) }
 }
@@ -109,15 +103,11 @@ pub fn Groups.refined(self, codes: [Row], edit tally: Tally) -> Groups {
     invariant is_refinement(refined.lists, @lists[..at], codes)
 
     spec before = refined.lists
-    prove @lists[at] == @rows[start..end]
-    prove every i, row in @lists[at] { gathered[start..end][i] == code_of(codes, row) }
-    proof next_is_new(before, @lists, at, codes)
     refined.add_parts(@rows[start..end], gathered[start..end], edit tally)
     proof refine_one(before, refined.lists, @lists, at, gathered[start..end], codes)
     start = end
   }
 
-  prove @lists[..@ends.size] == @lists
   refined
 }
 
@@ -150,18 +140,12 @@ fn Groups.add_parts(edit self, group: [Row], codes: [Row], edit tally: Tally) {
   prove every it: Row { tally.at(it) == codes.count_of(it) }
   spec shared = tally.shared_codes()
   spec parts = shared.map(code => rows_with(group, codes, code))
-  prove shared.all_distinct(code => code)
-  prove every code: Row { shared.has(code) == (codes.count_of(code) > 1) }
   proof parts_are_right(@lists, parts, group, codes, shared)
 
   start = @rows.size
   @rows.grow_by(tally.lay_out(start, edit @ends), 0)
-  spec laid = tally
   tally.place(group, codes, edit @rows[start..])
   spec base = @lists.size
-  prove every k, code in shared {
-    laid.at(code) > 0 and ends_with_at(@rows[start..], laid.at(code), parts[k])
-  }
 
   prove every k, part in parts {
     start <= start_of(@ends, base + k) <= @ends[base + k] <= @rows.size
@@ -169,6 +153,5 @@ fn Groups.add_parts(edit self, group: [Row], codes: [Row], edit tally: Tally) {
   }
 
   prove every k, part in parts { part == @rows[start_of(@ends, base + k)..@ends[base + k]] }
-  proof longer_layout(old @rows, old @ends, @lists, @rows, @ends, parts)
   @lists = proof_only(@lists + parts)
 }

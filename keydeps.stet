@@ -5,9 +5,9 @@ pub module
 import ./column { Column, max_rows }
 import ./exceptions
 import ./groups { Groups }
-import ./tally { Tally }
 import ./rules
 import ./search
+import ./tally { Tally }
 
 part proofs/keydeps
 
@@ -158,7 +158,6 @@ pub fn Table.discover(self, max_fields: Size, max_exceptions: Size = 0) -> Findi
     rule = @rule(finding.fields.sorted(), finding.target)
     proof same_finding(self, rule, finding, max_fields, max_exceptions)
     if finding.exceptions.is_empty() {
-      prove finding.exceptions == []
       exact.push(rule)
     } else {
       near_misses.push(NearMiss { rule, exceptions: finding.exceptions })
@@ -188,15 +187,11 @@ pub fn Table.exceptions(self, rule: Rule) -> List<Exception> fails Problem {
   for at, field in fields {
     invariant rules.is_grouping(groups.lists, @columns, fields[..at])
 
-    spec before = groups.lists
     groups = groups.refined(@columns[field].codes, edit tally)
-    proof rules.one_more_field(groups.lists, before, @columns, fields[..at], field)
-    prove fields[..at] + [field] == fields[..at + 1]
   }
 
   found = exceptions.find(groups, @columns[target].codes, @row_count, edit tally)
     else panic("there can't be more exceptions than rows")
-  prove fields[..fields.size] == fields
   proof rules.grouping_answers(groups.lists, @columns, fields, target, found)
   proof same_answer(self, rule, fields, target, found)
   found

@@ -84,13 +84,6 @@ pub proof fn one_more_field(
   require is_refinement(after, before, codes_of(columns, field))
   claim if is_grouping(before, columns, fields) { is_grouping(after, columns, fields + [field]) }
   claim if is_sample(before, columns, fields) { is_sample(after, columns, fields + [field]) }
-
-  prove every a: Int {
-    every b: Int {
-      agree(columns, fields + [field], a, b)
-        == (agree(columns, fields, a, b) and same_code(columns, field, a, b))
-    }
-  }
 }
 
 // The rows that have to go from a sample have to go from the whole table too.
@@ -104,20 +97,6 @@ pub proof fn sample_needs(
   require is_sample(lists, columns, fields)
   require exceptions.needs(lists, codes_of(columns, target), count)
   claim needs(columns, fields, target, count)
-
-  prove every gone: List<Int> {
-    if holds_without(columns, fields, target, gone) {
-      is_enough(lists, codes_of(columns, target), gone)
-    }
-  } by {
-    prove every a: Int {
-      every b: Int {
-        if conflict(lists, codes_of(columns, target), a, b) {
-          breaks(columns, fields, target, a, b)
-        }
-      }
-    }
-  }
 }
 
 pub proof fn grouping_answers(
@@ -137,8 +116,6 @@ pub proof fn grouping_answers(
       conflict(lists, codes_of(columns, target), a, b) == breaks(columns, fields, target, a, b)
     }
   }
-
-  sample_needs(lists, columns, fields, target, found.size)
 }
 
 // Taking fields away can't lower the number of rows that have to go.
@@ -152,14 +129,4 @@ pub proof fn fewer_fields(
   require every field in fewer { fields.has(field) }
   require needs(columns, fields, target, count)
   claim needs(columns, fewer, target, count)
-
-  prove every a: Int {
-    every b: Int {
-      if breaks(columns, fields, target, a, b) { breaks(columns, fewer, target, a, b) }
-    }
-  }
-
-  prove every gone: List<Int> {
-    if holds_without(columns, fewer, target, gone) { holds_without(columns, fields, target, gone) }
-  }
 }

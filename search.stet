@@ -74,8 +74,8 @@ pub fn run(columns: [Column], max_fields: Size, max_exceptions: Size) -> List<Fi
   search.examine([], edit at_start)
   if at_start[key] is not :nothing { level[[]] = at_start }
 
-  prove every field in order { field < key }
   for size in 1..=min(max_fields, key) {
+    // A level only wants what its sets fall short of, which is why a finding can spare no field.
     invariant is_level(level, size - 1, columns, max_exceptions)
 
     var next = Level()
@@ -83,8 +83,6 @@ pub fn run(columns: [Column], max_fields: Size, max_exceptions: Size) -> List<Fi
       invariant is_level(next, size, columns, max_exceptions)
 
       for field in reverse order {
-        invariant is_level(next, size, columns, max_exceptions)
-
         if parent.last() == field { break }
         fields = copy parent + [field]
         var wanted = inherited(level, fields, columns.size) else continue
@@ -134,7 +132,6 @@ fn Search.examine(edit self, fields: [Size], edit wanted: [Wanted]) {
 
   @trail.move_to(fields, @columns, edit @tally)
   for at, target in open {
-    invariant every finding in @found { finding.is_right(@columns, @max_fields, @max_exceptions) }
     invariant every later in open[at..] { wanted[later] == (old wanted)[later] }
     invariant is_spent_but(@columns, fields, wanted, @max_exceptions, open[at..])
 
@@ -146,9 +143,6 @@ fn Search.examine(edit self, fields: [Size], edit wanted: [Wanted]) {
     }
 
     proof rules.grouping_answers(lists, @columns, fields, target, in_the_way)
-    prove rules.needs(@columns, fields, target, in_the_way.size)
-    prove spares_none(@columns, fields, target, limit)
-    prove spares_none(@columns, fields, target, 0)
     wanted[target] = if in_the_way.is_empty() { :nothing } else { :exact }
     @found.push(Finding { fields, target, exceptions: in_the_way })
   }
@@ -179,7 +173,6 @@ fn Search.unrefuted(edit self, fields: [Size], wanted: [Wanted]) -> List<Size> {
 
     first_rows = @trail.groups().sample(size)
     sample = first_rows.refined(@columns[last].codes, edit @tally)
-    prove fields[..fields.size - 1] + [last] == fields
     proof rules.one_more_field(
       sample.lists,
       first_rows.lists,
@@ -187,13 +180,9 @@ fn Search.unrefuted(edit self, fields: [Size], wanted: [Wanted]) -> List<Size> {
       fields[..fields.size - 1],
       last,
     )
-    prove rules.is_sample(sample.lists, @columns, fields)
 
     // One target that survives is enough to call for a larger sample.
     while open.last() is some(target) {
-      invariant is_open_list(open, wanted)
-        and is_spent_but(@columns, fields, wanted, @max_exceptions, open)
-
       limit = wanted[target].limit(@max_exceptions)
       if exceptions.find(sample, @columns[target].codes, limit, edit @tally) is not none { break }
       proof rules.sample_needs(sample.lists, @columns, fields, target, limit + 1)

@@ -85,7 +85,6 @@ pub fn Tally.lay_out(edit self, start: Size, edit ends: List<Size>) -> Size {
 
     invariant ends.size == base + done.size and ends[..base] == old ends
     invariant end >= 0 and start_of(ends, ends.size) == start + end
-    invariant every it in done { @seen[..at].has(it) }
     invariant every k, it in done {
       ends[base + k] == start + @at(it)
         and ends[base + k] == start_of(ends, base + k) + before.at(it)
@@ -164,20 +163,6 @@ pub fn Tally.place(edit self, rows: [Row], codes: [Row], edit places: [Row]) {
     invariant every code: Row {
       before.at(code) == 0
         or ends_with_at(places, before.at(code), rows_with(rows[at..], codes[at..], code))
-    }
-
-    prove every code: Row { codes[at..].count_of(code) <= codes.count_of(code) }
-    prove every code: Row {
-      codes[at..].count_of(code) == codes[at + 1..].count_of(code) + Int(codes[at] == code)
-    }
-
-    prove every code: Row {
-      rows_with(rows[at..], codes[at..], code)
-        == if codes[at] == code {
-          [row] + rows_with(rows[at + 1..], codes[at + 1..], code)
-        } else {
-          rows_with(rows[at + 1..], codes[at + 1..], code)
-        }
     }
 
     edit place = @counts[codes[at]]

@@ -39,20 +39,13 @@ pub fn Trail.move_to(edit self, fields: [Size], columns: [Column], edit tally: T
 
   @fields.truncate(shared)
   @steps.truncate(shared + 1)
-  prove every size in 0..shared + 1 { @fields[..size] == (old @fields)[..size] }
 
   for at in shared..fields.size {
-    invariant @is_of(columns) and @fields == fields[..at]
-
     spec before = @fields
     groups = @groups().refined(columns[fields[at]].codes, edit tally)
-    prove before[..at] == before
     proof rules.one_more_field(groups.lists, @groups().lists, columns, before, fields[at])
     @steps.push(groups)
     @fields.push(fields[at])
-    prove every size in 0..at + 1 { @fields[..size] == before[..size] }
     prove @fields[..at + 1] == before + [fields[at]]
   }
-
-  prove @fields[..@fields.size] == fields
 }

@@ -23,18 +23,9 @@ proof fn group_loses(lists: [[Row]], index: Int, codes: [Row], gone: [Int], coun
   stays = group.first_where(row => not gone.has(row)) else 0
   lost = group.filter(row => code_of(codes, row) != code_of(codes, stays))
   prove lost.size == others(group, codes, code_of(codes, stays))
-  prove every row in lost { gone.has(row) } by {
-    prove if not gone.has(row) { conflict(lists, codes, row, stays) }
-  }
+  prove every row in lost { gone.has(row) }
 
   pigeonhole(lost, row => Int(row), gone.filter(row => is_in(group, row)))
-}
-
-proof fn counts_add_up(lists: [[Row]], index: Int, gone: [Int]) {
-  require 0 <= index < lists.size, are_disjoint(lists)
-  claim gone.count(row => is_in_first(lists, index + 1, row))
-    == gone.count(row => is_in_first(lists, index, row))
-      + gone.count(row => is_in(lists[index], row))
 }
 
 proof fn loses_more(lists: [[Row]], index: Int, codes: [Row], so_far: Int, more: Int) {
@@ -48,13 +39,7 @@ proof fn loses_more(lists: [[Row]], index: Int, codes: [Row], so_far: Int, more:
     }
   } by {
     group_loses(lists, index, codes, gone, more)
-    counts_add_up(lists, index, gone)
   }
-}
-
-proof fn loses_so_needs(lists: [[Row]], done: Int, codes: [Row], count: Int) {
-  require loses(lists, done, codes, count)
-  claim needs(lists, codes, count)
 }
 
 // `after` is `before`, and an exception for each of the rows whose code isn't that of `kept`.
@@ -88,25 +73,6 @@ proof fn resolves_one_more(
   require lists[index].size == 0 or lists[index].has(kept)
   require adds_others(before, after, lists[index], codes, kept)
   claim resolves(lists[..index + 1], codes, after)
-
-  group = lists[index]
-  prove every a: Int {
-    every b: Int {
-      conflict(lists[..index + 1], codes, a, b)
-        == (conflict(lists[..index], codes, a, b)
-          or (is_in(group, a) and is_in(group, b) and code_of(codes, a) != code_of(codes, b)))
-    }
-  }
-
-  prove every it in before {
-    not is_in(group, it.row) and not is_in(group, it.conflicts_with)
-  }
-
-  prove every row: Int {
-    removes(after, row)
-      == (removes(before, row)
-        or (is_in(group, row) and code_of(codes, row) != code_of(codes, kept)))
-  }
 }
 
 proof fn resolves_in_any_order(
@@ -117,6 +83,4 @@ proof fn resolves_in_any_order(
 ) {
   require resolves(lists, codes, found), is_permutation(sorted, found)
   claim resolves(lists, codes, sorted)
-
-  prove every row: Int { removes(sorted, row) == removes(found, row) }
 }

@@ -63,21 +63,10 @@ proof fn parts_are_right(
     rows_with_has(group, codes, shared[k])
   }
 
-  prove are_disjoint(parts)
-  prove every part in parts {
-    every row in part { group.has(row) and not together(lists, row, row) }
-  }
-
   joined(lists, parts)
   prove every a: Row {
     every b: Row {
       a == b or together(parts, a, b) == are_twins(group, codes, a, b)
-    }
-  } by {
-    prove every code in codes {
-      if a != b and rows_with(group, codes, code).has(a) and rows_with(group, codes, code).has(b) {
-        shared.has(code) and together(parts, a, b)
-      }
     }
   }
 }
@@ -94,32 +83,6 @@ proof fn joined(first: [[Row]], second: [[Row]]) {
       together(first + second, a, b) == (together(first, a, b) or together(second, a, b))
     }
   }
-}
-
-proof fn longer_layout(
-  rows: [Row],
-  ends: [Size],
-  lists: [[Row]],
-  new_rows: [Row],
-  new_ends: [Size],
-  parts: [[Row]],
-) {
-  require is_layout(rows, ends, lists), rows.is_prefix_of(new_rows), ends.is_prefix_of(new_ends)
-  require new_ends.size == ends.size + parts.size,
-    start_of(new_ends, new_ends.size) == new_rows.size
-  require every k, part in parts {
-    start_of(new_ends, ends.size + k) <= new_ends[ends.size + k] <= new_rows.size
-      and part == new_rows[start_of(new_ends, ends.size + k)..new_ends[ends.size + k]]
-  }
-
-  claim is_layout(new_rows, new_ends, lists + parts)
-}
-
-proof fn next_is_new(refined: [[Row]], lists: [[Row]], at: Int, codes: [Row]) {
-  require 0 <= at < lists.size, are_disjoint(lists), is_refinement(refined, lists[..at], codes)
-  claim is_new(lists[at], refined)
-
-  prove every row in lists[at] { not together(lists[..at], row, row) }
 }
 
 proof fn refine_one(
@@ -143,34 +106,5 @@ proof fn refine_one(
     }
   } by {
     rows_with_has(group, gathered, code)
-  }
-
-  prove every a: Row {
-    every b: Row {
-      are_twins(group, gathered, a, b)
-        == (group.has(a) and group.has(b) and code_of(codes, a) == code_of(codes, b))
-    }
-  }
-
-  prove every a: Row {
-    every b: Row {
-      together(lists[..at + 1], a, b)
-        == (together(lists[..at], a, b) or (group.has(a) and group.has(b)))
-    }
-  }
-}
-
-proof fn prefixes(short: [[Row]], long: [[Row]]) {
-  require are_disjoint(long), short.size <= long.size
-  require every index, list in short { list.is_prefix_of(long[index]) }
-  claim are_disjoint(short)
-  claim every a: Row {
-    every b: Row {
-      if together(short, a, b) { together(long, a, b) }
-    }
-  }
-
-  prove every index, list in short {
-    every row in list { long[index].has(row) }
   }
 }

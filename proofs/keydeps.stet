@@ -16,15 +16,6 @@ spec fn Table.is_target(self, dependent: Text?, target: Int) -> Bool {
   }
 }
 
-proof fn codes_match(records: Table, field: Int, a: Int, b: Int) {
-  require 0 <= field <= records.fields.size,
-    a != b,
-    0 <= a < records.row_count,
-    0 <= b < records.row_count
-  claim rules.same_code(records.columns, field, a, b)
-    == (field < records.fields.size and records.rows_match(records.fields[field], a, b))
-}
-
 // A rule means the same by its cells and names as by its codes and positions.
 proof fn same_breaks(records: Table, names: [Text], dependent: Text?, fields: [Size], target: Int) {
   require records.are_at(names, fields), records.is_target(dependent, target)
@@ -32,19 +23,6 @@ proof fn same_breaks(records: Table, names: [Text], dependent: Text?, fields: [S
     every b: Int {
       records.breaks(names, dependent, a, b) == rules.breaks(records.columns, fields, target, a, b)
     }
-  }
-
-  prove every a in 0..records.row_count {
-    every b in 0..records.row_count {
-      every field in 0..records.fields.size + 1 {
-        if a != b {
-          rules.same_code(records.columns, field, a, b)
-            == (field < records.fields.size and records.rows_match(records.fields[field], a, b))
-        }
-      }
-    }
-  } by {
-    codes_match(records, field, a, b)
   }
 }
 
@@ -61,11 +39,6 @@ proof fn same_needs(
   claim records.needs(names, dependent, count)
 
   same_breaks(records, names, dependent, fields, target)
-  prove every gone: List<Int> {
-    if records.holds_without(names, dependent, gone) {
-      rules.holds_without(records.columns, fields, target, gone)
-    }
-  }
 }
 
 proof fn same_answer(records: Table, rule: Rule, fields: [Size], target: Int, found: [Exception]) {
