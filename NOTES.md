@@ -17,3 +17,16 @@
 4. If I remove the rows that I'm told stand in the way, the rule holds, and no fewer rows would do.
 5. Each counterexample is a real pair of rows that breaks the rule.
 6. My choice about whether nulls match is applied everywhere, on both sides of a rule.
+
+## Other rules
+- Rules are listed by their number of fields, and then by the order of the table's fields. A key
+  comes after the dependencies that have the same fields. Exceptions are in order of their rows.
+- If several values are equally common in a group, the rows with the earliest one stay. An
+  exception's counterexample is the first row that stays in its group.
+- A key determines every other field, and those dependencies are reported too, unless fewer fields
+  would do. A field is never reported as determining itself.
+- A near miss doesn't hide an exact rule that has more fields. Both are reported.
+- Rows that are the same in every field count separately, so such a table has no exact key, unless
+  a distinct null tells them apart.
+- An empty text is a value and not a null. Only the demo reads an empty CSV cell as a null.
+- A table holds at most 4,294,967,295 rows, and refuses more.

@@ -52,6 +52,26 @@ It examines any CSV file that has a header.
     tmp/demo demo/orders.csv --fields 2 --exceptions 1 --nulls distinct
 
 ## Speed
-bench/main.stet searches a million rows of 20 fields in about 4 s for up to three fields, and 12 s
-for up to four, on one core and in about 300 MB. The work grows with the number of sets of fields,
-so on a wide table, start with a small `max_fields`.
+bench/main.stet searches a million rows of 20 fields in 4 to 6 s for up to three fields, and 12 to
+17 s for up to four, on one core and in under 300 MB. The work grows with the number of sets of
+fields, so on a wide table, start with a small `max_fields`.
+
+## What's proved
+These hold for every table, whenever a call returns. They're stated in keydeps.stet, in terms of the
+cells that were added.
+- Every exact key and dependency holds in all the rows, and wouldn't without any one of its
+  determining fields.
+- A rule holds once its exceptions are removed, and removing fewer rows can't make it hold. That
+  covers both the near misses and `exceptions`.
+- Each exception breaks the rule together with the row that it `conflicts_with`, and that row stays.
+- A near miss has from 1 to `max_exceptions` exceptions, and would have more than that without any
+  one of its determining fields. No rule that's found has more than `max_fields` of those.
+- In all of the above, nulls match or don't as the table was told, on both sides of a rule.
+- `add` stores just the cells that it's given, and a row that's refused changes nothing.
+
+## What's only tested
+- That `discover` misses nothing, and reports nothing twice or trivial, such as `(a) -> a`. It's
+  compared with a brute-force model on small generated tables, and with `exceptions` of every rule
+  on tables of 4,500 rows. A script also looks for the rules planted in a million rows.
+- The order of the results, which rows stay in a tie, `keys()`, the printed forms and the demo.
+- That calls end without a panic. Some indexes are checked at run time.

@@ -1,7 +1,7 @@
 // Groups of rows that match on some fields, and how to refine them by one more field.
 
 import ./column { Row }
-import ./tally { Tally, ends_with_at, rows_with, start_of }
+import ./tally { Tally, rows_with, start_of }
 
 part proofs/groups
 

@@ -2,7 +2,7 @@
 // module is only for proofs. A rule's fields and target are positions in the list of columns.
 
 import ./column { Column, Row, max_rows }
-import ./exceptions { Exception, conflict, is_enough, removes }
+import ./exceptions { Exception, conflict, removes }
 import ./groups { code_of, is_refinement, together }
 
 pub spec fn codes_of(columns: [Column], field: Int) -> [Row] {
