@@ -1,4 +1,4 @@
-import keydeps { Exception, Nulls, Rule, Table }
+import keydeps { Exception, NearMiss, Nulls, Rule, Table }
 import random
 import ./model { Model, Sample, fields_of, simplest }
 
@@ -106,17 +106,28 @@ test "if any number of rows may go, no near miss needs a field" {
   expect found.exact == addresses().discover(3).exact
 }
 
+test "rules follow the table's fields, and not their names or how varied they are" {
+  records = table_of(["z m a", "1 1 1", "1 2 2", "1 3 3", "2 1 4", "2 2 1", "2 3 2"])
+  expect texts(records.discover(2).exact)
+    == ["(z, m) -> a", "key (z, m)", "(z, a) -> m", "key (z, a)", "(m, a) -> z", "key (m, a)"]
+}
+
 type Small = Int where 0 <= it <= 5
 
-test "it finds just what the model does" (sample: Sample, max_fields: Small, limit: Small) {
+test "it finds just what the model does, in order" (
+  sample: Sample,
+  max_fields: Small,
+  limit: Small,
+) {
   model = sample.model()
   records = model.table()
   found = records.discover(max_fields, limit)
-  expect texts(found.exact).sorted() == texts(model.minimal_rules(max_fields, 0)).sorted()
+  expect found.exact == model.minimal_rules(max_fields, 0)
   expect found.exact.map(rule => fields_of(rule).size).is_sorted()
 
   near = model.minimal_rules(max_fields, limit).filter(rule => model.fewest_to_remove(rule) > 0)
-  expect texts(found.near_misses.map(miss => miss.rule)).sorted() == texts(near).sorted()
+  expect found.near_misses
+    == near.map(rule => NearMiss { rule, exceptions: model.exceptions(rule) })
   expect found.near_misses.all(miss => miss.exceptions == records.exceptions(miss.rule))
 }
 
@@ -141,7 +152,7 @@ fn large_model(seed: Int, nulls: Nulls) -> Model {
     columns.map(column => if column[row] < 0 { none } else { some("{column[row]}") })
   })
 
-  Model { fields: ["a", "b", "c", "d", "e", "f"], rows, nulls }
+  Model { fields: ["c", "f", "a", "e", "b", "d"], rows, nulls }
 }
 
 test "on a large table, it finds what asking about every rule does" {
@@ -153,8 +164,8 @@ test "on a large table, it finds what asking about every rule does" {
   for limit in [0, 1, 3, 100] {
     found = records.discover(4, limit)
     near = simplest(rules.filter(rule => counts[rule] <= limit), 4).filter(it => counts[it] > 0)
-    expect texts(found.exact).sorted() == texts(exact).sorted()
-    expect texts(found.near_misses.map(miss => miss.rule)).sorted() == texts(near).sorted()
-    expect found.near_misses.all(miss => miss.exceptions.size == counts[miss.rule])
+    expect found.exact == exact
+    expect found.near_misses.map(miss => miss.rule) == near
+    expect found.near_misses.all(miss => miss.exceptions == records.exceptions(miss.rule))
   }
 }

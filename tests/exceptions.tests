@@ -56,6 +56,24 @@ test "exceptions are real, are enough, and are as few as the model's" (sample: S
   }
 }
 
+test "the rows that stay and the counterexamples are the model's" (sample: Sample) {
+  model = sample.model()
+  records = model.table()
+  for rule in model.rules() { expect records.exceptions(rule) == model.exceptions(rule) }
+}
+
+// This has every tie among up to three values, such as one that a later value reaches first.
+test "every group of six rows keeps the rows that the model does" {
+  nulls = each(Nulls.all)
+  cities: List<Text?> = ["Oslo", "Rome", none]
+  rule = Rule.dependency([], "city")
+  for n in 0..3.pow(6) {
+    rows: List<List<Text?>> = List.filled_by(6, row => [cities[n / 3.pow(row) % 3]])
+    model = Model { fields: ["city"], rows, nulls }
+    expect model.table().exceptions(rule) == model.exceptions(rule)
+  }
+}
+
 expect zip_gives_city.fields() == ["zip"] and zip_gives_city.dependent() == "city"
 expect Rule.key(["id"]).fields() == ["id"] and Rule.key(["id"]).dependent() is none
 expect "{zip_gives_city}" == "(zip) -> city"

@@ -1,7 +1,7 @@
 // A slow model, written from the spec's words. It compares cells pair by pair, tries every way of
 // removing rows, and calls none of the package's logic.
 
-import keydeps { Nulls, Rule, Table }
+import keydeps { Exception, Nulls, Rule, Table }
 
 pub data Model { fields: List<Text>, rows: List<List<Text?>>, nulls: Nulls }
 
@@ -11,8 +11,9 @@ pub type Cell = null | empty | x | y
 // A generated table. It's small because the model takes exponential time.
 pub data Sample { rows: List<[Cell; 4]>, nulls: Nulls } where rows.size <= 8
 
+// The names aren't in alphabetical order, so that it can't pass for the table's order.
 pub fn Sample.model(self) -> Model {
-  Model { fields: ["a", "b", "c", "d"], rows: @rows.map(row => row.map(text_of)), nulls: @nulls }
+  Model { fields: ["c", "a", "d", "b"], rows: @rows.map(row => row.map(text_of)), nulls: @nulls }
 }
 
 fn text_of(cell: Cell) -> Text? {
@@ -68,16 +69,45 @@ fn without_row(pairs: [(Int, Int)], row: Int) -> List<(Int, Int)> {
   pairs.filter(((a, b)) => a != row and b != row)
 }
 
-// Every key and dependency that could be stated, including those such as (a, b) -> a.
+// The rows that break a rule with the first row that stays in their group, in order.
+pub fn Model.exceptions(self, rule: Rule) -> List<Exception> {
+  var found = List<Exception>()
+  for row in 0..@rows.size {
+    kept = @first_to_stay(rule, row)
+    if @breaks(rule, row, kept) { found.push(Exception { row, conflicts_with: kept }) }
+  }
+
+  found
+}
+
+// Of the rows that match this one on a rule's fields, the first that has the fewest conflicts.
+fn Model.first_to_stay(self, rule: Rule, row: Int) -> Int {
+  group = List.filled_by(@rows.size, other => other).filter(other => {
+    other == row or fields_of(rule).all(name => @rows_match(row, other, name))
+  })
+
+  group.min_by(a => (group.count(b => @breaks(rule, a, b)), a)) else panic("a row is in its group")
+}
+
+// Every key and dependency that could be stated, including those such as (a, b) -> a. They're made
+// in the order that rules are listed in, and not sorted into it.
 pub fn Model.rules(self) -> List<Rule> {
-  var sets: List<List<Text>> = [[]], rules = List<Rule>()
-  for name in @fields { sets.append(sets.map(fields => fields + [name])) }
-  for fields in sets {
-    rules.push(:key(fields))
-    for dependent in @fields { rules.push(:dependency(fields, dependent)) }
+  var rules = List<Rule>()
+  for size in 0..=@fields.size {
+    for fields in choices(@fields, size) {
+      for dependent in @fields { rules.push(:dependency(fields, dependent)) }
+      rules.push(:key(fields))
+    }
   }
 
   rules
+}
+
+// Every way to choose `size` of the names. Those that have the first name come first.
+fn choices(names: [Text], size: Int) -> List<List<Text>> {
+  if size == 0 { return [[]] }
+  if names.is_empty() { return [] }
+  choices(names[1..], size - 1).map(rest => names[..1] + rest) + choices(names[1..], size)
 }
 
 // The rules that hold if `limit` rows may go, and wouldn't with any smaller set of their fields.
