@@ -1,7 +1,7 @@
 // Finds the fewest rows that would have to go for each group to agree on a field.
 
 import ./column { Row, max_rows }
-import ./groups { Groups, are_disjoint, code_of, together }
+import ./groups { Groups, are_disjoint, can_count, code_of, together }
 import ./tally { Tally }
 
 part proofs/exceptions
@@ -15,6 +15,7 @@ pub data Exception { row: Int, conflicts_with: Int }
 pub fn find(groups: Groups, codes: [Row], limit: Size, edit tally: Tally) -> List<Exception>? {
   spec lists = groups.lists
 
+  proved require can_count(lists, codes, tally)
   claim if result is some(list) {
     list.size <= limit and resolves(lists, codes, list) and needs(lists, codes, list.size)
   } else {
@@ -54,6 +55,8 @@ pub fn find(groups: Groups, codes: [Row], limit: Size, edit tally: Tally) -> Lis
 // Returns the first row whose code is as common as any, or none if more than `limit` rows have
 // other codes.
 fn commonest(group: [Row], codes: [Row], limit: Size, edit tally: Tally) -> Row? {
+  proved require group.size > 0
+  proved require every row in group { row < codes.size and codes[row] < tally.capacity() }
   claim if result is some(kept) {
     group.has(kept) and others(group, codes, code_of(codes, kept)) <= limit and every code: Row {
       others(group, codes, code) >= others(group, codes, code_of(codes, kept))
@@ -66,6 +69,12 @@ fn commonest(group: [Row], codes: [Row], limit: Size, edit tally: Tally) -> Row?
   var most = 0
   for at, row in group {
     invariant at - most <= limit
+    invariant if at == 0 {
+      most == 0
+    } else {
+      any it in group { tally.at(code_of(codes, it)) == most }
+    }
+
     invariant every code: Row {
       tally.at(code) <= most and tally.at(code) == at - others(group[..at], codes, code)
     }
@@ -76,7 +85,7 @@ fn commonest(group: [Row], codes: [Row], limit: Size, edit tally: Tally) -> Row?
     if at + 1 - most > limit { return none }
   }
 
-  group.first_where(row => tally.count(codes[row]) == most) else panic("a group has rows")
+  group.first_where(row => tally.count(codes[row]) == most) else never
 }
 
 // The claims above are written in terms of these definitions.

@@ -1,6 +1,6 @@
 // Groups of rows that match on some fields, and how to refine them by one more field.
 
-import ./column { Row }
+import ./column { Row, max_rows }
 import ./tally { Tally, rows_with, start_of }
 
 part proofs/groups
@@ -37,10 +37,23 @@ pub spec fn together(lists: [[Row]], a: Row, b: Row) -> Bool {
   any list in lists { list.has(a) and list.has(b) }
 }
 
+pub spec fn are_within(lists: [[Row]], row_count: Int) -> Bool {
+  every row: Row {
+    if together(lists, row, row) { row < row_count }
+  }
+}
+
+// Each row in the groups has a code, and each code has a counter.
+pub spec fn can_count(lists: [[Row]], codes: [Row], tally: Tally) -> Bool {
+  are_within(lists, codes.size) and every code in codes { code < tally.capacity() }
+}
+
 pub spec fn code_of(codes: [Row], row: Int) -> Row { codes.get(row) else 0 }
 
 // The grouping by no fields, on which every row matches every other.
 pub fn Groups.whole(row_count: Size) -> Groups {
+  proved require row_count <= max_rows
+  claim are_within(result.lists, row_count)
   claim every a: Row {
     every b: Row {
       a == b or together(result.lists, a, b) == (a < row_count and b < row_count)
@@ -92,7 +105,12 @@ pub fn Groups.sample(self, size: Size) -> Groups {
 
 // Splits each group by one more field, whose codes are given.
 pub fn Groups.refined(self, codes: [Row], edit tally: Tally) -> Groups {
+  proved require can_count(@lists, codes, tally)
+  claim never panics
   claim is_refinement(result.lists, @lists, codes)
+
+  proof rows_are_listed(@rows, @ends, @lists, @ends.size)
+  prove every row in @rows { row < codes.size }
 
   // These reads miss the cache. In a loop of their own, many of them can wait at once.
   gathered = @rows.map(row => codes[row])
@@ -127,7 +145,7 @@ pub spec fn is_refinement(after: [[Row]], before: [[Row]], codes: [Row]) -> Bool
 // Adds the parts that a group splits into, by a counting sort. There's a code for each of its rows.
 fn Groups.add_parts(edit self, group: [Row], codes: [Row], edit tally: Tally) {
   require group.size == codes.size
-  proved require is_new(group, @lists)
+  proved require is_new(group, @lists) and every code in codes { code < tally.capacity() }
   claim adds_parts(old @lists, @lists, group, codes)
 
   tally.clear()
@@ -142,6 +160,8 @@ fn Groups.add_parts(edit self, group: [Row], codes: [Row], edit tally: Tally) {
   spec parts = shared.map(code => rows_with(group, codes, code))
   proof parts_are_right(@lists, parts, group, codes, shared)
 
+  proof counts_add_up(tally.seen, codes)
+  prove tally.seen.sum(code => tally.at(code)) <= codes.size
   start = @rows.size
   @rows.grow_by(tally.lay_out(start, edit @ends), 0)
   tally.place(group, codes, edit @rows[start..])

@@ -2,6 +2,8 @@
 
 pub module
 
+must not panic
+
 import ./column { Column, max_rows }
 import ./exceptions
 import ./groups { Groups }
@@ -100,6 +102,7 @@ pub type Table {
 
 // Makes an empty table. Its choice about nulls applies to every question that it's asked.
 pub fn Table.new(fields: [Text], nulls: Nulls) -> Table fails Problem {
+  claim terminates
   claim succeeds == fields.all_distinct(name => name)
   claim if succeeds {
     result.fields == fields and result.nulls == nulls and result.row_count == 0
@@ -120,6 +123,7 @@ pub fn Table.new(fields: [Text], nulls: Nulls) -> Table fails Problem {
 // Adds a row that has a cell for each field, where `none` is a null. Texts match only if they're
 // the same byte for byte. A row that's refused leaves the table as it was.
 pub fn Table.add(edit self, cells: [Text?]) fails Problem {
+  claim terminates
   claim succeeds == (cells.size == @fields.size and old @row_count < max_rows)
   claim if fails { identical(self, old self) }
   claim @fields == old @fields and @nulls == old @nulls
@@ -139,6 +143,7 @@ pub fn Table.add(edit self, cells: [Text?]) fails Problem {
 // Finds the keys and dependencies that have up to `max_fields` determining fields, and the near
 // misses that have up to `max_exceptions` rows in their way.
 pub fn Table.discover(self, max_fields: Size, max_exceptions: Size = 0) -> Findings {
+  claim terminates
   claim every rule in result.exact {
     rule.fields().size <= max_fields and @has_exceptions(rule, []) and @spares_none(rule, 0)
   }
@@ -168,6 +173,7 @@ pub fn Table.discover(self, max_fields: Size, max_exceptions: Size = 0) -> Findi
 }
 
 fn Table.rule(self, fields: [Size], target: Size) -> Rule {
+  proved require target <= @fields.size and every field in fields { field < @fields.size }
   claim result.fields().size == fields.size
   claim @are_at(result.fields(), fields) and @is_target(result.dependent(), target)
 
@@ -178,6 +184,7 @@ fn Table.rule(self, fields: [Size], target: Size) -> Rule {
 // Returns the fewest rows that would have to go for a rule to hold, in order. There are none if it
 // holds already. Where there's a choice, earlier rows stay.
 pub fn Table.exceptions(self, rule: Rule) -> List<Exception> fails Problem {
+  claim terminates
   claim succeeds == @has_fields_of(rule)
   claim if succeeds { @has_exceptions(rule, result) }
 
@@ -190,8 +197,12 @@ pub fn Table.exceptions(self, rule: Rule) -> List<Exception> fails Problem {
     groups = groups.refined(@columns[field].codes, edit tally)
   }
 
-  found = exceptions.find(groups, @columns[target].codes, @row_count, edit tally)
-    else panic("there can't be more exceptions than rows")
+  found = exceptions.find(groups, @columns[target].codes, @row_count, edit tally) else {
+    proof rules.sample_needs(groups.lists, @columns, fields, target, @row_count + 1)
+    proof rules.needs_at_most_all(@columns, fields, target)
+    never  // There can't be more exceptions than rows.
+  }
+
   proof rules.grouping_answers(groups.lists, @columns, fields, target, found)
   proof same_answer(self, rule, fields, target, found)
   found

@@ -3,17 +3,24 @@
 
 import ./column { Column, Row, max_rows }
 import ./exceptions { Exception, conflict, removes }
-import ./groups { code_of, is_refinement, together }
+import ./groups { are_within, code_of, is_refinement, together }
 
 pub spec fn codes_of(columns: [Column], field: Int) -> [Row] {
   if 0 <= field < columns.size { columns[field].codes } else { [] }
 }
 
+pub spec fn row_count(columns: [Column]) -> Int { codes_of(columns, 0).size }
+
+// There's at least the last column, and they all have the same rows.
+pub spec fn is_table(columns: [Column]) -> Bool {
+  columns.size > 0 and every it in columns { it.codes.size == row_count(columns) }
+}
+
 // Whether two rows are different, are both in the table, and match on all of these fields.
 pub spec fn agree(columns: [Column], fields: [Size], a: Int, b: Int) -> Bool {
   a != b
-    and 0 <= a < codes_of(columns, 0).size
-    and 0 <= b < codes_of(columns, 0).size
+    and 0 <= a < row_count(columns)
+    and 0 <= b < row_count(columns)
     and every field in fields { same_code(columns, field, a, b) }
 }
 
@@ -58,7 +65,7 @@ pub spec fn is_answer(columns: [Column], fields: [Size], target: Int, found: [Ex
 
 // Two rows are in a group exactly if they agree on the fields.
 pub spec fn is_grouping(lists: [[Row]], columns: [Column], fields: [Size]) -> Bool {
-  every a: Row {
+  are_within(lists, row_count(columns)) and every a: Row {
     every b: Row {
       a == b or together(lists, a, b) == agree(columns, fields, a, b)
     }
@@ -67,7 +74,7 @@ pub spec fn is_grouping(lists: [[Row]], columns: [Column], fields: [Size]) -> Bo
 
 // Rows that are in a group agree on the fields, but some that agree may be missing.
 pub spec fn is_sample(lists: [[Row]], columns: [Column], fields: [Size]) -> Bool {
-  every a: Row {
+  are_within(lists, row_count(columns)) and every a: Row {
     every b: Row {
       if a != b and together(lists, a, b) { agree(columns, fields, a, b) }
     }
@@ -106,7 +113,7 @@ pub proof fn grouping_answers(
   target: Int,
   found: [Exception],
 ) {
-  require is_grouping(lists, columns, fields), codes_of(columns, 0).size <= max_rows
+  require is_grouping(lists, columns, fields), row_count(columns) <= max_rows
   require exceptions.resolves(lists, codes_of(columns, target), found)
   require exceptions.needs(lists, codes_of(columns, target), found.size)
   claim is_answer(columns, fields, target, found)
@@ -129,4 +136,12 @@ pub proof fn fewer_fields(
   require every field in fewer { fields.has(field) }
   require needs(columns, fields, target, count)
   claim needs(columns, fewer, target, count)
+}
+
+// Any rule holds once all the rows are gone.
+pub proof fn needs_at_most_all(columns: [Column], fields: [Size], target: Int) {
+  require row_count(columns) <= max_rows
+  claim not needs(columns, fields, target, row_count(columns) + 1)
+
+  prove holds_without(columns, fields, target, range_list(0, row_count(columns)))
 }

@@ -50,10 +50,12 @@ type Search {
   tally: Tally,
   found: List<Finding> = [],
 }
+  claim rules.is_table(@columns) and @tally.capacity() == rules.row_count(@columns)
   claim @trail.is_of(@columns)
   claim every finding in @found { finding.is_right(@columns, @max_fields, @max_exceptions) }
 
 pub fn run(columns: [Column], max_fields: Size, max_exceptions: Size) -> List<Finding> {
+  proved require rules.is_table(columns)
   claim every finding in result { finding.is_right(columns, max_fields, max_exceptions) }
 
   key = columns.size - 1
@@ -103,6 +105,8 @@ pub fn run(columns: [Column], max_fields: Size, max_exceptions: Size) -> List<Fi
 // Works out what's wanted of a set from the sets that have one field fewer. Returns none if it has
 // a field that the others determine, since then it and every larger set could spare that field.
 fn inherited(level: Level, fields: [Size], target_count: Size) -> List<Wanted>? {
+  proved require every field in fields { field < target_count }
+  proved require every _, list in level { list.size == target_count }
   claim if result is some(list) {
     list.size == target_count and inherits(level, fields, fields.size, list)
   }
@@ -151,7 +155,7 @@ fn Search.examine(edit self, fields: [Size], edit wanted: [Wanted]) {
 // Returns the wanted targets, less some that have too many exceptions in just a sample of the rows.
 // Most sets determine nothing, and this shows it without grouping all the rows by their last field.
 fn Search.unrefuted(edit self, fields: [Size], wanted: [Wanted]) -> List<Size> {
-  proved require wanted.size == @columns.size
+  proved require wanted.size == @columns.size and every field in fields { field < @columns.size }
   claim is_open_list(result, wanted)
   claim is_spent_but(@columns, fields, wanted, @max_exceptions, result)
   claim @has_settings_of(old self)

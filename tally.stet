@@ -6,6 +6,10 @@ import ./column { Row }
 // size, and not to the table's.
 pub type Tally { counts: List<Size>, pub readonly seen: List<Row> }
   claim every code: Row { @at(code) == 0 or @seen.has(code) }
+  claim every code in @seen { code < @capacity() }
+
+// There's a counter for each code below this.
+pub spec fn Tally.capacity(self) -> Int { @counts.size }
 
 pub spec fn Tally.at(self, code: Row) -> Int {
   if code < @counts.size { @counts[code] } else { 0 }
@@ -16,10 +20,15 @@ pub spec fn Tally.is_counting(self) -> Bool {
   @seen.all_distinct(code => code) and every code in @seen { @at(code) > 0 }
 }
 
-pub fn Tally.new(row_count: Size) -> Tally { Tally { counts: List.filled(row_count, 0), seen: [] } }
+pub fn Tally.new(row_count: Size) -> Tally {
+  claim result.capacity() == row_count
+
+  Tally { counts: List.filled(row_count, 0), seen: [] }
+}
 
 // Counts a row with this code, and returns how many there have been.
 pub fn Tally.add(edit self, code: Row) -> Size {
+  proved require code < @capacity() and @at(code) < Size.largest()
   claim result == @at(code)
   claim every other: Row { @at(other) == (old self).at(other) + Int(other == code) }
   claim if (old self).is_counting() { @is_counting() }
@@ -30,6 +39,7 @@ pub fn Tally.add(edit self, code: Row) -> Size {
 }
 
 pub fn Tally.count(self, code: Row) -> Size {
+  proved require code < @capacity()
   claim result == @at(code)
 
   @counts[code]
@@ -57,6 +67,7 @@ pub fn Tally.lay_out(edit self, start: Size, edit ends: List<Size>) -> Size {
   spec base = old ends.size
 
   proved require @is_counting() and start == start_of(ends, ends.size)
+  proved require start + @seen.sum(code => @at(code)) <= Size.largest()
   claim ends.size == base + shared.size and ends[..base] == old ends
   claim start_of(ends, ends.size) == start + result
   claim every k, code in shared {
@@ -84,6 +95,7 @@ pub fn Tally.lay_out(edit self, start: Size, edit ends: List<Size>) -> Size {
     spec done = @seen[..at].filter(it => before.at(it) > 1)
 
     invariant ends.size == base + done.size and ends[..base] == old ends
+    invariant end <= @seen[..at].sum(it => before.at(it))
     invariant end >= 0 and start_of(ends, ends.size) == start + end
     invariant every k, it in done {
       ends[base + k] == start + @at(it)
@@ -137,6 +149,7 @@ pub spec fn ends_with_at(places: [Row], end: Int, rows: [Row]) -> Bool {
 // Puts each row in the stretch that was laid out for its code, if there is one.
 pub fn Tally.place(edit self, rows: [Row], codes: [Row], edit places: [Row]) {
   require rows.size == codes.size
+  proved require every code in codes { code < @capacity() }
   proved require every code: Row {
     @at(code) == 0 or codes.count_of(code) <= @at(code) <= places.size
   }

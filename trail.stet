@@ -17,15 +17,21 @@ pub spec fn Trail.is_of(self, columns: [Column]) -> Bool {
 }
 
 pub fn Trail.new(columns: [Column]) -> Trail {
+  proved require rules.is_table(columns)
   claim result.is_of(columns)
 
   Trail { fields: [], steps: [Groups.whole(columns[0].codes.size)] }
 }
 
-pub fn Trail.groups(self) -> read Groups { @steps[@fields.size] }
+pub fn Trail.groups(self) -> read Groups {
+  proved require @steps.size == @fields.size + 1
+
+  @steps[@fields.size]
+}
 
 pub fn Trail.move_to(edit self, fields: [Size], columns: [Column], edit tally: Tally) {
-  proved require @is_of(columns)
+  proved require @is_of(columns) and every field in fields { field < columns.size }
+  proved require rules.is_table(columns) and tally.capacity() == rules.row_count(columns)
   claim @is_of(columns) and @fields == fields
   claim rules.is_grouping(@groups().lists, columns, fields)
 

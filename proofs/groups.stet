@@ -24,6 +24,27 @@ spec fn adds_parts(before: [[Row]], after: [[Row]], group: [Row], codes: [Row]) 
   }
 }
 
+// The groups leave no gaps between them.
+proof fn rows_are_listed(rows: [Row], ends: [Size], lists: [[Row]], count: Int) {
+  require is_layout(rows, ends, lists), 0 <= count <= ends.size
+  decreases count
+  claim every at in 0..start_of(ends, count) { together(lists, rows[at], rows[at]) }
+
+  if count > 0 {
+    rows_are_listed(rows, ends, lists, count - 1)
+    start = start_of(ends, count - 1)
+    prove every at in start..ends[count - 1] { lists[count - 1][at - start] == rows[at] }
+  }
+}
+
+proof fn counts_add_up(seen: [Row], codes: [Row]) {
+  require seen.all_distinct(code => code)
+  decreases seen.size
+  claim seen.sum(code => codes.count_of(code)) == codes.count(code => seen.has(code))
+
+  if seen.size > 0 { counts_add_up(seen[..seen.size - 1], codes) }
+}
+
 proof fn rows_with_has(rows: [Row], codes: [Row], code: Row) {
   require rows.size == codes.size
   decreases rows.size
