@@ -1,7 +1,7 @@
 // Finds the fewest rows that would have to go for each group to agree on a field.
 
 import ./column { Row, max_rows }
-import ./groups { Groups, are_disjoint, can_count, code_of, together }
+import ./groups { Groups, are_disjoint, can_count, code_of, is_ascending, together }
 import ./tally { Tally }
 
 part proofs/exceptions
@@ -22,10 +22,13 @@ pub fn find(groups: Groups, codes: [Row], limit: Size, edit tally: Tally) -> Lis
     needs(lists, codes, limit + 1)
   }
 
+  claim if result is some(list) { is_in_order(list) and keeps_earliest(lists, codes, list) }
+
   var found = List<Exception>()
   for index in 0..groups.count() {
     // The groups share no rows, so the best answer for each adds up to the best for them all.
     invariant resolves(lists[..index], codes, found) and loses(lists, index, codes, found.size)
+    invariant earlier_loses_more(lists, index, codes, found)
 
     group = groups.group(index)
     if group.all(row => codes[row] == codes[group[0]]) { continue }
@@ -38,24 +41,27 @@ pub fn find(groups: Groups, codes: [Row], limit: Size, edit tally: Tally) -> Lis
     spec before = found
     for at, row in group {
       invariant found.size == before.size + others(group[..at], codes, code_of(codes, kept))
+      invariant adds_others(before, found, group[..at], codes, kept)
 
       if codes[row] != codes[kept] { found.push(Exception { row, conflicts_with: kept }) }
     }
 
     proof loses_more(lists, index, codes, before.size, found.size - before.size)
     proof resolves_one_more(lists, index, codes, before, found, kept)
+    proof earliest_one_more(lists, index, codes, before, found, kept)
   }
 
   spec unsorted = found
   found.sort_by_int(exception => exception.row)
   proof resolves_in_any_order(lists, codes, unsorted, found)
+  proof earliest_in_any_order(lists, codes, unsorted, found)
   found
 }
 
 // Returns the first row whose code is as common as any, or none if more than `limit` rows have
 // other codes.
 fn commonest(group: [Row], codes: [Row], limit: Size, edit tally: Tally) -> Row? {
-  proved require group.size > 0
+  proved require group.size > 0 and is_ascending(group)
   proved require every row in group { row < codes.size and codes[row] < tally.capacity() }
   claim if result is some(kept) {
     group.has(kept) and others(group, codes, code_of(codes, kept)) <= limit and every code: Row {
@@ -64,6 +70,8 @@ fn commonest(group: [Row], codes: [Row], limit: Size, edit tally: Tally) -> Row?
   } else {
     every code: Row { others(group, codes, code) > limit }
   }
+
+  claim if result is some(kept) { beats_earlier(group, codes, kept) }
 
   tally.clear()
   var most = 0
@@ -93,6 +101,15 @@ fn commonest(group: [Row], codes: [Row], limit: Size, edit tally: Tally) -> Row?
 // How many of a group's rows don't have this code.
 spec fn others(group: [Row], codes: [Row], code: Row) -> Int {
   group.count(row => code_of(codes, row) != code)
+}
+
+// Every earlier row of the group has a rarer code.
+spec fn beats_earlier(group: [Row], codes: [Row], kept: Row) -> Bool {
+  every row in group {
+    if row < kept {
+      others(group, codes, code_of(codes, row)) > others(group, codes, code_of(codes, kept))
+    }
+  }
 }
 
 pub spec fn conflict(lists: [[Row]], codes: [Row], a: Int, b: Int) -> Bool {
@@ -132,5 +149,29 @@ pub spec fn needs(lists: [[Row]], codes: [Row], count: Int) -> Bool {
   opaque
   every gone: List<Int> {
     if is_enough(lists, codes, gone) { gone.size >= count }
+  }
+}
+
+pub spec fn is_in_order(found: [Exception]) -> Bool {
+  every at in 1..found.size { found[at - 1].row <= found[at].row }
+}
+
+// Whether a row that isn't gone comes before an exception's counterexample, in the same group.
+pub spec fn keeps_earlier(lists: [[Row]], found: [Exception], gone: [Int]) -> Bool {
+  any it in found {
+    any list in lists {
+      is_in(list, it.conflicts_with)
+        and any row in list { row < it.conflicts_with and not gone.has(row) }
+    }
+  }
+}
+
+// Any way to end the conflicts that keeps such a row removes more rows.
+pub spec fn keeps_earliest(lists: [[Row]], codes: [Row], found: [Exception]) -> Bool {
+  opaque
+  every gone: List<Int> {
+    if is_enough(lists, codes, gone) and keeps_earlier(lists, found, gone) {
+      gone.size > found.size
+    }
   }
 }

@@ -17,6 +17,7 @@ pub type Groups {
 }
   claim is_layout(@rows, @ends, @lists)
   claim are_disjoint(@lists)
+  claim every list in @lists { is_ascending(list) }
 
 spec fn is_layout(rows: [Row], ends: [Size], lists: [[Row]]) -> Bool {
   ends.size == lists.size and start_of(ends, ends.size) == rows.size and every index, end in ends {
@@ -30,6 +31,12 @@ pub spec fn are_disjoint(lists: [[Row]]) -> Bool {
     list.all_distinct(row => row) and every other in 0..index {
       every row in list { not lists[other].has(row) }
     }
+  }
+}
+
+pub spec fn is_ascending(rows: [Row]) -> Bool {
+  every j in 0..rows.size {
+    every i in 0..j { rows[i] < rows[j] }
   }
 }
 
@@ -145,7 +152,8 @@ pub spec fn is_refinement(after: [[Row]], before: [[Row]], codes: [Row]) -> Bool
 // Adds the parts that a group splits into, by a counting sort. There's a code for each of its rows.
 fn Groups.add_parts(edit self, group: [Row], codes: [Row], edit tally: Tally) {
   require group.size == codes.size
-  proved require is_new(group, @lists) and every code in codes { code < tally.capacity() }
+  proved require is_new(group, @lists) and is_ascending(group)
+  proved require every code in codes { code < tally.capacity() }
   claim adds_parts(old @lists, @lists, group, codes)
 
   tally.clear()
@@ -159,6 +167,9 @@ fn Groups.add_parts(edit self, group: [Row], codes: [Row], edit tally: Tally) {
   spec shared = tally.shared_codes()
   spec parts = shared.map(code => rows_with(group, codes, code))
   proof parts_are_right(@lists, parts, group, codes, shared)
+  prove every k, part in parts { is_ascending(part) } by {
+    rows_with_ascends(group, codes, shared[k])
+  }
 
   proof counts_add_up(tally.seen, codes)
   prove tally.seen.sum(code => tally.at(code)) <= codes.size

@@ -152,6 +152,8 @@ pub fn Table.discover(self, max_fields: Size, max_exceptions: Size = 0) -> Findi
     miss.rule.fields().size <= max_fields
       and 1 <= miss.exceptions.size <= max_exceptions
       and @has_exceptions(miss.rule, miss.exceptions)
+      and is_by_row(miss.exceptions)
+      and @keeps_earliest(miss.rule, miss.exceptions)
       and @spares_none(miss.rule, max_exceptions)
   }
 
@@ -187,6 +189,7 @@ pub fn Table.exceptions(self, rule: Rule) -> List<Exception> fails Problem {
   claim terminates
   claim succeeds == @has_fields_of(rule)
   claim if succeeds { @has_exceptions(rule, result) }
+  claim if succeeds { is_by_row(result) and @keeps_earliest(rule, result) }
 
   fields = @positions(rule.fields())
   target = if rule.dependent() is some(name) { @position(name) } else { @fields.size }
@@ -276,6 +279,33 @@ pub spec fn Table.has_exceptions(self, rule: Rule, found: [Exception]) -> Bool {
   })
     and @holds_without(rule.fields(), rule.dependent(), gone)
     and @needs(rule.fields(), rule.dependent(), found.size)
+}
+
+// The exceptions are in order of their rows, and no row is listed twice.
+pub spec fn is_by_row(found: [Exception]) -> Bool {
+  every at in 1..found.size { found[at - 1].row < found[at].row }
+}
+
+// Every way to make a rule hold that removes no more than `count` rows removes this one.
+pub spec fn Table.must_go(self, rule: Rule, row: Int, count: Int) -> Bool {
+  every gone: List<Int> {
+    if @holds_without(rule.fields(), rule.dependent(), gone) and gone.size <= count {
+      gone.has(row)
+    }
+  }
+}
+
+// Each counterexample is the first row of its group that could stay, without more rows having to
+// go. That settles which rows stay in a tie, too.
+pub spec fn Table.keeps_earliest(self, rule: Rule, found: [Exception]) -> Bool {
+  opaque
+  every it in found {
+    every row in 0..it.conflicts_with {
+      if every name in rule.fields() { @rows_match(name, row, it.conflicts_with) } {
+        @must_go(rule, row, found.size)
+      }
+    }
+  }
 }
 
 // Without any one of a rule's determining fields, more than `limit` rows would have to go.

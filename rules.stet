@@ -48,7 +48,7 @@ pub spec fn needs(columns: [Column], fields: [Size], target: Int, count: Int) ->
 }
 
 // Each exception breaks the rule with a row that stays, the rule holds among the rows that stay,
-// and no fewer would do.
+// and no fewer would do. They're in order, and no answer as small keeps an earlier row of a group.
 pub spec fn is_answer(columns: [Column], fields: [Size], target: Int, found: [Exception]) -> Bool {
   opaque
   (every it in found {
@@ -61,6 +61,31 @@ pub spec fn is_answer(columns: [Column], fields: [Size], target: Int, found: [Ex
       }
     })
     and needs(columns, fields, target, found.size)
+    and exceptions.is_in_order(found)
+    and keeps_earliest(columns, fields, target, found)
+}
+
+pub spec fn keeps_earliest(
+  columns: [Column],
+  fields: [Size],
+  target: Int,
+  found: [Exception],
+) -> Bool {
+  opaque
+  every it in found {
+    every row in 0..it.conflicts_with {
+      if agree(columns, fields, row, it.conflicts_with) {
+        must_go(columns, fields, target, row, found.size)
+      }
+    }
+  }
+}
+
+// Every way to make the rule hold that removes no more than `count` rows removes this one.
+pub spec fn must_go(columns: [Column], fields: [Size], target: Int, row: Int, count: Int) -> Bool {
+  every gone: List<Int> {
+    if holds_without(columns, fields, target, gone) and gone.size <= count { gone.has(row) }
+  }
 }
 
 // Two rows are in a group exactly if they agree on the fields.
@@ -116,11 +141,46 @@ pub proof fn grouping_answers(
   require is_grouping(lists, columns, fields), row_count(columns) <= max_rows
   require exceptions.resolves(lists, codes_of(columns, target), found)
   require exceptions.needs(lists, codes_of(columns, target), found.size)
+  require exceptions.is_in_order(found),
+    exceptions.keeps_earliest(lists, codes_of(columns, target), found)
   claim is_answer(columns, fields, target, found)
 
   prove every a: Int {
     every b: Int {
       conflict(lists, codes_of(columns, target), a, b) == breaks(columns, fields, target, a, b)
+    }
+  }
+
+  grouping_keeps_earliest(lists, columns, fields, target, found)
+}
+
+proof fn grouping_keeps_earliest(
+  lists: [[Row]],
+  columns: [Column],
+  fields: [Size],
+  target: Int,
+  found: [Exception],
+) {
+  require is_grouping(lists, columns, fields), row_count(columns) <= max_rows
+  require exceptions.keeps_earliest(lists, codes_of(columns, target), found)
+  claim keeps_earliest(columns, fields, target, found)
+
+  prove every gone: List<Int> {
+    if holds_without(columns, fields, target, gone) {
+      exceptions.is_enough(lists, codes_of(columns, target), gone)
+    }
+  }
+
+  prove every it in found {
+    every row in 0..it.conflicts_with {
+      if agree(columns, fields, row, it.conflicts_with) {
+        must_go(columns, fields, target, row, found.size)
+      }
+    }
+  } by {
+    prove together(lists, Row(row), Row(it.conflicts_with))
+    prove every gone: List<Int> {
+      gone.has(row) or exceptions.keeps_earlier(lists, found, gone)
     }
   }
 }

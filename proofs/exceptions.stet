@@ -14,18 +14,25 @@ spec fn loses(lists: [[Row]], done: Int, codes: [Row], count: Int) -> Bool {
 }
 
 // The rows that stay in a group all have one code, so the others are among those that are gone.
+proof fn others_go(group: [Row], codes: [Row], gone: [Int], code: Row) {
+  require group.all_distinct(row => row)
+  require every row in group { code_of(codes, row) == code or gone.has(row) }
+  claim gone.count(row => is_in(group, row)) >= others(group, codes, code)
+
+  lost = group.filter(row => code_of(codes, row) != code)
+  prove lost.size == others(group, codes, code)
+  prove every row in lost { gone.has(row) }
+
+  pigeonhole(lost, row => Int(row), gone.filter(row => is_in(group, row)))
+}
+
 proof fn group_loses(lists: [[Row]], index: Int, codes: [Row], gone: [Int], count: Int) {
   require 0 <= index < lists.size, are_disjoint(lists), is_enough(lists, codes, gone)
   require every code: Row { others(lists[index], codes, code) >= count }
   claim gone.count(row => is_in(lists[index], row)) >= count
 
-  group = lists[index]
-  stays = group.first_where(row => not gone.has(row)) else 0
-  lost = group.filter(row => code_of(codes, row) != code_of(codes, stays))
-  prove lost.size == others(group, codes, code_of(codes, stays))
-  prove every row in lost { gone.has(row) }
-
-  pigeonhole(lost, row => Int(row), gone.filter(row => is_in(group, row)))
+  stays = lists[index].first_where(row => not gone.has(row)) else 0
+  others_go(lists[index], codes, gone, code_of(codes, stays))
 }
 
 proof fn loses_more(lists: [[Row]], index: Int, codes: [Row], so_far: Int, more: Int) {
@@ -83,4 +90,64 @@ proof fn resolves_in_any_order(
 ) {
   require resolves(lists, codes, found), is_permutation(sorted, found)
   claim resolves(lists, codes, sorted)
+}
+
+// To keep an earlier row, more than these exceptions have to go from the first `done` groups.
+spec fn earlier_loses_more(lists: [[Row]], done: Int, codes: [Row], found: [Exception]) -> Bool {
+  every gone: List<Int> {
+    if is_enough(lists, codes, gone) and keeps_earlier(lists, found, gone) {
+      gone.count(row => is_in_first(lists, done, row)) > found.size
+    }
+  }
+}
+
+proof fn count_one_more(lists: [[Row]], index: Int, gone: [Int]) {
+  require 0 <= index < lists.size, are_disjoint(lists)
+  claim gone.count(row => is_in_first(lists, index + 1, row))
+    == gone.count(row => is_in_first(lists, index, row))
+      + gone.count(row => is_in(lists[index], row))
+}
+
+proof fn earliest_one_more(
+  lists: [[Row]],
+  index: Int,
+  codes: [Row],
+  before: [Exception],
+  after: [Exception],
+  kept: Row,
+) {
+  require 0 <= index < lists.size, are_disjoint(lists), lists[index].has(kept)
+  require loses(lists, index, codes, before.size), earlier_loses_more(lists, index, codes, before)
+  require adds_others(before, after, lists[index], codes, kept),
+    beats_earlier(lists[index], codes, kept)
+  require every code: Row {
+    others(lists[index], codes, code) >= after.size - before.size
+  }
+
+  claim earlier_loses_more(lists, index + 1, codes, after)
+
+  group = lists[index]
+  prove every gone: List<Int> {
+    if is_enough(lists, codes, gone) and keeps_earlier(lists, after, gone) {
+      gone.count(row => is_in_first(lists, index + 1, row)) > after.size
+    }
+  } by {
+    count_one_more(lists, index, gone)
+    if group.first_where(row => row < kept and not gone.has(row)) is some(stays) {
+      others_go(group, codes, gone, code_of(codes, stays))
+    } else {
+      prove keeps_earlier(lists, before, gone)
+      group_loses(lists, index, codes, gone, after.size - before.size)
+    }
+  }
+}
+
+proof fn earliest_in_any_order(
+  lists: [[Row]],
+  codes: [Row],
+  found: [Exception],
+  sorted: [Exception],
+) {
+  require earlier_loses_more(lists, lists.size, codes, found), is_permutation(sorted, found)
+  claim keeps_earliest(lists, codes, sorted)
 }

@@ -61,6 +61,17 @@ proof fn rows_with_has(rows: [Row], codes: [Row], code: Row) {
   if rows.size > 0 { rows_with_has(rows[1..], codes[1..], code) }
 }
 
+proof fn rows_with_ascends(rows: [Row], codes: [Row], code: Row) {
+  require rows.size == codes.size, is_ascending(rows)
+  decreases rows.size
+  claim is_ascending(rows_with(rows, codes, code))
+
+  if rows.size > 0 {
+    rows_with_ascends(rows[1..], codes[1..], code)
+    rows_with_has(rows[1..], codes[1..], code)
+  }
+}
+
 proof fn parts_are_right(
   lists: [[Row]],
   parts: [[Row]],

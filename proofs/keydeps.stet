@@ -45,9 +45,54 @@ proof fn same_answer(records: Table, rule: Rule, fields: [Size], target: Int, fo
   require records.are_at(rule.fields(), fields), records.is_target(rule.dependent(), target)
   require rules.is_answer(records.columns, fields, target, found)
   claim records.has_exceptions(rule, found)
+  claim is_by_row(found) and records.keeps_earliest(rule, found)
 
   same_breaks(records, rule.fields(), rule.dependent(), fields, target)
   same_needs(records, rule.fields(), rule.dependent(), fields, target, found.size)
+  same_earliest(records, rule, fields, target, found)
+  rules.needs_at_most_all(records.columns, fields, target)
+  prove records.has_exceptions(rule, found)
+  prove every at in 1..found.size { found[at - 1].row != found[at].row } by {
+    no_row_twice(records, rule, found, at)
+  }
+}
+
+proof fn same_earliest(
+  records: Table,
+  rule: Rule,
+  fields: [Size],
+  target: Int,
+  found: [Exception],
+) {
+  require records.are_at(rule.fields(), fields), records.is_target(rule.dependent(), target)
+  require rules.keeps_earliest(records.columns, fields, target, found)
+  require every it in found { it.conflicts_with < records.row_count }
+  claim records.keeps_earliest(rule, found)
+
+  same_breaks(records, rule.fields(), rule.dependent(), fields, target)
+  same_breaks(records, rule.fields(), none, fields, records.fields.size)
+  prove every it in found {
+    every row in 0..it.conflicts_with {
+      if every name in rule.fields() { records.rows_match(name, row, it.conflicts_with) } {
+        records.must_go(rule, row, found.size)
+      }
+    }
+  } by {
+    prove records.breaks(rule.fields(), none, row, it.conflicts_with)
+    prove rules.must_go(records.columns, fields, target, row, found.size)
+  }
+}
+
+// If a row were listed twice, one fewer would do.
+proof fn no_row_twice(records: Table, rule: Rule, found: [Exception], at: Int) {
+  require records.has_exceptions(rule, found), 0 < at < found.size <= max_rows
+  claim found[at - 1].row != found[at].row
+
+  gone = found.map(it => it.row)
+  if gone[at - 1] == gone[at] {
+    prove every row in gone { gone.without(at).has(row) }
+    prove records.holds_without(rule.fields(), rule.dependent(), gone.without(at))
+  }
 }
 
 proof fn same_finding(
@@ -64,6 +109,7 @@ proof fn same_finding(
   require finding.is_right(records.columns, max_fields, max_exceptions)
 
   claim records.has_exceptions(rule, finding.exceptions) and records.spares_none(rule, limit)
+  claim is_by_row(finding.exceptions) and records.keeps_earliest(rule, finding.exceptions)
 
   same_answer(records, rule, finding.fields, finding.target, finding.exceptions)
   fields = finding.fields
