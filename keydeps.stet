@@ -24,6 +24,9 @@ pub type Rule =
 
 // The fields that identify a row, or that determine the dependent one.
 pub fn Rule.fields(self) -> [Text] {
+  claim if self is :key(fields) { result == fields }
+  claim if self is :dependency(fields, _) { result == fields }
+
   match self {
     :key(fields) | :dependency(fields, _) => fields
   }
@@ -31,6 +34,9 @@ pub fn Rule.fields(self) -> [Text] {
 
 // The field that's determined, or none for a key.
 pub fn Rule.dependent(self) -> Text? {
+  claim if self is :key(_) { result is none }
+  claim if self is :dependency(_, name) { result == name }
+
   if self is :dependency(_, name) { name } else { none }
 }
 
@@ -145,11 +151,11 @@ pub fn Table.add(edit self, cells: [Text?]) fails Problem {
 pub fn Table.discover(self, max_fields: Size, max_exceptions: Size = 0) -> Findings {
   claim terminates
   claim every rule in result.exact {
-    rule.fields().size <= max_fields and @has_exceptions(rule, []) and @spares_none(rule, 0)
+    @is_candidate(rule, max_fields) and @has_exceptions(rule, []) and @spares_none(rule, 0)
   }
 
   claim every miss in result.near_misses {
-    miss.rule.fields().size <= max_fields
+    @is_candidate(miss.rule, max_fields)
       and 1 <= miss.exceptions.size <= max_exceptions
       and @has_exceptions(miss.rule, miss.exceptions)
       and is_by_row(miss.exceptions)
@@ -163,6 +169,14 @@ pub fn Table.discover(self, max_fields: Size, max_exceptions: Size = 0) -> Findi
   var exact = List<Rule>(), near_misses = List<NearMiss>()
   for finding in found {
     rule = @rule(finding.fields.sorted(), finding.target)
+    proof sorted_is_candidate(
+      self,
+      rule,
+      finding.fields.sorted(),
+      finding,
+      max_fields,
+      max_exceptions,
+    )
     proof same_finding(self, rule, finding, max_fields, max_exceptions)
     if finding.exceptions.is_empty() {
       exact.push(rule)
@@ -176,7 +190,7 @@ pub fn Table.discover(self, max_fields: Size, max_exceptions: Size = 0) -> Findi
 
 fn Table.rule(self, fields: [Size], target: Size) -> Rule {
   proved require target <= @fields.size and every field in fields { field < @fields.size }
-  claim result.fields().size == fields.size
+  claim @places(result.fields()) == fields
   claim @are_at(result.fields(), fields) and @is_target(result.dependent(), target)
 
   names = fields.map(field => @fields[field])
@@ -233,6 +247,21 @@ pub spec fn Table.cells(self, field: Int) -> [Text?] {
 pub spec fn Table.has_fields_of(self, rule: Rule) -> Bool {
   (every name in rule.fields() { @fields.has(name) })
     and if rule.dependent() is some(name) { @fields.has(name) } else { true }
+}
+
+// A field's position. A name that the table doesn't have comes after them all.
+pub spec fn Table.place(self, name: Text) -> Size { @fields.find(name) else @fields.size }
+
+pub spec fn Table.places(self, names: [Text]) -> [Size] { names.map(name => @place(name)) }
+
+// A rule that's worth asking about. It has up to `max_fields` of the table's fields, each once and
+// in the table's order, and any dependent field is another of the table's.
+pub spec fn Table.is_candidate(self, rule: Rule, max_fields: Int) -> Bool {
+  opaque
+  rule.fields().size <= max_fields
+    and @has_fields_of(rule)
+    and @places(rule.fields()).strictly_sorted((a, b) => a < b)
+    and not (rule.dependent() is some(name) and rule.fields().has(name))
 }
 
 pub spec fn Table.rows_match(self, name: Text, a: Int, b: Int) -> Bool {

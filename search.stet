@@ -67,39 +67,74 @@ pub fn run(columns: [Column], max_fields: Size, max_exceptions: Size) -> List<Fi
     tally: Tally.new(columns[key].codes.size),
   }
 
-  // A set lists its fields in this order. The most varied come first, since they leave the fewest
-  // rows in groups for the other fields to split.
-  varieties = columns[..key].map(column => column.variety())
-  order = List.filled_by(key, field => field).sorted_by(field => -varieties[field])
-
+  order = by_variety(columns[..key])
   var level = Level(), at_start = List.filled(columns.size, Wanted.near_or_exact)
   search.examine([], edit at_start)
   if at_start[key] is not :nothing { level[[]] = at_start }
 
   for size in 1..=min(max_fields, key) {
     // A level only wants what its sets fall short of, which is why a finding can spare no field.
-    invariant is_level(level, size - 1, columns, max_exceptions)
+    invariant is_level(level, size - 1, order, columns, max_exceptions)
 
-    var next = Level()
-    for parent, _ in level {
-      invariant is_level(next, size, columns, max_exceptions)
-
-      for field in reverse order {
-        if parent.last() == field { break }
-        fields = copy parent + [field]
-        var wanted = inherited(level, fields, columns.size) else continue
-        proof inherits_open(level, size - 1, columns, fields, wanted, max_exceptions)
-        search.examine(fields, edit wanted)
-
-        // A key determines everything, so it leaves nothing for a larger set to find.
-        if size < max_fields and wanted[key] is not :nothing { next[fields] = wanted }
-      }
-    }
-
-    level = next
+    level = search.next_level(level, size, order)
   }
 
   search.found
+}
+
+// A set lists its fields in this order. The most varied come first, since they leave the fewest
+// rows in groups for the other fields to split.
+fn by_variety(columns: [Column]) -> List<Size> {
+  claim is_order(result, columns.size)
+
+  varieties = columns.map(column => column.variety())
+  fields: List<Size> = List.filled_by(columns.size, field => field)
+  prove every field in 0..columns.size { fields[field] == field }
+  fields.sorted_by(field => -varieties[field])
+}
+
+// Tries the sets of `size` fields, given the level before theirs.
+fn Search.next_level(edit self, level: Level, size: Size, order: [Size]) -> Level {
+  proved require 1 <= size <= @max_fields and is_order(order, @columns.size - 1)
+  proved require is_level(level, size - 1, order, @columns, @max_exceptions)
+  claim is_level(result, size, order, @columns, @max_exceptions)
+  claim @has_settings_of(old self)
+
+  var next = Level()
+  for parent, _ in level {
+    invariant @has_settings_of(old self) and is_level(next, size, order, @columns, @max_exceptions)
+
+    @extend(parent, level, order, edit next)
+  }
+
+  next
+}
+
+// Tries each set that's `parent` and one later field, and adds to `next` those worth extending.
+fn Search.extend(edit self, parent: [Size], level: Level, order: [Size], edit next: Level) {
+  proved require parent.size < @max_fields and is_order(order, @columns.size - 1)
+  proved require is_set(order, parent)
+  proved require is_level(level, parent.size, order, @columns, @max_exceptions)
+  proved require is_level(next, parent.size + 1, order, @columns, @max_exceptions)
+  claim is_level(next, parent.size + 1, order, @columns, @max_exceptions)
+  claim @has_settings_of(old self)
+
+  key = @columns.size - 1
+  for at, field in reverse order {
+    invariant @has_settings_of(old self)
+    invariant is_level(next, parent.size + 1, order, @columns, @max_exceptions)
+    invariant every it in parent { rank(order, it) < at }
+
+    if parent.last() == field { break }
+    fields = copy parent + [field]
+    proof one_later(order, parent, at)
+    var wanted = inherited(level, fields, @columns.size) else continue
+    proof inherits_open(level, parent.size, order, @columns, fields, wanted, @max_exceptions)
+    @examine(fields, edit wanted)
+
+    // A key determines everything, so it leaves nothing for a larger set to find.
+    if fields.size < @max_fields and wanted[key] is not :nothing { next[fields] = wanted }
+  }
 }
 
 // Works out what's wanted of a set from the sets that have one field fewer. Returns none if it has
@@ -127,6 +162,7 @@ fn inherited(level: Level, fields: [Size], target_count: Size) -> List<Wanted>? 
 // Tries a set of fields on each target that's still wanted.
 fn Search.examine(edit self, fields: [Size], edit wanted: [Wanted]) {
   proved require fields.size <= @max_fields and every field in fields { field < @columns.size - 1 }
+  proved require fields.all_distinct(field => field)
   proved require is_open(@columns, fields, wanted, @max_exceptions)
   claim is_spent(@columns, fields, wanted, @max_exceptions)
   claim @has_settings_of(old self)
@@ -216,7 +252,9 @@ pub spec fn Finding.is_right(
 ) -> Bool {
   @fields.size <= max_fields
     and (every field in @fields { field < columns.size - 1 })
+    and @fields.all_distinct(field => field)
     and @target < columns.size
+    and not @fields.has(@target)
     and @exceptions.size <= max_exceptions
     and rules.is_answer(columns, @fields, @target, @exceptions)
     and spares_none(

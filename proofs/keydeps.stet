@@ -138,3 +138,20 @@ proof fn same_finding(
     )
   }
 }
+
+proof fn sorted_is_candidate(
+  records: Table,
+  rule: Rule,
+  sorted: [Size],
+  finding: search.Finding,
+  max_fields: Int,
+  max_exceptions: Int,
+) {
+  require finding.is_right(records.columns, max_fields, max_exceptions)
+  require is_permutation(sorted, finding.fields), sorted.sorted((a, b) => a < b)
+  require records.places(rule.fields()) == sorted, records.are_at(rule.fields(), finding.fields)
+  require records.is_target(rule.dependent(), finding.target)
+  claim records.is_candidate(rule, max_fields)
+
+  permutation_distinct(sorted, finding.fields, field => field)
+}
