@@ -163,21 +163,25 @@ pub fn Table.discover(self, max_fields: Size, max_exceptions: Size = 0) -> Findi
       and @spares_none(miss.rule, max_exceptions)
   }
 
-  var found = search.run(@columns, max_fields, max_exceptions)
-  found.sort_by(finding => (finding.fields.size, finding.fields.sorted(), finding.target))
+  // The order is strict, so no rule is listed twice.
+  claim @are_in_order(result.exact) and @are_in_order(result.near_misses.map(miss => miss.rule))
 
+  found = search.run(@columns, max_fields, max_exceptions)
   var exact = List<Rule>(), near_misses = List<NearMiss>()
-  for finding in found {
-    rule = @rule(finding.fields.sorted(), finding.target)
-    proof sorted_is_candidate(
-      self,
-      rule,
-      finding.fields.sorted(),
-      finding,
-      max_fields,
-      max_exceptions,
-    )
+  for at, finding in found {
+    invariant @are_in_order(exact) and @are_in_order(near_misses.map(miss => miss.rule))
+    invariant every rule in exact {
+      any done in 0..at { @is_rule_of(rule, found[done]) }
+    }
+
+    invariant every miss in near_misses {
+      any done in 0..at { @is_rule_of(miss.rule, found[done]) }
+    }
+
+    rule = @rule(finding.fields, finding.target)
+    proof finding_is_candidate(self, rule, finding, max_fields, max_exceptions)
     proof same_finding(self, rule, finding, max_fields, max_exceptions)
+    proof comes_last(self, rule, found, at)
     if finding.exceptions.is_empty() {
       exact.push(rule)
     } else {
@@ -262,6 +266,27 @@ pub spec fn Table.is_candidate(self, rule: Rule, max_fields: Int) -> Bool {
     and @has_fields_of(rule)
     and @places(rule.fields()).strictly_sorted((a, b) => a < b)
     and not (rule.dependent() is some(name) and rule.fields().has(name))
+}
+
+// Rules go by their number of fields, then by the first field that differs, and then by their
+// dependent field, with a key last.
+pub spec fn Table.comes_before(self, a: Rule, b: Rule) -> Bool {
+  opaque
+  left = @places(a.fields())
+  right = @places(b.fields())
+  if left.size != right.size { return left.size < right.size }
+  if left != right {
+    return any at in 0..left.size { left[..at] == right[..at] and left[at] < right[at] }
+  }
+
+  first = a.dependent() else return false
+  if b.dependent() is some(second) { @place(first) < @place(second) } else { true }
+}
+
+pub spec fn Table.are_in_order(self, listed: [Rule]) -> Bool {
+  every j in 0..listed.size {
+    every i in 0..j { @comes_before(listed[i], listed[j]) }
+  }
 }
 
 pub spec fn Table.rows_match(self, name: Text, a: Int, b: Int) -> Bool {

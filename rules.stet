@@ -205,3 +205,25 @@ pub proof fn needs_at_most_all(columns: [Column], fields: [Size], target: Int) {
 
   prove holds_without(columns, fields, target, range_list(0, row_count(columns)))
 }
+
+pub spec fn same_fields(a: [Size], b: [Size]) -> Bool {
+  (every field in a { b.has(field) }) and every field in b { a.has(field) }
+}
+
+pub proof fn answer_in_any_order(
+  columns: [Column],
+  fields: [Size],
+  others: [Size],
+  target: Int,
+  found: [Exception],
+) {
+  require same_fields(others, fields), is_answer(columns, fields, target, found)
+  claim is_answer(columns, others, target, found)
+
+  prove every a: Int {
+    every b: Int { agree(columns, others, a, b) == agree(columns, fields, a, b) }
+  }
+
+  fewer_fields(columns, others, fields, target, found.size)
+  prove keeps_earliest(columns, others, target, found)
+}

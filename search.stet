@@ -53,10 +53,12 @@ type Search {
   claim rules.is_table(@columns) and @tally.capacity() == rules.row_count(@columns)
   claim @trail.is_of(@columns)
   claim every finding in @found { finding.is_right(@columns, @max_fields, @max_exceptions) }
+  claim are_different(@found)
 
 pub fn run(columns: [Column], max_fields: Size, max_exceptions: Size) -> List<Finding> {
   proved require rules.is_table(columns)
   claim every finding in result { finding.is_right(columns, max_fields, max_exceptions) }
+  claim are_sorted(result) and every finding in result { is_ascending(finding.fields) }
 
   key = columns.size - 1
   var search = Search {
@@ -75,11 +77,46 @@ pub fn run(columns: [Column], max_fields: Size, max_exceptions: Size) -> List<Fi
   for size in 1..=min(max_fields, key) {
     // A level only wants what its sets fall short of, which is why a finding can spare no field.
     invariant is_level(level, size - 1, order, columns, max_exceptions)
+    invariant are_sets(search.found, order, size - 1)
 
     level = search.next_level(level, size, order)
   }
 
-  search.found
+  var found = search.found
+  spec unsorted = found
+  sort_fields(edit found)
+  proof sets_differ(unsorted, found, order, max_fields)
+  prove every at, finding in found { finding.is_right(columns, max_fields, max_exceptions) } by {
+    right_when_sorted(unsorted[at], finding, columns, max_fields, max_exceptions)
+  }
+
+  sort_findings(edit found)
+  found
+}
+
+// Puts each finding's fields back in the table's order.
+fn sort_fields(edit found: [Finding]) {
+  proved require every finding in found { finding.fields.all_distinct(field => field) }
+  claim are_sorted_forms(found, old found)
+
+  for edit finding in found { finding.fields.sort() }
+}
+
+fn sort_findings(edit found: [Finding]) {
+  proved require are_different(found)
+  claim is_permutation(found, old found) and are_sorted(found)
+
+  found.sort_by(finding => (finding.fields.size, finding.fields[..], finding.target))
+  prove every j in 0..found.size {
+    every i in 0..j { not found[j].is_before(found[i]) }
+  }
+
+  prove are_different(found)
+  prove every j in 0..found.size {
+    every i in 0..j { found[i].is_before(found[j]) }
+  } by {
+    one_is_before(found[i], found[j])
+  }
 }
 
 // A set lists its fields in this order. The most varied come first, since they leave the fewest
@@ -97,12 +134,18 @@ fn by_variety(columns: [Column]) -> List<Size> {
 fn Search.next_level(edit self, level: Level, size: Size, order: [Size]) -> Level {
   proved require 1 <= size <= @max_fields and is_order(order, @columns.size - 1)
   proved require is_level(level, size - 1, order, @columns, @max_exceptions)
+  proved require are_sets(@found, order, size - 1)
   claim is_level(result, size, order, @columns, @max_exceptions)
+  claim are_sets(@found, order, size)
   claim @has_settings_of(old self)
 
   var next = Level()
   for parent, _ in level {
     invariant @has_settings_of(old self) and is_level(next, size, order, @columns, @max_exceptions)
+    invariant are_sets(@found, order, size)
+    invariant every it in @found {
+      it.fields.size < size or not _rest.has(it.fields[..size - 1])
+    }
 
     @extend(parent, level, order, edit next)
   }
@@ -116,13 +159,16 @@ fn Search.extend(edit self, parent: [Size], level: Level, order: [Size], edit ne
   proved require is_set(order, parent)
   proved require is_level(level, parent.size, order, @columns, @max_exceptions)
   proved require is_level(next, parent.size + 1, order, @columns, @max_exceptions)
+  proved require every it in @found { not extends(it.fields, parent) }
   claim is_level(next, parent.size + 1, order, @columns, @max_exceptions)
+  claim adds_extensions(old @found, @found, parent, order, 0)
   claim @has_settings_of(old self)
 
   key = @columns.size - 1
   for at, field in reverse order {
     invariant @has_settings_of(old self)
     invariant is_level(next, parent.size + 1, order, @columns, @max_exceptions)
+    invariant adds_extensions(old @found, @found, parent, order, at)
     invariant every it in parent { rank(order, it) < at }
 
     if parent.last() == field { break }
@@ -164,7 +210,9 @@ fn Search.examine(edit self, fields: [Size], edit wanted: [Wanted]) {
   proved require fields.size <= @max_fields and every field in fields { field < @columns.size - 1 }
   proved require fields.all_distinct(field => field)
   proved require is_open(@columns, fields, wanted, @max_exceptions)
+  proved require every it in @found { it.fields != fields }
   claim is_spent(@columns, fields, wanted, @max_exceptions)
+  claim adds_only(old @found, @found, fields)
   claim @has_settings_of(old self)
 
   open = @unrefuted(fields, wanted)
@@ -174,6 +222,8 @@ fn Search.examine(edit self, fields: [Size], edit wanted: [Wanted]) {
   for at, target in open {
     invariant every later in open[at..] { wanted[later] == (old wanted)[later] }
     invariant is_spent_but(@columns, fields, wanted, @max_exceptions, open[at..])
+    invariant adds_only(old @found, @found, fields)
+    invariant every it in @found { it.fields != fields or not open[at..].has(it.target) }
 
     limit = wanted[target].limit(@max_exceptions)
     spec lists = @trail.groups().lists
@@ -263,4 +313,20 @@ pub spec fn Finding.is_right(
       @target,
       if @exceptions.size == 0 { 0 } else { max_exceptions },
     )
+}
+
+pub spec fn is_ascending(fields: [Size]) -> Bool { fields.strictly_sorted((a, b) => a < b) }
+
+spec fn Finding.is_before(self, other: Finding) -> Bool {
+  if @fields.size != other.fields.size { return @fields.size < other.fields.size }
+  if @fields == other.fields { return @target < other.target }
+  any at in 0..@fields.size {
+    @fields[..at] == other.fields[..at] and @fields[at] < other.fields[at]
+  }
+}
+
+pub spec fn are_sorted(found: [Finding]) -> Bool {
+  every j in 0..found.size {
+    every i in 0..j { found[i].is_before(found[j]) }
+  }
 }

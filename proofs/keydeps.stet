@@ -139,19 +139,28 @@ proof fn same_finding(
   }
 }
 
-proof fn sorted_is_candidate(
+proof fn finding_is_candidate(
   records: Table,
   rule: Rule,
-  sorted: [Size],
   finding: search.Finding,
   max_fields: Int,
   max_exceptions: Int,
 ) {
   require finding.is_right(records.columns, max_fields, max_exceptions)
-  require is_permutation(sorted, finding.fields), sorted.sorted((a, b) => a < b)
-  require records.places(rule.fields()) == sorted, records.are_at(rule.fields(), finding.fields)
-  require records.is_target(rule.dependent(), finding.target)
+  require search.is_ascending(finding.fields)
+  require records.is_rule_of(rule, finding), records.are_at(rule.fields(), finding.fields)
   claim records.is_candidate(rule, max_fields)
+}
 
-  permutation_distinct(sorted, finding.fields, field => field)
+spec fn Table.is_rule_of(self, rule: Rule, finding: search.Finding) -> Bool {
+  @places(rule.fields()) == finding.fields and @is_target(rule.dependent(), finding.target)
+}
+
+proof fn comes_last(records: Table, rule: Rule, found: [search.Finding], at: Int) {
+  require search.are_sorted(found), 0 <= at < found.size, records.is_rule_of(rule, found[at])
+  claim every other: Rule {
+    every done in 0..at {
+      if records.is_rule_of(other, found[done]) { records.comes_before(other, rule) }
+    }
+  }
 }

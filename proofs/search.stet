@@ -105,3 +105,110 @@ proof fn inherits_open(
   require wanted.size == columns.size, inherits(level, fields, fields.size, wanted)
   claim is_open(columns, fields, wanted, max_exceptions)
 }
+
+// Each finding's fields are a set of at most this size.
+spec fn are_sets(found: [Finding], order: [Size], size: Int) -> Bool {
+  every it in found { it.fields.size <= size and is_set(order, it.fields) }
+}
+
+spec fn extends(fields: [Size], parent: [Size]) -> Bool {
+  fields.size == parent.size + 1 and fields[..parent.size] == parent
+}
+
+// No finding is lost, and the new ones have these fields.
+spec fn adds_only(before: [Finding], after: [Finding], fields: [Size]) -> Bool {
+  before.is_prefix_of(after) and every at in before.size..after.size { after[at].fields == fields }
+}
+
+// No finding is lost, and the new ones have the parent's fields and one of `order[from..]`.
+spec fn adds_extensions(
+  before: [Finding],
+  after: [Finding],
+  parent: [Size],
+  order: [Size],
+  from: Int,
+) -> Bool {
+  before.is_prefix_of(after) and every at in before.size..after.size {
+    is_set(order, after[at].fields)
+      and extends(after[at].fields, parent)
+      and rank(order, after[at].fields[parent.size]) >= from
+  }
+}
+
+spec fn are_different(found: [Finding]) -> Bool { found.all_distinct(it => (it.fields, it.target)) }
+
+spec fn is_sorted_form(sorted: Finding, finding: Finding) -> Bool {
+  is_ascending(sorted.fields)
+    and sorted.fields.size == finding.fields.size
+    and rules.same_fields(sorted.fields, finding.fields)
+    and sorted.target == finding.target
+    and sorted.exceptions == finding.exceptions
+}
+
+spec fn are_sorted_forms(sorted: [Finding], found: [Finding]) -> Bool {
+  sorted.size == found.size and every at in 0..found.size { is_sorted_form(sorted[at], found[at]) }
+}
+
+proof fn sets_differ(found: [Finding], sorted: [Finding], order: [Size], size: Int) {
+  require are_sets(found, order, size), are_different(found), are_sorted_forms(sorted, found)
+  claim are_different(sorted)
+
+  prove every j in 0..found.size {
+    every i in 0..j {
+      if sorted[i].fields == sorted[j].fields { found[i].fields == found[j].fields }
+    }
+  } by {
+    same_members_sorted(found[i].fields, found[j].fields, (a, b) => rank(order, a) < rank(order, b))
+  }
+}
+
+proof fn spares_none_in_any_order(
+  columns: [Column],
+  fields: [Size],
+  others: [Size],
+  target: Int,
+  limit: Int,
+) {
+  require rules.same_fields(others, fields), others.all_distinct(field => field)
+  require spares_none(columns, fields, target, limit)
+  claim spares_none(columns, others, target, limit)
+
+  prove every at, field in others {
+    rules.needs(columns, others.without(at), target, limit + 1)
+  } by {
+    there = fields.find(field) else 0
+    rules.fewer_fields(columns, others.without(at), fields.without(there), target, limit + 1)
+  }
+}
+
+proof fn right_when_sorted(
+  finding: Finding,
+  sorted: Finding,
+  columns: [Column],
+  max_fields: Int,
+  max_exceptions: Int,
+) {
+  require is_sorted_form(sorted, finding), finding.is_right(columns, max_fields, max_exceptions)
+  claim sorted.is_right(columns, max_fields, max_exceptions)
+
+  limit = if finding.exceptions.size == 0 { 0 } else { max_exceptions }
+  spares_none_in_any_order(columns, finding.fields, sorted.fields, finding.target, limit)
+  rules.answer_in_any_order(
+    columns, finding.fields, sorted.fields, finding.target, finding.exceptions,
+  )
+}
+
+proof fn one_is_before(a: Finding, b: Finding) {
+  require a.fields != b.fields or a.target != b.target
+  claim a.is_before(b) or b.is_before(a)
+
+  if a.fields.size == b.fields.size { first_difference(a.fields, b.fields, a.fields.size) }
+}
+
+proof fn first_difference(a: [Size], b: [Size], count: Int) {
+  require 0 <= count <= a.size, a.size == b.size
+  decreases count
+  claim a[..count] == b[..count] or any at in 0..count { a[..at] == b[..at] and a[at] != b[at] }
+
+  if count > 0 { first_difference(a, b, count - 1) }
+}
