@@ -11,9 +11,11 @@ pub spec fn codes_of(columns: [Column], field: Int) -> [Row] {
 
 pub spec fn row_count(columns: [Column]) -> Int { codes_of(columns, 0).size }
 
-// There's at least the last column, and they all have the same rows.
+// The columns all have the same rows, and no two of those match in the last one.
 pub spec fn is_table(columns: [Column]) -> Bool {
-  columns.size > 0 and every it in columns { it.codes.size == row_count(columns) }
+  columns.size > 0
+    and (every it in columns { it.codes.size == row_count(columns) })
+    and columns[columns.size - 1].codes.all_distinct(code => code)
 }
 
 // Whether two rows are different, are both in the table, and match on all of these fields.
@@ -226,4 +228,45 @@ pub proof fn answer_in_any_order(
 
   fewer_fields(columns, others, fields, target, found.size)
   prove keeps_earliest(columns, others, target, found)
+}
+
+pub spec fn holds(columns: [Column], fields: [Size], target: Int) -> Bool {
+  every a: Int {
+    every b: Int { not breaks(columns, fields, target, a, b) }
+  }
+}
+
+pub proof fn holds_needs_none(columns: [Column], fields: [Size], target: Int) {
+  claim holds(columns, fields, target) == not needs(columns, fields, target, 1)
+
+  prove holds(columns, fields, target) == holds_without(columns, fields, target, [])
+}
+
+// A field that the others determine splits no group, so it makes no difference to any rule.
+pub proof fn spare_field(columns: [Column], fields: [Size], at: Int, target: Int, count: Int) {
+  require 0 <= at < fields.size, not needs(columns, fields.without(at), fields[at], 1)
+  require needs(columns, fields.without(at), target, count)
+  claim needs(columns, fields, target, count)
+
+  holds_needs_none(columns, fields.without(at), fields[at])
+  prove every a: Int {
+    every b: Int {
+      if agree(columns, fields.without(at), a, b) { agree(columns, fields, a, b) }
+    }
+  }
+}
+
+pub proof fn key_determines_all(columns: [Column], fields: [Size], target: Int) {
+  require is_table(columns), not needs(columns, fields, columns.size - 1, 1)
+  claim not needs(columns, fields, target, 1)
+
+  holds_needs_none(columns, fields, columns.size - 1)
+  holds_needs_none(columns, fields, target)
+}
+
+pub proof fn answer_is_enough(columns: [Column], fields: [Size], target: Int, found: [Exception]) {
+  require is_answer(columns, fields, target, found), found.size <= Size.max_items()
+  claim not needs(columns, fields, target, found.size + 1)
+
+  prove holds_without(columns, fields, target, found.map(it => it.row))
 }

@@ -10,7 +10,7 @@ import ./rules
 import ./tally { Tally }
 import ./trail { Trail }
 
-part proofs/search
+part proofs/search, proofs/complete
 
 // The fields determine the target once the exceptions are gone.
 pub data Finding { fields: List<Size>, target: Size, exceptions: List<Exception> }
@@ -59,6 +59,7 @@ pub fn run(columns: [Column], max_fields: Size, max_exceptions: Size) -> List<Fi
   proved require rules.is_table(columns)
   claim every finding in result { finding.is_right(columns, max_fields, max_exceptions) }
   claim are_sorted(result) and every finding in result { is_ascending(finding.fields) }
+  claim misses_nothing(result, columns, max_fields, max_exceptions)
 
   key = columns.size - 1
   var search = Search {
@@ -73,24 +74,30 @@ pub fn run(columns: [Column], max_fields: Size, max_exceptions: Size) -> List<Fi
   var level = Level(), at_start = List.filled(columns.size, Wanted.near_or_exact)
   search.examine([], edit at_start)
   if at_start[key] is not :nothing { level[[]] = at_start }
+  proof first_level(search, level, order)
 
-  for size in 1..=min(max_fields, key) {
+  for size in 1..min(max_fields, key) + 1 {
     // A level only wants what its sets fall short of, which is why a finding can spare no field.
     invariant is_level(level, size - 1, order, columns, max_exceptions)
     invariant are_sets(search.found, order, size - 1)
+    invariant search.has_finished(level, size - 1, order)
 
     level = search.next_level(level, size, order)
   }
 
+  spec finished = search
+  spec unsorted = search.found
   var found = search.found
-  spec unsorted = found
   sort_fields(edit found)
   proof sets_differ(unsorted, found, order, max_fields)
   prove every at, finding in found { finding.is_right(columns, max_fields, max_exceptions) } by {
     right_when_sorted(unsorted[at], finding, columns, max_fields, max_exceptions)
   }
 
+  proof nothing_is_missed(finished, level, order, found)
+  spec in_any_order = found
   sort_findings(edit found)
+  proof missed_in_any_order(in_any_order, found, columns, max_fields, max_exceptions)
   found
 }
 
@@ -135,6 +142,8 @@ fn Search.next_level(edit self, level: Level, size: Size, order: [Size]) -> Leve
   proved require 1 <= size <= @max_fields and is_order(order, @columns.size - 1)
   proved require is_level(level, size - 1, order, @columns, @max_exceptions)
   proved require are_sets(@found, order, size - 1)
+  proved require @has_finished(level, size - 1, order)
+  claim @has_finished(result, size, order)
   claim is_level(result, size, order, @columns, @max_exceptions)
   claim are_sets(@found, order, size)
   claim @has_settings_of(old self)
@@ -147,9 +156,16 @@ fn Search.next_level(edit self, level: Level, size: Size, order: [Size]) -> Leve
       it.fields.size < size or not _rest.has(it.fields[..size - 1])
     }
 
+    invariant (old @found).is_prefix_of(@found)
+    invariant every done, _ in level { _rest.has(done) or @has_extended(next, done, order, 0) }
+
+    spec before = self
+    spec next_before = next
     @extend(parent, level, order, edit next)
+    proof stays_handled(before, next_before, self, next)
   }
 
+  proof level_is_finished(old self, level, self, next, size, order)
   next
 }
 
@@ -160,8 +176,10 @@ fn Search.extend(edit self, parent: [Size], level: Level, order: [Size], edit ne
   proved require is_level(level, parent.size, order, @columns, @max_exceptions)
   proved require is_level(next, parent.size + 1, order, @columns, @max_exceptions)
   proved require every it in @found { not extends(it.fields, parent) }
+  proved require is_full(level, parent.size, order, @columns)
   claim is_level(next, parent.size + 1, order, @columns, @max_exceptions)
   claim adds_extensions(old @found, @found, parent, order, 0)
+  claim @has_extended(next, parent, order, 0) and keeps_sets(old next, next)
   claim @has_settings_of(old self)
 
   key = @columns.size - 1
@@ -169,17 +187,28 @@ fn Search.extend(edit self, parent: [Size], level: Level, order: [Size], edit ne
     invariant @has_settings_of(old self)
     invariant is_level(next, parent.size + 1, order, @columns, @max_exceptions)
     invariant adds_extensions(old @found, @found, parent, order, at)
+    invariant @has_extended(next, parent, order, at) and keeps_sets(old next, next)
     invariant every it in parent { rank(order, it) < at }
 
     if parent.last() == field { break }
     fields = copy parent + [field]
     proof one_later(order, parent, at)
-    var wanted = inherited(level, fields, @columns.size) else continue
+    var wanted = inherited(level, fields, @columns.size) else {
+      proof skips_nothing(self, level, next, order, fields)
+      proof one_more_extension(self, next, parent, order, at)
+      continue
+    }
+
+    spec before = self
+    spec next_before = next
+    proof inherits_due(level, parent.size, order, @columns, fields, wanted, @max_exceptions)
     proof inherits_open(level, parent.size, order, @columns, fields, wanted, @max_exceptions)
     @examine(fields, edit wanted)
 
     // A key determines everything, so it leaves nothing for a larger set to find.
     if fields.size < @max_fields and wanted[key] is not :nothing { next[fields] = wanted }
+    proof stays_handled(before, next_before, self, next)
+    proof one_more_extension(self, next, parent, order, at)
   }
 }
 
@@ -189,12 +218,17 @@ fn inherited(level: Level, fields: [Size], target_count: Size) -> List<Wanted>? 
   proved require every field in fields { field < target_count }
   proved require every _, list in level { list.size == target_count }
   claim if result is some(list) {
-    list.size == target_count and inherits(level, fields, fields.size, list)
+    list.size == target_count
+      and inherits(level, fields, fields.size, list)
+      and drops_no_more(level, fields, list)
+  } else {
+    any at in 0..fields.size { rules_out(level, fields, at) }
   }
 
   var wanted = List.filled(target_count, Wanted.near_or_exact)
   for at, field in fields {
     invariant wanted.size == target_count and inherits(level, fields, at, wanted)
+    invariant drops_no_more(level, fields, wanted)
 
     before = try level.get(fields[..at] + fields[at + 1..])
     if before[field] is :nothing { return none }
@@ -211,7 +245,11 @@ fn Search.examine(edit self, fields: [Size], edit wanted: [Wanted]) {
   proved require fields.all_distinct(field => field)
   proved require is_open(@columns, fields, wanted, @max_exceptions)
   proved require every it in @found { it.fields != fields }
+  proved require is_settled(@columns, fields, wanted, @max_exceptions)
+  proved require wants_all_due(@columns, fields, wanted, @max_exceptions)
   claim is_spent(@columns, fields, wanted, @max_exceptions)
+  claim is_settled(@columns, fields, wanted, @max_exceptions)
+  claim covers(@found, @columns, fields, @max_exceptions)
   claim adds_only(old @found, @found, fields)
   claim @has_settings_of(old self)
 
@@ -224,6 +262,10 @@ fn Search.examine(edit self, fields: [Size], edit wanted: [Wanted]) {
     invariant is_spent_but(@columns, fields, wanted, @max_exceptions, open[at..])
     invariant adds_only(old @found, @found, fields)
     invariant every it in @found { it.fields != fields or not open[at..].has(it.target) }
+    invariant is_settled(@columns, fields, wanted, @max_exceptions)
+    invariant every it in 0..wanted.size {
+      wanted[it] == (old wanted)[it] or reports(@found, fields, it)
+    }
 
     limit = wanted[target].limit(@max_exceptions)
     spec lists = @trail.groups().lists
@@ -233,6 +275,7 @@ fn Search.examine(edit self, fields: [Size], edit wanted: [Wanted]) {
     }
 
     proof rules.grouping_answers(lists, @columns, fields, target, in_the_way)
+    proof rules.answer_is_enough(@columns, fields, target, in_the_way)
     wanted[target] = if in_the_way.is_empty() { :nothing } else { :exact }
     @found.push(Finding { fields, target, exceptions: in_the_way })
   }
@@ -329,4 +372,53 @@ pub spec fn are_sorted(found: [Finding]) -> Bool {
   every j in 0..found.size {
     every i in 0..j { found[i].is_before(found[j]) }
   }
+}
+
+// A rule holds if `limit` rows may go, and wouldn't without any one of its fields.
+pub spec fn is_minimal(columns: [Column], fields: [Size], target: Int, limit: Int) -> Bool {
+  not rules.needs(columns, fields, target, limit + 1)
+    and spares_none(columns, fields, target, limit)
+}
+
+// A rule has to be reported, as exact or as a near miss.
+pub spec fn is_due(columns: [Column], fields: [Size], target: Int, max_exceptions: Size) -> Bool {
+  opaque
+  not fields.has(target)
+    and (is_minimal(columns, fields, target, 0)
+      or is_minimal(columns, fields, target, max_exceptions))
+}
+
+pub spec fn reports(found: [Finding], fields: [Size], target: Int) -> Bool {
+  any it in found { it.fields == fields and it.target == target }
+}
+
+// Every rule that's due for these fields is among the findings.
+pub spec fn covers(
+  found: [Finding],
+  columns: [Column],
+  fields: [Size],
+  max_exceptions: Size,
+) -> Bool {
+  every target in 0..columns.size {
+    if is_due(columns, fields, target, max_exceptions) { reports(found, fields, target) }
+  }
+}
+
+pub spec fn misses_nothing(
+  found: [Finding],
+  columns: [Column],
+  max_fields: Size,
+  max_exceptions: Size,
+) -> Bool {
+  opaque
+  every fields: List<Size> {
+    if is_choice(fields, columns.size - 1, max_fields) {
+      covers(found, columns, fields, max_exceptions)
+    }
+  }
+}
+
+// Up to `max_fields` of the first `count` positions, in order.
+pub spec fn is_choice(fields: [Size], count: Int, max_fields: Int) -> Bool {
+  fields.size <= max_fields and is_ascending(fields) and every field in fields { field < count }
 }

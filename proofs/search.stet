@@ -55,6 +55,7 @@ spec fn is_level(
     fields.size == size
       and is_set(order, fields)
       and is_spent(columns, fields, wanted, max_exceptions)
+      and is_settled(columns, fields, wanted, max_exceptions)
   }
 }
 
