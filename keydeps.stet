@@ -163,6 +163,21 @@ pub fn Table.discover(self, max_fields: Size, max_exceptions: Size = 0) -> Findi
       and @spares_none(miss.rule, max_exceptions)
   }
 
+  // Nothing is missed.
+  claim every rule: Rule {
+    if @is_candidate(rule, max_fields) and @holds(rule) and @spares_none(rule, 0) {
+      result.exact.has(rule)
+    }
+  }
+
+  claim every rule: Rule {
+    if @is_candidate(rule, max_fields)
+        and @nearly_holds(rule, max_exceptions)
+        and @spares_none(rule, max_exceptions) {
+      any miss in result.near_misses { miss.rule == rule }
+    }
+  }
+
   // The order is strict, so no rule is listed twice.
   claim @are_in_order(result.exact) and @are_in_order(result.near_misses.map(miss => miss.rule))
 
@@ -178,6 +193,8 @@ pub fn Table.discover(self, max_fields: Size, max_exceptions: Size = 0) -> Findi
       any done in 0..at { @is_rule_of(miss.rule, found[done]) }
     }
 
+    invariant every done in 0..at { @lists(exact, near_misses, found[done]) }
+
     rule = @rule(finding.fields, finding.target)
     proof finding_is_candidate(self, rule, finding, max_fields, max_exceptions)
     proof same_finding(self, rule, finding, max_fields, max_exceptions)
@@ -189,6 +206,7 @@ pub fn Table.discover(self, max_fields: Size, max_exceptions: Size = 0) -> Findi
     }
   }
 
+  proof lists_every_rule(self, found, exact, near_misses, max_fields, max_exceptions)
   Findings { exact, near_misses }
 }
 
@@ -312,6 +330,17 @@ pub spec fn Table.holds_without(self, fields: [Text], dependent: Text?, gone: [I
     every b: Int {
       if @breaks(fields, dependent, a, b) { gone.has(a) or gone.has(b) }
     }
+  }
+}
+
+pub spec fn Table.holds(self, rule: Rule) -> Bool {
+  @holds_without(rule.fields(), rule.dependent(), [])
+}
+
+// A rule doesn't hold, but would if up to `limit` rows were gone.
+pub spec fn Table.nearly_holds(self, rule: Rule, limit: Int) -> Bool {
+  not @holds(rule) and any gone: List<Int> {
+    gone.size <= limit and @holds_without(rule.fields(), rule.dependent(), gone)
   }
 }
 

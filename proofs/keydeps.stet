@@ -35,8 +35,8 @@ proof fn same_needs(
   count: Int,
 ) {
   require records.are_at(names, fields), records.is_target(dependent, target)
-  require rules.needs(records.columns, fields, target, count)
   claim records.needs(names, dependent, count)
+    == rules.needs(records.columns, fields, target, count)
 
   same_breaks(records, names, dependent, fields, target)
 }
@@ -161,6 +161,125 @@ proof fn comes_last(records: Table, rule: Rule, found: [search.Finding], at: Int
   claim every other: Rule {
     every done in 0..at {
       if records.is_rule_of(other, found[done]) { records.comes_before(other, rule) }
+    }
+  }
+}
+
+// The finding's rule is in the list where it belongs.
+spec fn Table.lists(self, exact: [Rule], near_misses: [NearMiss], finding: search.Finding) -> Bool {
+  if finding.exceptions.size == 0 {
+    any rule in exact { @is_rule_of(rule, finding) }
+  } else {
+    any miss in near_misses { @is_rule_of(miss.rule, finding) }
+  }
+}
+
+spec fn Table.target_of(self, rule: Rule) -> Size {
+  if rule.dependent() is some(name) { @place(name) } else { @fields.size }
+}
+
+proof fn candidate_is_choice(records: Table, rule: Rule, max_fields: Int) {
+  spec fields = records.places(rule.fields())
+
+  require records.is_candidate(rule, max_fields)
+
+  claim records.are_at(rule.fields(), fields)
+    and records.is_target(rule.dependent(), records.target_of(rule))
+  claim search.is_choice(fields, records.fields.size, max_fields)
+    and not fields.has(records.target_of(rule))
+}
+
+proof fn same_minimal(records: Table, rule: Rule, fields: [Size], target: Int, limit: Int) {
+  require records.are_at(rule.fields(), fields), records.is_target(rule.dependent(), target)
+  require search.is_ascending(fields), records.spares_none(rule, limit)
+  require not records.needs(rule.fields(), rule.dependent(), limit + 1)
+  claim search.is_minimal(records.columns, fields, target, limit)
+
+  same_needs(records, rule.fields(), rule.dependent(), fields, target, limit + 1)
+  prove every at, field in fields {
+    rules.needs(records.columns, fields.without(at), target, limit + 1)
+  } by {
+    rest = rule.fields().filter(name => name != records.fields[field])
+    same_needs(records, rest, rule.dependent(), fields.without(at), target, limit + 1)
+  }
+}
+
+proof fn has_finding(
+  records: Table,
+  rule: Rule,
+  found: [search.Finding],
+  max_fields: Size,
+  max_exceptions: Size,
+) {
+  spec limit = if records.holds(rule) { 0 } else { max_exceptions }
+
+  require search.misses_nothing(found, records.columns, max_fields, max_exceptions)
+  require records.is_candidate(rule, max_fields), records.spares_none(rule, limit)
+  require records.holds(rule) or records.nearly_holds(rule, max_exceptions)
+
+  claim any finding in found { records.is_rule_of(rule, finding) }
+
+  fields = records.places(rule.fields())
+  target = records.target_of(rule)
+  candidate_is_choice(records, rule, max_fields)
+  same_minimal(records, rule, fields, target, limit)
+  prove search.is_due(records.columns, fields, target, max_exceptions)
+  prove search.covers(found, records.columns, fields, max_exceptions)
+}
+
+// A finding stands for just one rule, and has no exceptions exactly if that holds.
+proof fn has_one_rule(
+  records: Table,
+  rule: Rule,
+  finding: search.Finding,
+  max_fields: Int,
+  max_exceptions: Int,
+) {
+  require finding.is_right(records.columns, max_fields, max_exceptions)
+  require records.is_candidate(rule, max_fields), records.is_rule_of(rule, finding)
+  claim records.holds(rule) == (finding.exceptions.size == 0)
+  claim every other: Rule {
+    if records.is_rule_of(other, finding) { other == rule }
+  } by {
+    prove every at, field in finding.fields {
+      other.fields()[at] == records.fields[field] and rule.fields()[at] == records.fields[field]
+    }
+
+    prove other.fields() == rule.fields()
+  }
+
+  candidate_is_choice(records, rule, max_fields)
+  same_answer(records, rule, finding.fields, finding.target, finding.exceptions)
+}
+
+proof fn lists_every_rule(
+  records: Table,
+  found: [search.Finding],
+  exact: [Rule],
+  near_misses: [NearMiss],
+  max_fields: Size,
+  max_exceptions: Size,
+) {
+  require search.misses_nothing(found, records.columns, max_fields, max_exceptions)
+  require every finding in found {
+    finding.is_right(records.columns, max_fields, max_exceptions)
+      and records.lists(exact, near_misses, finding)
+  }
+
+  claim every rule: Rule {
+    if records.is_candidate(rule, max_fields)
+        and (records.holds(rule) or records.nearly_holds(rule, max_exceptions))
+        and records.spares_none(rule, if records.holds(rule) { 0 } else { max_exceptions }) {
+      if records.holds(rule) {
+        exact.has(rule)
+      } else {
+        any miss in near_misses { miss.rule == rule }
+      }
+    }
+  } by {
+    has_finding(records, rule, found, max_fields, max_exceptions)
+    if found.first_where(it => records.is_rule_of(rule, it)) is some(finding) {
+      has_one_rule(records, rule, finding, max_fields, max_exceptions)
     }
   }
 }
