@@ -11,7 +11,7 @@ import ./rules
 import ./search
 import ./tally { Tally }
 
-part proofs/keydeps
+part proofs/keydeps, proofs/implied
 
 // Whether one null matches another, `:matching` as in SQL's GROUP BY, or `:distinct` as in its `=`.
 pub type Nulls = column.Nulls
@@ -68,6 +68,9 @@ pub data Findings {
 
 // The fields of each exact key.
 pub fn Findings.keys(self) -> List<List<Text>> {
+  claim result == @exact.filter(rule => rule is :key(_)).map(rule => rule.fields())
+  claim every fields: List<Text> { result.has(fields) == @exact.has(:key(fields)) }
+
   @exact.filter_map(rule => if rule is :key(fields) { fields } else { none })
 }
 
@@ -178,6 +181,14 @@ pub fn Table.discover(self, max_fields: Size, max_exceptions: Size = 0) -> Findi
     }
   }
 
+  // No true rule is hidden. However its fields are listed, and even if some could be spared, it's
+  // reported with those fields or with some of them.
+  claim every rule: Rule {
+    if @is_discoverable(rule, max_fields) {
+      any reported in result.exact { reported.implies(rule) }
+    }
+  }
+
   // The order is strict, so no rule is listed twice.
   claim @are_in_order(result.exact) and @are_in_order(result.near_misses.map(miss => miss.rule))
 
@@ -207,7 +218,36 @@ pub fn Table.discover(self, max_fields: Size, max_exceptions: Size = 0) -> Findi
   }
 
   proof lists_every_rule(self, found, exact, near_misses, max_fields, max_exceptions)
+  prove every rule: Rule {
+    if @is_discoverable(rule, max_fields) {
+      any reported in exact { reported.implies(rule) }
+    }
+  } by {
+    implied_in_any_order(self, rule, exact, max_fields)
+  }
+
   Findings { exact, near_misses }
+}
+
+// Someone who's told of no key can conclude that no `max_fields` fields identify the rows.
+pub proof fn no_key_means_none(
+  records: Table,
+  fields: List<Text>,
+  max_fields: Size,
+  max_exceptions: Size,
+) {
+  require fields.size <= max_fields, every name in fields { records.fields.has(name) }
+  claim if records.discover(max_fields, max_exceptions) returns found {
+    if found.keys().is_empty() {
+      any a in 0..records.row_count {
+        any b in 0..records.row_count {
+          a != b and every name in fields { records.rows_match(name, a, b) }
+        }
+      }
+    }
+  } by {
+    prove records.is_discoverable(:key(fields), max_fields) == records.holds(:key(fields))
+  }
 }
 
 fn Table.rule(self, fields: [Size], target: Size) -> Rule {
@@ -307,6 +347,11 @@ pub spec fn Table.are_in_order(self, listed: [Rule]) -> Bool {
   }
 }
 
+// The two rules have the same dependent field, if any, and the other has all of this one's fields.
+pub spec fn Rule.implies(self, other: Rule) -> Bool {
+  @dependent() == other.dependent() and every name in @fields() { other.fields().has(name) }
+}
+
 pub spec fn Table.rows_match(self, name: Text, a: Int, b: Int) -> Bool {
   field = @fields.find(name) else return false
   cells = @cells(field)
@@ -335,6 +380,14 @@ pub spec fn Table.holds_without(self, fields: [Text], dependent: Text?, gone: [I
 
 pub spec fn Table.holds(self, rule: Rule) -> Bool {
   @holds_without(rule.fields(), rule.dependent(), [])
+}
+
+// A rule holds, has up to `max_fields` of the table's fields, and isn't one such as `(a) -> a`.
+pub spec fn Table.is_discoverable(self, rule: Rule, max_fields: Int) -> Bool {
+  @holds(rule)
+    and @has_fields_of(rule)
+    and rule.fields().size <= max_fields
+    and not (rule.dependent() is some(name) and rule.fields().has(name))
 }
 
 // A rule doesn't hold, but would if up to `limit` rows were gone.
