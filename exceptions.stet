@@ -28,6 +28,8 @@ pub fn find(groups: Groups, codes: [Row], limit: Size, edit tally: Tally) -> Lis
   for index in 0..groups.count() {
     // The groups share no rows, so the best answer for each adds up to the best for them all.
     invariant resolves(lists[..index], codes, found) and loses(lists, index, codes, found.size)
+
+    // Ties go to the earliest row, so keeping a still earlier one always costs more.
     invariant earlier_loses_more(lists, index, codes, found)
 
     group = groups.group(index)
@@ -41,7 +43,6 @@ pub fn find(groups: Groups, codes: [Row], limit: Size, edit tally: Tally) -> Lis
     spec before = found
     for at, row in group {
       invariant found.size == before.size + others(group[..at], codes, code_of(codes, kept))
-      invariant adds_others(before, found, group[..at], codes, kept)
 
       if codes[row] != codes[kept] { found.push(Exception { row, conflicts_with: kept }) }
     }
@@ -54,7 +55,6 @@ pub fn find(groups: Groups, codes: [Row], limit: Size, edit tally: Tally) -> Lis
   spec unsorted = found
   found.sort_by_int(exception => exception.row)
   proof resolves_in_any_order(lists, codes, unsorted, found)
-  proof earliest_in_any_order(lists, codes, unsorted, found)
   found
 }
 

@@ -113,11 +113,10 @@ pub fn Groups.sample(self, size: Size) -> Groups {
 // Splits each group by one more field, whose codes are given.
 pub fn Groups.refined(self, codes: [Row], edit tally: Tally) -> Groups {
   proved require can_count(@lists, codes, tally)
-  claim never panics
+  claim never panics  // Without this, the index in the closure below isn't proved.
   claim is_refinement(result.lists, @lists, codes)
 
   proof rows_are_listed(@rows, @ends, @lists, @ends.size)
-  prove every row in @rows { row < codes.size }
 
   // These reads miss the cache. In a loop of their own, many of them can wait at once.
   gathered = @rows.map(row => codes[row])
@@ -172,7 +171,6 @@ fn Groups.add_parts(edit self, group: [Row], codes: [Row], edit tally: Tally) {
   }
 
   proof counts_add_up(tally.seen, codes)
-  prove tally.seen.sum(code => tally.at(code)) <= codes.size
   start = @rows.size
   @rows.grow_by(tally.lay_out(start, edit @ends), 0)
   tally.place(group, codes, edit @rows[start..])

@@ -204,6 +204,7 @@ pub fn Table.discover(self, max_fields: Size, max_exceptions: Size = 0) -> Findi
       any done in 0..at { @is_rule_of(miss.rule, found[done]) }
     }
 
+    // No finding is dropped.
     invariant every done in 0..at { @lists(exact, near_misses, found[done]) }
 
     rule = @rule(finding.fields, finding.target)
@@ -245,8 +246,6 @@ pub proof fn no_key_means_none(
         }
       }
     }
-  } by {
-    prove records.is_discoverable(:key(fields), max_fields) == records.holds(:key(fields))
   }
 }
 

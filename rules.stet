@@ -152,39 +152,6 @@ pub proof fn grouping_answers(
       conflict(lists, codes_of(columns, target), a, b) == breaks(columns, fields, target, a, b)
     }
   }
-
-  grouping_keeps_earliest(lists, columns, fields, target, found)
-}
-
-proof fn grouping_keeps_earliest(
-  lists: [[Row]],
-  columns: [Column],
-  fields: [Size],
-  target: Int,
-  found: [Exception],
-) {
-  require is_grouping(lists, columns, fields), row_count(columns) <= max_rows
-  require exceptions.keeps_earliest(lists, codes_of(columns, target), found)
-  claim keeps_earliest(columns, fields, target, found)
-
-  prove every gone: List<Int> {
-    if holds_without(columns, fields, target, gone) {
-      exceptions.is_enough(lists, codes_of(columns, target), gone)
-    }
-  }
-
-  prove every it in found {
-    every row in 0..it.conflicts_with {
-      if agree(columns, fields, row, it.conflicts_with) {
-        must_go(columns, fields, target, row, found.size)
-      }
-    }
-  } by {
-    prove together(lists, Row(row), Row(it.conflicts_with))
-    prove every gone: List<Int> {
-      gone.has(row) or exceptions.keeps_earlier(lists, found, gone)
-    }
-  }
 }
 
 // Taking fields away can't lower the number of rows that have to go.
@@ -226,7 +193,6 @@ pub proof fn answer_in_any_order(
     every b: Int { agree(columns, others, a, b) == agree(columns, fields, a, b) }
   }
 
-  fewer_fields(columns, others, fields, target, found.size)
   prove keeps_earliest(columns, others, target, found)
 }
 
@@ -238,8 +204,6 @@ pub spec fn holds(columns: [Column], fields: [Size], target: Int) -> Bool {
 
 pub proof fn holds_needs_none(columns: [Column], fields: [Size], target: Int) {
   claim holds(columns, fields, target) == not needs(columns, fields, target, 1)
-
-  prove holds(columns, fields, target) == holds_without(columns, fields, target, [])
 }
 
 // A field that the others determine splits no group, so it makes no difference to any rule.
@@ -249,19 +213,11 @@ pub proof fn spare_field(columns: [Column], fields: [Size], at: Int, target: Int
   claim needs(columns, fields, target, count)
 
   holds_needs_none(columns, fields.without(at), fields[at])
-  prove every a: Int {
-    every b: Int {
-      if agree(columns, fields.without(at), a, b) { agree(columns, fields, a, b) }
-    }
-  }
 }
 
 pub proof fn key_determines_all(columns: [Column], fields: [Size], target: Int) {
   require is_table(columns), not needs(columns, fields, columns.size - 1, 1)
   claim not needs(columns, fields, target, 1)
-
-  holds_needs_none(columns, fields, columns.size - 1)
-  holds_needs_none(columns, fields, target)
 }
 
 pub proof fn answer_is_enough(columns: [Column], fields: [Size], target: Int, found: [Exception]) {

@@ -55,6 +55,7 @@ type Search {
   claim every finding in @found { finding.is_right(@columns, @max_fields, @max_exceptions) }
   claim are_different(@found)
 
+// Returns the findings in the order that they're reported in.
 pub fn run(columns: [Column], max_fields: Size, max_exceptions: Size) -> List<Finding> {
   proved require rules.is_table(columns)
   claim every finding in result { finding.is_right(columns, max_fields, max_exceptions) }
@@ -74,12 +75,12 @@ pub fn run(columns: [Column], max_fields: Size, max_exceptions: Size) -> List<Fi
   var level = Level(), at_start = List.filled(columns.size, Wanted.near_or_exact)
   search.examine([], edit at_start)
   if at_start[key] is not :nothing { level[[]] = at_start }
-  proof first_level(search, level, order)
 
   for size in 1..min(max_fields, key) + 1 {
     // A level only wants what its sets fall short of, which is why a finding can spare no field.
     invariant is_level(level, size - 1, order, columns, max_exceptions)
-    invariant are_sets(search.found, order, size - 1)
+
+    // It only lacks sets whose extensions could all spare a field, which is why nothing is missed.
     invariant search.has_finished(level, size - 1, order)
 
     level = search.next_level(level, size, order)
@@ -133,7 +134,6 @@ fn by_variety(columns: [Column]) -> List<Size> {
 
   varieties = columns.map(column => column.variety())
   fields: List<Size> = List.filled_by(columns.size, field => field)
-  prove every field in 0..columns.size { fields[field] == field }
   fields.sorted_by(field => -varieties[field])
 }
 
@@ -156,7 +156,6 @@ fn Search.next_level(edit self, level: Level, size: Size, order: [Size]) -> Leve
       it.fields.size < size or not _rest.has(it.fields[..size - 1])
     }
 
-    invariant (old @found).is_prefix_of(@found)
     invariant every done, _ in level { _rest.has(done) or @has_extended(next, done, order, 0) }
 
     spec before = self
@@ -184,18 +183,14 @@ fn Search.extend(edit self, parent: [Size], level: Level, order: [Size], edit ne
 
   key = @columns.size - 1
   for at, field in reverse order {
-    invariant @has_settings_of(old self)
-    invariant is_level(next, parent.size + 1, order, @columns, @max_exceptions)
     invariant adds_extensions(old @found, @found, parent, order, at)
     invariant @has_extended(next, parent, order, at) and keeps_sets(old next, next)
-    invariant every it in parent { rank(order, it) < at }
 
     if parent.last() == field { break }
     fields = copy parent + [field]
     proof one_later(order, parent, at)
     var wanted = inherited(level, fields, @columns.size) else {
       proof skips_nothing(self, level, next, order, fields)
-      proof one_more_extension(self, next, parent, order, at)
       continue
     }
 
@@ -227,9 +222,6 @@ fn inherited(level: Level, fields: [Size], target_count: Size) -> List<Wanted>? 
 
   var wanted = List.filled(target_count, Wanted.near_or_exact)
   for at, field in fields {
-    invariant wanted.size == target_count and inherits(level, fields, at, wanted)
-    invariant drops_no_more(level, fields, wanted)
-
     before = try level.get(fields[..at] + fields[at + 1..])
     if before[field] is :nothing { return none }
     for target in 0..target_count { wanted[target] = narrower(wanted[target], before[target]) }
@@ -260,9 +252,7 @@ fn Search.examine(edit self, fields: [Size], edit wanted: [Wanted]) {
   for at, target in open {
     invariant every later in open[at..] { wanted[later] == (old wanted)[later] }
     invariant is_spent_but(@columns, fields, wanted, @max_exceptions, open[at..])
-    invariant adds_only(old @found, @found, fields)
     invariant every it in @found { it.fields != fields or not open[at..].has(it.target) }
-    invariant is_settled(@columns, fields, wanted, @max_exceptions)
     invariant every it in 0..wanted.size {
       wanted[it] == (old wanted)[it] or reports(@found, fields, it)
     }

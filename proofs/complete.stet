@@ -125,16 +125,6 @@ proof fn inherits_due(
   claim is_settled(columns, fields, wanted, max_exceptions)
   claim wants_all_due(columns, fields, wanted, max_exceptions)
 
-  prove every field in fields { not rules.needs(columns, fields, field, 1) } by {
-    rules.holds_needs_none(columns, fields, field)
-  }
-
-  prove every target, it in wanted {
-    it is :near_or_exact or fields.has(target) or any at in 0..fields.size {
-      it.is_earned(columns, fields.without(at), target, max_exceptions)
-    }
-  }
-
   prove every target, it in wanted {
     every at in 0..fields.size {
       if it.is_earned(columns, fields.without(at), target, max_exceptions) {
@@ -162,7 +152,6 @@ proof fn past_a_dead_end(columns: [Column], fields: [Size], at: Int) {
     if not rules.needs(columns, rest.without(spare), rest[spare], 1) { has_spare(columns, fields) }
   } by {
     here = if spare < at { spare } else { spare + 1 }
-    prove fields[here] == rest[spare]
     if rules.needs(columns, fields.without(here), fields[here], 1) {
       rules.fewer_fields(columns, rest.without(spare), fields.without(here), fields[here], 1)
     }
@@ -173,6 +162,8 @@ proof fn spare_is_never_due(columns: [Column], fields: [Size], max_exceptions: S
   require has_spare(columns, fields)
   claim every target in 0..columns.size { not is_due(columns, fields, target, max_exceptions) } by {
     spare_is_not_minimal(columns, fields, target, 0)
+
+    // The same goes for a near miss.
     spare_is_not_minimal(columns, fields, target, max_exceptions)
   }
 }
@@ -201,7 +192,6 @@ proof fn skips_nothing(search: Search, level: Level, next: Level, order: [Size],
   prove every at in 0..fields.size {
     if rules_out(level, fields, at) { has_spare(search.columns, fields) }
   } by {
-    prove is_set(order, fields.without(at))
     if not level.has(fields.without(at)) { past_a_dead_end(search.columns, fields, at) }
   }
 
@@ -221,18 +211,6 @@ proof fn one_more_extension(search: Search, next: Level, parent: [Size], order: 
   require 0 <= at < order.size, search.has_extended(next, parent, order, at + 1)
   require search.has_handled(next, parent + [order[at]])
   claim search.has_extended(next, parent, order, at)
-
-  prove every fields: List<Size> {
-    if extends(fields, parent) and rank(order, fields[parent.size]) == at {
-      fields == parent + [order[at]]
-    }
-  }
-}
-
-proof fn first_level(search: Search, level: Level, order: [Size]) {
-  require covers(search.found, search.columns, [], search.max_exceptions)
-  require level.has([]) or is_dead_end(search.columns, [])
-  claim search.has_finished(level, 0, order)
 }
 
 proof fn level_is_finished(
@@ -252,10 +230,7 @@ proof fn level_is_finished(
     if fields.size == size and is_set(order, fields) { after.has_handled(next, fields) }
   } by {
     parent = fields.without(size - 1)
-    prove is_set(order, parent) and extends(fields, parent)
-    if level.has(parent) {
-      prove after.has_extended(next, parent, order, 0)
-    } else {
+    if not level.has(parent) {
       past_a_dead_end(after.columns, fields, size - 1)
       spare_is_never_due(after.columns, fields, after.max_exceptions)
     }
@@ -275,9 +250,7 @@ proof fn nothing_is_missed(search: Search, level: Level, order: [Size], sorted: 
   } by {
     set = order.filter(field => fields.has(field))
     filter_is_set(order, fields, order.size)
-    prove rules.same_fields(set, fields)
     pigeonhole(set, field => field, fields)
-    prove covers(search.found, search.columns, set, search.max_exceptions)
     covers_when_sorted(search.found, sorted, search.columns, set, fields, search.max_exceptions)
   }
 }

@@ -20,9 +20,6 @@ proof fn others_go(group: [Row], codes: [Row], gone: [Int], code: Row) {
   claim gone.count(row => is_in(group, row)) >= others(group, codes, code)
 
   lost = group.filter(row => code_of(codes, row) != code)
-  prove lost.size == others(group, codes, code)
-  prove every row in lost { gone.has(row) }
-
   pigeonhole(lost, row => Int(row), gone.filter(row => is_in(group, row)))
 }
 
@@ -140,14 +137,4 @@ proof fn earliest_one_more(
       group_loses(lists, index, codes, gone, after.size - before.size)
     }
   }
-}
-
-proof fn earliest_in_any_order(
-  lists: [[Row]],
-  codes: [Row],
-  found: [Exception],
-  sorted: [Exception],
-) {
-  require earlier_loses_more(lists, lists.size, codes, found), is_permutation(sorted, found)
-  claim keeps_earliest(lists, codes, sorted)
 }

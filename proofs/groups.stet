@@ -30,11 +30,7 @@ proof fn rows_are_listed(rows: [Row], ends: [Size], lists: [[Row]], count: Int) 
   decreases count
   claim every at in 0..start_of(ends, count) { together(lists, rows[at], rows[at]) }
 
-  if count > 0 {
-    rows_are_listed(rows, ends, lists, count - 1)
-    start = start_of(ends, count - 1)
-    prove every at in start..ends[count - 1] { lists[count - 1][at - start] == rows[at] }
-  }
+  if count > 0 { rows_are_listed(rows, ends, lists, count - 1) }
 }
 
 proof fn counts_add_up(seen: [Row], codes: [Row]) {
@@ -93,27 +89,6 @@ proof fn parts_are_right(
     }
   } by {
     rows_with_has(group, codes, shared[k])
-  }
-
-  joined(lists, parts)
-  prove every a: Row {
-    every b: Row {
-      a == b or together(parts, a, b) == are_twins(group, codes, a, b)
-    }
-  }
-}
-
-proof fn joined(first: [[Row]], second: [[Row]]) {
-  require are_disjoint(first), are_disjoint(second)
-  require every list in second {
-    every row in list { not together(first, row, row) }
-  }
-
-  claim are_disjoint(first + second)
-  claim every a: Row {
-    every b: Row {
-      together(first + second, a, b) == (together(first, a, b) or together(second, a, b))
-    }
   }
 }
 

@@ -79,7 +79,6 @@ proof fn same_earliest(
     }
   } by {
     prove records.breaks(rule.fields(), none, row, it.conflicts_with)
-    prove rules.must_go(records.columns, fields, target, row, found.size)
   }
 }
 
@@ -90,7 +89,6 @@ proof fn no_row_twice(records: Table, rule: Rule, found: [Exception], at: Int) {
 
   gone = found.map(it => it.row)
   if gone[at - 1] == gone[at] {
-    prove every row in gone { gone.without(at).has(row) }
     prove records.holds_without(rule.fields(), rule.dependent(), gone.without(at))
   }
 }
@@ -178,17 +176,6 @@ spec fn Table.target_of(self, rule: Rule) -> Size {
   if rule.dependent() is some(name) { @place(name) } else { @fields.size }
 }
 
-proof fn candidate_is_choice(records: Table, rule: Rule, max_fields: Int) {
-  spec fields = records.places(rule.fields())
-
-  require records.is_candidate(rule, max_fields)
-
-  claim records.are_at(rule.fields(), fields)
-    and records.is_target(rule.dependent(), records.target_of(rule))
-  claim search.is_choice(fields, records.fields.size, max_fields)
-    and not fields.has(records.target_of(rule))
-}
-
 proof fn same_minimal(records: Table, rule: Rule, fields: [Size], target: Int, limit: Int) {
   require records.are_at(rule.fields(), fields), records.is_target(rule.dependent(), target)
   require search.is_ascending(fields), records.spares_none(rule, limit)
@@ -221,10 +208,7 @@ proof fn has_finding(
 
   fields = records.places(rule.fields())
   target = records.target_of(rule)
-  candidate_is_choice(records, rule, max_fields)
   same_minimal(records, rule, fields, target, limit)
-  prove search.is_due(records.columns, fields, target, max_exceptions)
-  prove search.covers(found, records.columns, fields, max_exceptions)
 }
 
 // A finding stands for just one rule, and has no exceptions exactly if that holds.
@@ -240,15 +224,8 @@ proof fn has_one_rule(
   claim records.holds(rule) == (finding.exceptions.size == 0)
   claim every other: Rule {
     if records.is_rule_of(other, finding) { other == rule }
-  } by {
-    prove every at, field in finding.fields {
-      other.fields()[at] == records.fields[field] and rule.fields()[at] == records.fields[field]
-    }
-
-    prove other.fields() == rule.fields()
   }
 
-  candidate_is_choice(records, rule, max_fields)
   same_answer(records, rule, finding.fields, finding.target, finding.exceptions)
 }
 
