@@ -17,10 +17,13 @@
 4. If I remove the rows that I'm told stand in the way, the rule holds, and no fewer rows would do.
 5. Each counterexample is a real pair of rows that breaks the rule.
 6. My choice about whether nulls match is applied everywhere, on both sides of a rule.
+7. A rule that I'm told of names only my table's fields, and none twice. I'm told of it only once.
+8. No call panics or runs forever, whatever I pass it, as long as there's enough memory.
 
 ## Other rules
 - Rules are listed by their number of fields, and then by the order of the table's fields. A key
   comes after the dependencies that have the same fields. Exceptions are in order of their rows.
+- A reported rule lists its determining fields in the table's order.
 - If several values are equally common in a group, the rows with the earliest one stay. An
   exception's counterexample is the first row that stays in its group.
 - A key determines every other field, and those dependencies are reported too, unless fewer fields

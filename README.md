@@ -57,21 +57,50 @@ bench/main.stet searches a million rows of 20 fields in 4 to 6 s for up to three
 fields, so on a wide table, start with a small `max_fields`.
 
 ## What's proved
-These hold for every table, whenever a call returns. They're stated in keydeps.stet, in terms of the
-cells that were added.
+These hold for every table. They're stated in keydeps.stet, in terms of the cells that were added.
+
+**What's reported is right.**
 - Every exact key and dependency holds in all the rows, and wouldn't without any one of its
   determining fields.
-- A rule holds once its exceptions are removed, and removing fewer rows can't make it hold. That
-  covers both the near misses and `exceptions`.
-- Each exception breaks the rule together with the row that it `conflicts_with`, and that row stays.
 - A near miss has from 1 to `max_exceptions` exceptions, and would have more than that without any
-  one of its determining fields. No rule that's found has more than `max_fields` of those.
+  one of its determining fields.
+- A reported rule names only the table's fields. It has at most `max_fields` determining ones, each
+  once and in the table's order, and its dependent field isn't among them.
+- No rule is reported twice. Both lists go by the number of fields, then by the table's order of
+  those fields, and then by its order of the dependent one, with a key last.
+
+**Nothing is missed.**
+- Every exact rule and near miss that fits the description above is reported.
+- If a rule of up to `max_fields` fields holds, it's reported with those fields or with some of
+  them, unless it's one such as `(a, b) -> a`.
+- `keys()` lists just the exact keys, in order. If it's empty, then whichever fields you choose, up
+  to `max_fields` of them, two rows match on them all. A key with more fields may still exist.
+
+**Exceptions,** both those of a near miss and those from `exceptions`:
+- A rule holds once its exceptions are removed, and removing fewer rows can't make it hold.
+- Each exception breaks the rule together with the row that it `conflicts_with`, and that row stays.
+- Of the rows that match it on the determining fields, that row is the first that could stay without
+  more having to go. So in a tie, the rows with the earliest value stay.
+- They're in order of their rows, and no row is listed twice.
+
+**Calls.**
 - In all of the above, nulls match or don't as the table was told, on both sides of a rule.
 - `add` stores just the cells that it's given, and a row that's refused changes nothing.
+- `Table.new` fails just if a name is repeated, `add` if the row has the wrong width or the table is
+  full, and `exceptions` if a name is unknown.
+- No call of the package panics. `Table.new`, `add`, `discover` and `exceptions` always end.
+
+The proofs stop at memory and time. They assume that neither runs out, and that a level's sets of
+fields fit in a Map, which holds about four billion. A wide table with a large `max_fields` can
+exhaust those. They also rely on what Stet's own library claims, such as that its sorts sort.
 
 ## What's only tested
-- That `discover` misses nothing, and reports nothing twice or trivial, such as `(a) -> a`. It's
-  compared with a brute-force model on small generated tables, and with `exceptions` of every rule
-  on tables of 4,500 rows. A script also looks for the rules planted in a million rows.
-- The order of the results, which rows stay in a tie, `keys()`, the printed forms and the demo.
-- That calls end without a panic. Some indexes are checked at run time.
+- Which `Problem` a failed call gives, the printed forms of rules, and the demo, including how it
+  reads a CSV file.
+- That a large table is practical. A script looks for the rules planted in a million rows. The times
+  and memory above were measured by hand.
+- That the claims mean what the spec does. A brute-force model, written from the spec's words, has
+  to give the same rules, exceptions and counterexamples on small generated tables, in the same
+  order. On tables of 4,500 rows, `discover` is compared with `exceptions` of every rule.
+
+No test fills a table to its limit of rows, and only one `Problem`'s message is tested.
