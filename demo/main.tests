@@ -11,3 +11,9 @@ test "empty cells are nulls" {
   expect report(text, 1, 0, :matching) == "Exact:\n  () -> id\n  () -> note\nNear misses:\n"
   expect report(text, 1, 0, :distinct) == "Exact:\n  () -> note\n  key (id)\nNear misses:\n"
 }
+
+// This is how pandas saves a table, with no name for its index.
+test "a field with no name isn't printed as no field" {
+  text = ",name\n0,Ann\n1,Ann\n2,Bo\n"
+  expect report(text, 1, 0, :matching) == "Exact:\n  (\"\") -> name\n  key (\"\")\nNear misses:\n"
+}
