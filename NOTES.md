@@ -19,11 +19,15 @@
 6. My choice about whether nulls match is applied everywhere, on both sides of a rule.
 7. A rule that I'm told of names only my table's fields, and none twice. I'm told of it only once.
 8. No call panics or runs forever, whatever I pass it, as long as there's enough memory.
+9. A printed rule can't be taken for another, whatever my fields are called.
 
 ## Other rules
 - Rules are listed by their number of fields, and then by the order of the table's fields. A key
   comes after the dependencies that have the same fields. Exceptions are in order of their rows.
 - A reported rule lists its determining fields in the table's order.
+- A printed rule puts a name in double quotes if it's empty, starts or ends with a space, or has a
+  comma, a parenthesis, a double quote, `->` or a character that can't be seen. A `Problem` quotes
+  every name. Inside the quotes, `"` is `\"`, `\` is `\\`, and an unseen character is as in `\u{a}`.
 - If several values are equally common in a group, the rows with the earliest one stay. An
   exception's counterexample is the first row that stays in its group.
 - A key determines every other field, and those dependencies are reported too, unless fewer fields

@@ -7,6 +7,7 @@ must not panic
 import ./column { Column, max_rows }
 import ./exceptions
 import ./groups { Groups }
+import ./printing { quoted, quoted_if_needed }
 import ./rules
 import ./search
 import ./tally { Tally }
@@ -42,9 +43,10 @@ pub fn Rule.dependent(self) -> Text? {
 
 Rule is Shown {
   fn text(self) -> Text {
+    fields = @fields().map(quoted_if_needed).join(", ")
     match self {
-      :key(fields) => "key ({fields.join(", ")})"
-      :dependency(fields, dependent) => "({fields.join(", ")}) -> {dependent}"
+      :key(_) => "key ({fields})"
+      :dependency(_, dependent) => "({fields}) -> {quoted_if_needed(dependent)}"
     }
   }
 }
@@ -83,8 +85,8 @@ pub type Problem =
 Problem is Shown {
   fn text(self) -> Text {
     match self {
-      :unknown_field(name) => "the table has no field named \"{name}\""
-      :repeated_field(name) => "two fields are both named \"{name}\""
+      :unknown_field(name) => "the table has no field named {quoted(name)}"
+      :repeated_field(name) => "two fields are both named {quoted(name)}"
       :wrong_cell_count(expected, found) => {
         "the row has {found.with_noun("cell", "cells")}, and should have {expected}"
       }

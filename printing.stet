@@ -1,0 +1,31 @@
+// Prints a field's name so that it can't be taken for another name, for two, or for none.
+
+import unicode
+
+// An ordinary name is left as it is, and any other is quoted.
+pub fn quoted_if_needed(name: Text) -> Text {
+  is_ordinary = not name.is_empty()
+    and name.trim() == name
+    and not rule_marks.any(mark => name.contains(mark))
+    and name.chars.all(is_visible)
+  if is_ordinary { name } else { quoted(name) }
+}
+
+// The punctuation of a printed rule.
+const rule_marks: List<Text> = ["(", ")", ",", "->", "\""]
+
+// Puts a name in double quotes, and spells out each character that can't be seen.
+pub fn quoted(name: Text) -> Text {
+  var out = "\""
+  for c in name.chars {
+    if c is '"' | '\\' { out.push('\\') }
+    if is_visible(c) { out.push_char(c) } else { out.add("\\u\{{Int(c).hex(1)}\}") }
+  }
+
+  out + "\""
+}
+
+// The plain space counts as visible, but no other does.
+fn is_visible(c: Char) -> Bool {
+  unicode.is_printable(c) and not unicode.is_default_ignorable(c)
+}
