@@ -87,7 +87,8 @@ These hold for every table. They're stated in keydeps.stet, in terms of the cell
 - In all of the above, nulls match or don't as the table was told, on both sides of a rule.
 - `add` stores just the cells that it's given, and a row that's refused changes nothing.
 - `Table.new` fails just if a name is repeated, `add` if the row has the wrong width or the table is
-  full, and `exceptions` if a name is unknown.
+  full, and `exceptions` if a name is unknown. The `Problem` says which it was, and has the name or
+  the two widths.
 - No call of the package panics. `Table.new`, `add`, `discover` and `exceptions` always end.
 
 The proofs stop at memory and time. They assume that neither runs out, and that a level's sets of
@@ -95,12 +96,13 @@ fields fit in a Map, which holds about four billion. A wide table with a large `
 exhaust those. They also rely on what Stet's own library claims, such as that its sorts sort.
 
 ## What's only tested
-- Which `Problem` a failed call gives, the printed forms of rules, and the demo, including how it
-  reads a CSV file.
+- The printed forms of rules and problems. They're read back, with awkward field names, to see that
+  no two print alike.
+- The demo, including how it reads a CSV file.
 - That a large table is practical. A script looks for the rules planted in a million rows. The times
   and memory above were measured by hand.
 - That the claims mean what the spec does. A brute-force model, written from the spec's words, has
   to give the same rules, exceptions and counterexamples on small generated tables, in the same
   order. On tables of 4,500 rows, `discover` is compared with `exceptions` of every rule.
 
-No test fills a table to its limit of rows, and only one `Problem`'s message is tested.
+No test fills a table to its limit of rows, which would take at least 16 GB.

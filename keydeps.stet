@@ -115,6 +115,7 @@ pub type Table {
 pub fn Table.new(fields: [Text], nulls: Nulls) -> Table fails Problem {
   claim terminates
   claim succeeds == fields.all_distinct(name => name)
+  claim succeeds or (fails :repeated_field(name) and fields.count_of(name) >= 2)
   claim if succeeds {
     result.fields == fields and result.nulls == nulls and result.row_count == 0
   }
@@ -137,6 +138,14 @@ pub fn Table.add(edit self, cells: [Text?]) fails Problem {
   claim terminates
   claim succeeds == (cells.size == @fields.size and old @row_count < max_rows)
   claim if fails { identical(self, old self) }
+  claim if fails {
+    if cells.size == @fields.size {
+      fails :too_many_rows
+    } else {
+      fails :wrong_cell_count(expected, found) and expected == @fields.size and found == cells.size
+    }
+  }
+
   claim @fields == old @fields and @nulls == old @nulls
   claim if succeeds {
     @row_count == old @row_count + 1
@@ -265,6 +274,10 @@ fn Table.rule(self, fields: [Size], target: Size) -> Rule {
 pub fn Table.exceptions(self, rule: Rule) -> List<Exception> fails Problem {
   claim terminates
   claim succeeds == @has_fields_of(rule)
+  claim succeeds
+    or (fails :unknown_field(name)
+      and not @fields.has(name)
+      and (rule.fields().has(name) or rule.dependent() == name))
   claim if succeeds { @has_exceptions(rule, result) }
   claim if succeeds { is_by_row(result) and @keeps_earliest(rule, result) }
 
