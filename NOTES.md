@@ -1,11 +1,20 @@
 # Notes
 
 ## Open questions about the spec
+- **Should a key's dependencies be listed?** A key determines every other field, and here each of
+  those is a rule. On a wide table with few rows they're nearly the whole answer, and can use up the
+  memory: 100 rows of 1,000 fields did, with `max_fields: 2`. Listing only the key would shrink that
+  answer several hundred times, but a caller would have to infer the rest.
+- **Is a blank line in a CSV file of one column a null?** The demo skips it, as it does any blank
+  line. But some databases export a null that way, and then the demo can call a rule exact that
+  those rows break. Reading it as a null would make a stray blank line into a row.
 - **Does a null on the determined side count against a dependency?** The spec applies the choice
   about nulls "throughout", so here it does. If nulls are distinct, two rows that match on `zip` and
   both have a null `city` break `zip -> city`. Some SQL profilers ignore those nulls instead.
 - **How near is a near miss?** The spec doesn't say. The caller gives the most rows that may stand
   in the way. A near miss is reported only if none of its fields can be spared within that number.
+  So a larger number can hide a close rule: with 6, the demo's sample gives `() -> city` but for 6
+  rows, and no longer `(zip) -> city` but for 1. The alternative is to report both.
 - **Can a rule have no fields?** Here it can. A field that never varies is determined by no fields,
   and no fields are needed to identify the rows of a table that has at most one.
 
@@ -35,5 +44,6 @@
 - A near miss doesn't hide an exact rule that has more fields. Both are reported.
 - Rows that are the same in every field count separately, so such a table has no exact key, unless
   a distinct null tells them apart.
-- An empty text is a value and not a null. Only the demo reads an empty CSV cell as a null.
+- An empty text is a value and not a null. Only the demo reads an empty CSV cell as a null, even if
+  it's quoted. It refuses a file in which two columns have no name.
 - A table holds at most 4,294,967,295 rows, and refuses more.

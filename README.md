@@ -42,7 +42,10 @@ nearly (city) -> zip: row 5 conflicts with row 3
 | `table.discover(max_fields, max_exceptions = 0)` | Returns the `exact` rules and the `near_misses`. Its result's `keys()` lists just the exact keys' fields. |
 | `table.exceptions(rule)` | Returns the fewest rows that would have to go for one rule, such as `:key(["name"])` or `:dependency(["zip"], "city")`. There are none if it holds. |
 
-A near miss has from 1 to `max_exceptions` rows in its way, and would have more if it lost a field.
+A near miss has from 1 to `max_exceptions` rows in its way, and would go over that limit if it
+lost a field. So raising the limit can replace a near miss with a rougher one that has fewer fields.
+`exceptions` still gives the rows for any rule that you name.
+
 A repeated or unknown field name, or a row of the wrong width, fails with a `Problem`.
 
 ## The demo
@@ -54,7 +57,13 @@ It examines any CSV file that has a header.
 ## Speed
 bench/main.stet searches a million rows of 20 fields in 4 to 6 s for up to three fields, and 12 to
 17 s for up to four, on one core and in under 300 MB. The work grows with the number of sets of
-fields, so on a wide table, start with a small `max_fields`.
+fields, so on a wide table, start with a small `max_fields`. Fields that are nearly constant, or a
+`max_exceptions` in the thousands, can make a search 10 to 25 times slower than on random data.
+
+Each rule that's found takes about 200 bytes, and a key brings a dependency for nearly every other
+field. A wide table with few rows has many keys by chance, so its answer can be huge. With
+`max_fields: 2`, 100 random rows of 200 fields gave 690,000 rules in 140 MB, and 1,000 fields needed
+more than 23 GB.
 
 ## What's proved
 These hold for every table. They're stated in keydeps.stet, in terms of the cells that were added.
@@ -92,8 +101,9 @@ These hold for every table. They're stated in keydeps.stet, in terms of the cell
 - No call of the package panics. `Table.new`, `add`, `discover` and `exceptions` always end.
 
 The proofs stop at memory and time. They assume that neither runs out, and that a level's sets of
-fields fit in a Map, which holds about four billion. A wide table with a large `max_fields` can
-exhaust those. They also rely on what Stet's own library claims, such as that its sorts sort.
+fields fit in a Map, which holds about four billion. A wide table can exhaust those even with a
+small `max_fields` (see Speed). The proofs also rely on what Stet's own library claims, such as that
+its sorts sort.
 
 ## What's only tested
 - The printed forms of rules and problems. They're read back, with awkward field names, to see that
