@@ -17,6 +17,8 @@ pub type Column {
   pub readonly codes: List<Row> = [],
   first_with_text: Map<Text, Row> = Map(),
   first_null: Row? = none,
+  // Which rows are null, if nulls are distinct. Their codes look like those of any unique value.
+  is_null: List<Bool> = [],
   pub readonly cells: ProofOnly<List<Text?>> = proof_only([]),
 }
   claim @codes.size == @cells.size <= max_rows
@@ -36,6 +38,9 @@ pub type Column {
   }
   claim every text, row in @first_with_text { row < @cells.size and @cells[row] == text }
   claim if @first_null is some(row) { row < @cells.size and @cells[row] is none }
+  claim if @nulls is :distinct {
+    @is_null.size == @cells.size and every row, cell in @cells { @is_null[row] == (cell is none) }
+  }
 
 pub spec fn cells_match(a: Text?, b: Text?, nulls: Nulls) -> Bool {
   a == b and (a is not none or nulls is :matching)
@@ -54,11 +59,21 @@ pub fn Column.variety(self) -> Size {
   firsts
 }
 
+// Whether a row's cell is a null that can match nothing.
+pub fn Column.is_distinct_null(self, row: Size) -> Bool {
+  proved require row < @codes.size
+  claim result == (@nulls is :distinct and @cells[row] is none)
+
+  @nulls is :distinct and @is_null[row]
+}
+
 pub fn Column.push(edit self, cell: Text?) {
   require @codes.size < max_rows
   claim @cells == old @cells + [cell] and @nulls == old @nulls
 
   @cells = proof_only(@cells + [cell])
+  if @nulls is :distinct { @is_null.push(cell is none) }
+
   row = Row(@codes.size)
   if cell is some(text) {
     @codes.push(@first_with_text.get_or_insert(text, row))

@@ -58,8 +58,25 @@ pub fn find(groups: Groups, codes: [Row], limit: Size, edit tally: Tally) -> Lis
   found
 }
 
+// Returns how many exceptions there are without listing them, or none as soon as there are more
+// than `limit`.
+pub fn count(groups: Groups, codes: [Row], limit: Size, edit tally: Tally) -> Size? {
+  proved require can_count(groups.lists, codes, tally)
+
+  var total: Size = 0
+  for index in 0..groups.count() {
+    group = groups.group(index)
+    if group.all(row => codes[row] == codes[group[0]]) { continue }
+
+    kept = try commonest(group, codes, limit - total, edit tally)
+    total += group.size - tally.count(codes[kept])
+  }
+
+  total
+}
+
 // Returns the first row whose code is as common as any, or none if more than `limit` rows have
-// other codes.
+// other codes. If it returns a row, the tally has that code's count.
 fn commonest(group: [Row], codes: [Row], limit: Size, edit tally: Tally) -> Row? {
   proved require group.size > 0 and is_ascending(group)
   proved require every row in group { row < codes.size and codes[row] < tally.capacity() }

@@ -5,12 +5,13 @@ pub module
 must not panic
 
 import ./column { Column, max_rows }
+import ./evidence { groups_without_each, margin_of, support_of }
 import ./exceptions
-import ./groups { Groups }
 import ./printing { quoted, quoted_if_needed }
 import ./rules
 import ./search
 import ./tally { Tally }
+import ./trail { grouped_by }
 
 part proofs/keydeps, proofs/implied
 
@@ -75,6 +76,9 @@ pub fn Findings.keys(self) -> List<List<Text>> {
 
   @exact.filter_map(rule => if rule is :key(fields) { fields } else { none })
 }
+
+// How far to believe a rule: its `support`, `margin`, `strength()` and `exception_count`.
+pub type Evidence = evidence.Evidence
 
 pub type Problem =
   | unknown_field(Text)
@@ -283,13 +287,8 @@ pub fn Table.exceptions(self, rule: Rule) -> List<Exception> fails Problem {
 
   fields = @positions(rule.fields())
   target = if rule.dependent() is some(name) { @position(name) } else { @fields.size }
-  var tally = Tally.new(@row_count), groups = Groups.whole(@row_count)
-  for at, field in fields {
-    invariant rules.is_grouping(groups.lists, @columns, fields[..at])
-
-    groups = groups.refined(@columns[field].codes, edit tally)
-  }
-
+  var tally = Tally.new(@row_count)
+  groups = grouped_by(@columns, fields, edit tally)
   found = exceptions.find(groups, @columns[target].codes, @row_count, edit tally) else {
     proof rules.sample_needs(groups.lists, @columns, fields, target, @row_count + 1)
     proof rules.needs_at_most_all(@columns, fields, target)
@@ -299,6 +298,24 @@ pub fn Table.exceptions(self, rule: Rule) -> List<Exception> fails Problem {
   proof rules.grouping_answers(groups.lists, @columns, fields, target, found)
   proof same_answer(self, rule, fields, target, found)
   found
+}
+
+// Counts the evidence for any rule, over all the rows. A field that's listed twice counts once.
+pub fn Table.evidence(self, rule: Rule) -> Evidence fails Problem {
+  var fields = List<Size>()
+  for field in @positions(rule.fields()) { fields.push_unique(field) }
+  target = if rule.dependent() is some(name) { @position(name) } else { @fields.size }
+
+  var tally = Tally.new(@row_count)
+  groups = grouped_by(@columns, fields, edit tally)
+  exception_count = exceptions.count(groups, @columns[target].codes, @row_count, edit tally) else {
+    never  // There can't be more exceptions than rows.
+  }
+
+  support = support_of(@columns, fields, target, groups, exception_count)
+  coarser = groups_without_each(@columns, fields, edit tally)
+  margin = margin_of(coarser, @columns[target], exception_count, edit tally)
+  Evidence { support, margin, exception_count }
 }
 
 fn Table.position(self, name: Text) -> Size fails Problem {

@@ -55,3 +55,19 @@ pub fn Trail.move_to(edit self, fields: [Size], columns: [Column], edit tally: T
     prove @fields[..at + 1] == before + [fields[at]]
   }
 }
+
+// The groups for just one list of fields, with none kept for the lists that it starts with.
+pub fn grouped_by(columns: [Column], fields: [Size], edit tally: Tally) -> Groups {
+  proved require rules.is_table(columns) and tally.capacity() == rules.row_count(columns)
+  proved require every field in fields { field < columns.size }
+  claim rules.is_grouping(result.lists, columns, fields)
+
+  var groups = Groups.whole(columns[0].codes.size)
+  for at, field in fields {
+    invariant rules.is_grouping(groups.lists, columns, fields[..at])
+
+    groups = groups.refined(columns[field].codes, edit tally)
+  }
+
+  groups
+}

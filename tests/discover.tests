@@ -1,16 +1,7 @@
 import keydeps { Exception, NearMiss, Nulls, Rule, Table }
 import random
 import ./model { Model, Sample, fields_of, simplest }
-
-// Reads a header and rows whose cells are separated by spaces. A - is a null.
-fn table_of(lines: [Str], nulls: Nulls = :matching) -> Table {
-  var records = Table.new(lines[0].words().map(name => "{name}"), nulls)
-  for line in lines[1..] {
-    records.add(line.words().map(cell => if cell == "-" { none } else { some("{cell}") }))
-  }
-
-  records
-}
+import ./tables { table_of }
 
 fn texts(rules: [Rule]) -> List<Text> { rules.map(rule => "{rule}") }
 

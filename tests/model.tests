@@ -1,7 +1,7 @@
 // A slow model, written from the spec's words. It compares cells pair by pair, tries every way of
 // removing rows, and calls none of the package's logic.
 
-import keydeps { Exception, Nulls, Rule, Table }
+import keydeps { Evidence, Exception, Nulls, Rule, Table }
 
 pub data Model { fields: List<Text>, rows: List<List<Text?>>, nulls: Nulls }
 
@@ -31,8 +31,12 @@ pub fn Model.table(self) -> Table {
   records
 }
 
+fn Model.position(self, name: Text) -> Int {
+  @fields.find(name) else panic("the model has no such field")
+}
+
 fn Model.rows_match(self, a: Int, b: Int, name: Text) -> Bool {
-  field = @fields.find(name) else panic("the model has no such field")
+  field = @position(name)
   @rows[a][field] == @rows[b][field] and (@rows[a][field] is not none or @nulls is :matching)
 }
 
@@ -87,6 +91,30 @@ fn Model.first_to_stay(self, rule: Rule, row: Int) -> Int {
   })
 
   group.min_by(a => (group.count(b => @breaks(rule, a, b)), a)) else panic("a row is in its group")
+}
+
+pub fn Model.evidence(self, rule: Rule) -> Evidence {
+  exception_count = @fewest_to_remove(rule)
+  rises =
+    fields_of(rule).map(lost => @fewest_to_remove(without_field(rule, lost)) - exception_count)
+  Evidence { support: @support(rule), margin: rises.min(), exception_count }
+}
+
+fn Model.support(self, rule: Rule) -> Int {
+  gone = @exceptions(rule).map(it => it.row)
+  staying = List.filled_by(@rows.size, row => row).filter(row => not gone.has(row))
+  staying.count(row => match rule {
+    :key(fields) =>
+      @nulls is :matching or fields.all(name => @rows[row][@position(name)] is not none)
+    :dependency(fields, _) => {
+      staying.any(other => other < row and fields.all(name => @rows_match(other, row, name)))
+    }
+  })
+}
+
+fn without_field(rule: Rule, lost: Text) -> Rule {
+  rest = fields_of(rule).filter(name => name != lost)
+  if rule is :dependency(_, dependent) { :dependency(rest, dependent) } else { :key(rest) }
 }
 
 // Every key and dependency that could be stated, including those such as (a, b) -> a. They're made
