@@ -80,6 +80,9 @@ pub fn Findings.keys(self) -> List<List<Text>> {
 // How far to believe a rule: its `support`, `margin`, `strength()` and `exception_count`.
 pub type Evidence = evidence.Evidence
 
+// A rule on a shortlist. It's exact if it has no exceptions, and otherwise a near miss.
+pub data RankedRule { rule: Rule, evidence: Evidence, exceptions: List<Exception> }
+
 pub type Problem =
   | unknown_field(Text)
   | repeated_field(Text)
@@ -207,7 +210,7 @@ pub fn Table.discover(self, max_fields: Size, max_exceptions: Size = 0) -> Findi
   // The order is strict, so no rule is listed twice.
   claim @are_in_order(result.exact) and @are_in_order(result.near_misses.map(miss => miss.rule))
 
-  found = search.run(@columns, max_fields, max_exceptions)
+  found = search.run(@columns, search.Query { max_fields, max_exceptions })
   var exact = List<Rule>(), near_misses = List<NearMiss>()
   for at, finding in found {
     invariant @are_in_order(exact) and @are_in_order(near_misses.map(miss => miss.rule))
@@ -262,6 +265,29 @@ pub proof fn no_key_means_none(
       }
     }
   }
+}
+
+// Returns those of `discover`'s rules that have at least `min_strength`. The strongest come first,
+// then those with fewer exceptions, and then `discover`'s order decides.
+pub fn Table.shortlist(
+  self,
+  max_fields: Size,
+  max_exceptions: Size = 0,
+  min_strength: Size = 1,
+) -> List<RankedRule> {
+  found = search.run(@columns, search.Query { max_fields, max_exceptions, min_strength })
+  var listed = List<RankedRule>()
+  for finding in found {
+    listed.push(RankedRule {
+      rule: @rule(finding.fields, finding.target),
+      evidence: finding.evidence else never,
+      exceptions: finding.exceptions,
+    })
+  }
+
+  // The sort is stable, so ties stay in the search's order.
+  listed.sort_by(it => (-it.evidence.strength(), it.exceptions.size))
+  listed
 }
 
 fn Table.rule(self, fields: [Size], target: Size) -> Rule {

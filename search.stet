@@ -5,15 +5,30 @@
 // rows match in it, so a set that determines it is a key.
 
 import ./column { Column }
+import ./evidence { Evidence, groups_without_each, margin_of, support_of }
 import ./exceptions { Exception }
+import ./groups { Groups }
 import ./rules
 import ./tally { Tally }
 import ./trail { Trail }
 
 part proofs/search, proofs/complete
 
+// What to search for.
+pub data Query {
+  max_fields: Size,
+  max_exceptions: Size,
+  // If this is given, each finding comes with its evidence, and weaker ones are dropped.
+  min_strength: Size? = none,
+}
+
 // The fields determine the target once the exceptions are gone.
-pub data Finding { fields: List<Size>, target: Size, exceptions: List<Exception> }
+pub data Finding {
+  fields: List<Size>,
+  target: Size,
+  exceptions: List<Exception>,
+  evidence: Evidence?,
+}
 
 // What's still worth reporting about a target, for a set of fields and those that contain it.
 type Wanted =
@@ -44,19 +59,23 @@ const sample_growth = 4
 
 type Search {
   columns: [Column],
-  max_fields: Size,
-  max_exceptions: Size,
+  query: Query,
   trail: Trail,
   tally: Tally,
   found: List<Finding> = [],
 }
   claim rules.is_table(@columns) and @tally.capacity() == rules.row_count(@columns)
   claim @trail.is_of(@columns)
-  claim every finding in @found { finding.is_right(@columns, @max_fields, @max_exceptions) }
+  claim every finding in @found {
+    finding.is_right(@columns, @query.max_fields, @query.max_exceptions)
+  }
   claim are_different(@found)
 
 // Returns the findings in the order that they're reported in.
-pub fn run(columns: [Column], max_fields: Size, max_exceptions: Size) -> List<Finding> {
+pub fn run(columns: [Column], query: Query) -> List<Finding> {
+  spec max_fields = query.max_fields
+  spec max_exceptions = query.max_exceptions
+
   proved require rules.is_table(columns)
   claim every finding in result { finding.is_right(columns, max_fields, max_exceptions) }
   claim are_sorted(result) and every finding in result { is_ascending(finding.fields) }
@@ -65,8 +84,7 @@ pub fn run(columns: [Column], max_fields: Size, max_exceptions: Size) -> List<Fi
   key = columns.size - 1
   var search = Search {
     columns,
-    max_fields,
-    max_exceptions,
+    query,
     trail: Trail.new(columns),
     tally: Tally.new(columns[key].codes.size),
   }
@@ -76,7 +94,7 @@ pub fn run(columns: [Column], max_fields: Size, max_exceptions: Size) -> List<Fi
   search.examine([], edit at_start)
   if at_start[key] is not :nothing { level[[]] = at_start }
 
-  for size in 1..min(max_fields, key) + 1 {
+  for size in 1..min(query.max_fields, key) + 1 {
     // A level only wants what its sets fall short of, which is why a finding can spare no field.
     invariant is_level(level, size - 1, order, columns, max_exceptions)
 
@@ -139,18 +157,19 @@ fn by_variety(columns: [Column]) -> List<Size> {
 
 // Tries the sets of `size` fields, given the level before theirs.
 fn Search.next_level(edit self, level: Level, size: Size, order: [Size]) -> Level {
-  proved require 1 <= size <= @max_fields and is_order(order, @columns.size - 1)
-  proved require is_level(level, size - 1, order, @columns, @max_exceptions)
+  proved require 1 <= size <= @query.max_fields and is_order(order, @columns.size - 1)
+  proved require is_level(level, size - 1, order, @columns, @query.max_exceptions)
   proved require are_sets(@found, order, size - 1)
   proved require @has_finished(level, size - 1, order)
   claim @has_finished(result, size, order)
-  claim is_level(result, size, order, @columns, @max_exceptions)
+  claim is_level(result, size, order, @columns, @query.max_exceptions)
   claim are_sets(@found, order, size)
   claim @has_settings_of(old self)
 
   var next = Level()
   for parent, _ in level {
-    invariant @has_settings_of(old self) and is_level(next, size, order, @columns, @max_exceptions)
+    invariant @has_settings_of(old self)
+      and is_level(next, size, order, @columns, @query.max_exceptions)
     invariant are_sets(@found, order, size)
     invariant every it in @found {
       it.fields.size < size or not _rest.has(it.fields[..size - 1])
@@ -170,13 +189,13 @@ fn Search.next_level(edit self, level: Level, size: Size, order: [Size]) -> Leve
 
 // Tries each set that's `parent` and one later field, and adds to `next` those worth extending.
 fn Search.extend(edit self, parent: [Size], level: Level, order: [Size], edit next: Level) {
-  proved require parent.size < @max_fields and is_order(order, @columns.size - 1)
+  proved require parent.size < @query.max_fields and is_order(order, @columns.size - 1)
   proved require is_set(order, parent)
-  proved require is_level(level, parent.size, order, @columns, @max_exceptions)
-  proved require is_level(next, parent.size + 1, order, @columns, @max_exceptions)
+  proved require is_level(level, parent.size, order, @columns, @query.max_exceptions)
+  proved require is_level(next, parent.size + 1, order, @columns, @query.max_exceptions)
   proved require every it in @found { not extends(it.fields, parent) }
   proved require is_full(level, parent.size, order, @columns)
-  claim is_level(next, parent.size + 1, order, @columns, @max_exceptions)
+  claim is_level(next, parent.size + 1, order, @columns, @query.max_exceptions)
   claim adds_extensions(old @found, @found, parent, order, 0)
   claim @has_extended(next, parent, order, 0) and keeps_sets(old next, next)
   claim @has_settings_of(old self)
@@ -196,12 +215,12 @@ fn Search.extend(edit self, parent: [Size], level: Level, order: [Size], edit ne
 
     spec before = self
     spec next_before = next
-    proof inherits_due(level, parent.size, order, @columns, fields, wanted, @max_exceptions)
-    proof inherits_open(level, parent.size, order, @columns, fields, wanted, @max_exceptions)
+    proof inherits_due(level, parent.size, order, @columns, fields, wanted, @query.max_exceptions)
+    proof inherits_open(level, parent.size, order, @columns, fields, wanted, @query.max_exceptions)
     @examine(fields, edit wanted)
 
     // A key determines everything, so it leaves nothing for a larger set to find.
-    if fields.size < @max_fields and wanted[key] is not :nothing { next[fields] = wanted }
+    if fields.size < @query.max_fields and wanted[key] is not :nothing { next[fields] = wanted }
     proof stays_handled(before, next_before, self, next)
     proof one_more_extension(self, next, parent, order, at)
   }
@@ -233,15 +252,16 @@ fn inherited(level: Level, fields: [Size], target_count: Size) -> List<Wanted>? 
 
 // Tries a set of fields on each target that's still wanted.
 fn Search.examine(edit self, fields: [Size], edit wanted: [Wanted]) {
-  proved require fields.size <= @max_fields and every field in fields { field < @columns.size - 1 }
+  proved require fields.size <= @query.max_fields
+    and every field in fields { field < @columns.size - 1 }
   proved require fields.all_distinct(field => field)
-  proved require is_open(@columns, fields, wanted, @max_exceptions)
+  proved require is_open(@columns, fields, wanted, @query.max_exceptions)
   proved require every it in @found { it.fields != fields }
-  proved require is_settled(@columns, fields, wanted, @max_exceptions)
-  proved require wants_all_due(@columns, fields, wanted, @max_exceptions)
-  claim is_spent(@columns, fields, wanted, @max_exceptions)
-  claim is_settled(@columns, fields, wanted, @max_exceptions)
-  claim covers(@found, @columns, fields, @max_exceptions)
+  proved require is_settled(@columns, fields, wanted, @query.max_exceptions)
+  proved require wants_all_due(@columns, fields, wanted, @query.max_exceptions)
+  claim is_spent(@columns, fields, wanted, @query.max_exceptions)
+  claim is_settled(@columns, fields, wanted, @query.max_exceptions)
+  claim covers(@found, @columns, fields, @query.max_exceptions)
   claim adds_only(old @found, @found, fields)
   claim @has_settings_of(old self)
 
@@ -249,15 +269,16 @@ fn Search.examine(edit self, fields: [Size], edit wanted: [Wanted]) {
   if open.is_empty() { return }
 
   @trail.move_to(fields, @columns, edit @tally)
+  var coarser = List<Groups>()
   for at, target in open {
     invariant every later in open[at..] { wanted[later] == (old wanted)[later] }
-    invariant is_spent_but(@columns, fields, wanted, @max_exceptions, open[at..])
+    invariant is_spent_but(@columns, fields, wanted, @query.max_exceptions, open[at..])
     invariant every it in @found { it.fields != fields or not open[at..].has(it.target) }
     invariant every it in 0..wanted.size {
       wanted[it] == (old wanted)[it] or reports(@found, fields, it)
     }
 
-    limit = wanted[target].limit(@max_exceptions)
+    limit = wanted[target].limit(@query.max_exceptions)
     spec lists = @trail.groups().lists
     in_the_way = exceptions.find(@trail.groups(), @columns[target].codes, limit, edit @tally) else {
       proof rules.sample_needs(lists, @columns, fields, target, limit + 1)
@@ -267,8 +288,33 @@ fn Search.examine(edit self, fields: [Size], edit wanted: [Wanted]) {
     proof rules.grouping_answers(lists, @columns, fields, target, in_the_way)
     proof rules.answer_is_enough(@columns, fields, target, in_the_way)
     wanted[target] = if in_the_way.is_empty() { :nothing } else { :exact }
-    @found.push(Finding { fields, target, exceptions: in_the_way })
+    @offer(fields, target, in_the_way, edit coarser)
   }
+}
+
+// Keeps a rule of the trail's fields, if the query asks for it. The search goes on in the same way
+// if it's dropped, so that never brings in a rule with more fields. `coarser` is filled for the
+// first of a set's rules that needs a margin, and the others share it.
+fn Search.offer(
+  edit self,
+  fields: [Size],
+  target: Size,
+  take in_the_way: List<Exception>,
+  edit coarser: List<Groups>,
+) {
+  var counted: Evidence? = none
+  if @query.min_strength is some(least) {
+    exception_count = in_the_way.size
+    support = support_of(@columns, fields, target, @trail.groups(), exception_count)
+    if support < least { return }  // This saves counting the margin, which is far slower.
+
+    if coarser.is_empty() { coarser = groups_without_each(@columns, fields, edit @tally) }
+    margin = margin_of(coarser, @columns[target], exception_count, edit @tally)
+    if margin is some(rise) and rise < least { return }
+    counted = Evidence { support, margin, exception_count }
+  }
+
+  @found.push(Finding { fields, target, exceptions: in_the_way, evidence: counted })
 }
 
 // Returns the wanted targets, less some that have too many exceptions in just a sample of the rows.
@@ -276,7 +322,7 @@ fn Search.examine(edit self, fields: [Size], edit wanted: [Wanted]) {
 fn Search.unrefuted(edit self, fields: [Size], wanted: [Wanted]) -> List<Size> {
   proved require wanted.size == @columns.size and every field in fields { field < @columns.size }
   claim is_open_list(result, wanted)
-  claim is_spent_but(@columns, fields, wanted, @max_exceptions, result)
+  claim is_spent_but(@columns, fields, wanted, @query.max_exceptions, result)
   claim @has_settings_of(old self)
 
   var open = List<Size>()
@@ -292,7 +338,7 @@ fn Search.unrefuted(edit self, fields: [Size], wanted: [Wanted]) -> List<Size> {
   var size = first_sample
   while not open.is_empty() and size * sample_growth <= @trail.groups().size() {
     invariant is_open_list(open, wanted)
-      and is_spent_but(@columns, fields, wanted, @max_exceptions, open)
+      and is_spent_but(@columns, fields, wanted, @query.max_exceptions, open)
 
     first_rows = @trail.groups().sample(size)
     sample = first_rows.refined(@columns[last].codes, edit @tally)
@@ -306,7 +352,7 @@ fn Search.unrefuted(edit self, fields: [Size], wanted: [Wanted]) -> List<Size> {
 
     // One target that survives is enough to call for a larger sample.
     while open.last() is some(target) {
-      limit = wanted[target].limit(@max_exceptions)
+      limit = wanted[target].limit(@query.max_exceptions)
       if exceptions.find(sample, @columns[target].codes, limit, edit @tally) is not none { break }
       proof rules.sample_needs(sample.lists, @columns, fields, target, limit + 1)
       _ = open.pop()

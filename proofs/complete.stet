@@ -87,8 +87,8 @@ spec fn keeps_sets(before: Level, after: Level) -> Bool {
 // A set's rules have been found, and it's in the level if a larger set could need it.
 spec fn Search.has_handled(self, level: Level, fields: [Size]) -> Bool {
   opaque
-  covers(@found, @columns, fields, @max_exceptions)
-    and (fields.size >= @max_fields or level.has(fields) or is_dead_end(@columns, fields))
+  covers(@found, @columns, fields, @query.max_exceptions)
+    and (fields.size >= @query.max_fields or level.has(fields) or is_dead_end(@columns, fields))
 }
 
 // Each set that has the parent's fields and then one of `order[from..]` has been handled.
@@ -104,11 +104,12 @@ spec fn Search.has_extended(self, next: Level, parent: [Size], order: [Size], fr
 
 // The rules of every set up to this size have been found, and the level is ready for the next.
 spec fn Search.has_finished(self, level: Level, size: Int, order: [Size]) -> Bool {
-  (size >= @max_fields or is_full(level, size, order, @columns)) and every fields: List<Size> {
-    if fields.size <= size and is_set(order, fields) {
-      covers(@found, @columns, fields, @max_exceptions)
+  (size >= @query.max_fields or is_full(level, size, order, @columns))
+    and every fields: List<Size> {
+      if fields.size <= size and is_set(order, fields) {
+        covers(@found, @columns, fields, @query.max_exceptions)
+      }
     }
-  }
 }
 
 proof fn inherits_due(
@@ -184,7 +185,7 @@ proof fn spare_is_not_minimal(columns: [Column], fields: [Size], target: Int, li
 
 proof fn skips_nothing(search: Search, level: Level, next: Level, order: [Size], fields: [Size]) {
   require is_set(order, fields), fields.size <= Size.max_items()
-  require is_level(level, fields.size - 1, order, search.columns, search.max_exceptions)
+  require is_level(level, fields.size - 1, order, search.columns, search.query.max_exceptions)
   require is_full(level, fields.size - 1, order, search.columns)
   require any at in 0..fields.size { rules_out(level, fields, at) }
   claim search.has_handled(next, fields)
@@ -195,7 +196,7 @@ proof fn skips_nothing(search: Search, level: Level, next: Level, order: [Size],
     if not level.has(fields.without(at)) { past_a_dead_end(search.columns, fields, at) }
   }
 
-  spare_is_never_due(search.columns, fields, search.max_exceptions)
+  spare_is_never_due(search.columns, fields, search.query.max_exceptions)
 }
 
 proof fn stays_handled(before: Search, next_before: Level, after: Search, next: Level) {
@@ -221,7 +222,7 @@ proof fn level_is_finished(
   size: Int,
   order: [Size],
 ) {
-  require 1 <= size <= before.max_fields, before.has_finished(level, size - 1, order)
+  require 1 <= size <= before.query.max_fields, before.has_finished(level, size - 1, order)
   require after.has_settings_of(before), before.found.is_prefix_of(after.found)
   require every parent, _ in level { after.has_extended(next, parent, order, 0) }
   claim after.has_finished(next, size, order)
@@ -232,7 +233,7 @@ proof fn level_is_finished(
     parent = fields.without(size - 1)
     if not level.has(parent) {
       past_a_dead_end(after.columns, fields, size - 1)
-      spare_is_never_due(after.columns, fields, after.max_exceptions)
+      spare_is_never_due(after.columns, fields, after.query.max_exceptions)
     }
   }
 }
@@ -240,18 +241,20 @@ proof fn level_is_finished(
 // Any choice of fields is one of the search's sets, in another order.
 proof fn nothing_is_missed(search: Search, level: Level, order: [Size], sorted: [Finding]) {
   require is_order(order, search.columns.size - 1), are_sorted_forms(sorted, search.found)
-  require search.has_finished(level, min(search.max_fields, order.size), order)
-  claim misses_nothing(sorted, search.columns, search.max_fields, search.max_exceptions)
+  require search.has_finished(level, min(search.query.max_fields, order.size), order)
+  claim misses_nothing(sorted, search.columns, search.query.max_fields, search.query.max_exceptions)
 
   prove every fields: List<Size> {
-    if is_choice(fields, order.size, search.max_fields) {
-      covers(sorted, search.columns, fields, search.max_exceptions)
+    if is_choice(fields, order.size, search.query.max_fields) {
+      covers(sorted, search.columns, fields, search.query.max_exceptions)
     }
   } by {
     set = order.filter(field => fields.has(field))
     filter_is_set(order, fields, order.size)
     pigeonhole(set, field => field, fields)
-    covers_when_sorted(search.found, sorted, search.columns, set, fields, search.max_exceptions)
+    covers_when_sorted(
+      search.found, sorted, search.columns, set, fields, search.query.max_exceptions,
+    )
   }
 }
 

@@ -79,9 +79,7 @@ spec fn is_open_list(open: [Size], wanted: [Wanted]) -> Bool {
 }
 
 spec fn Search.has_settings_of(self, other: Search) -> Bool {
-  identical(@columns, other.columns)
-    and @max_fields == other.max_fields
-    and @max_exceptions == other.max_exceptions
+  identical(@columns, other.columns) and identical(@query, other.query)
 }
 
 // No more is wanted than of the set without any one of its first `count` fields.

@@ -1,7 +1,6 @@
 import keydeps { Exception, NearMiss, Nulls, Rule, Table }
-import random
-import ./model { Model, Sample, fields_of, simplest }
-import ./tables { table_of }
+import ./model { Sample, Small, fields_of, simplest }
+import ./tables { large_model, table_of }
 
 fn texts(rules: [Rule]) -> List<Text> { rules.map(rule => "{rule}") }
 
@@ -103,8 +102,6 @@ test "rules follow the table's fields, and not their names or how varied they ar
     == ["(z, m) -> a", "key (z, m)", "(z, a) -> m", "key (z, a)", "(m, a) -> z", "key (m, a)"]
 }
 
-type Small = Int where 0 <= it <= 5
-
 test "it finds just what the model does, in order" (
   sample: Sample,
   max_fields: Small,
@@ -120,30 +117,6 @@ test "it finds just what the model does, in order" (
   expect found.near_misses
     == near.map(rule => NearMiss { rule, exceptions: model.exceptions(rule) })
   expect found.near_misses.all(miss => miss.exceptions == records.exceptions(miss.rule))
-}
-
-// A table that's large enough to be sampled. Most fields are worked out from two earlier ones, with
-// a few typos and nulls, so some rules look exact until late in the table.
-fn large_model(seed: Int, nulls: Nulls) -> Model {
-  var rng = random.new(seed), columns = List<List<Int>>()
-  for field in 0..6 {
-    values = [2, 3, 10, 60, 2000][rng.below(5)]
-    var column = List.filled_by(4500, _ => rng.below(values))
-    if field >= 2 and rng.below(4) > 0 {
-      left = columns[rng.below(field)]
-      right = columns[rng.below(field)]
-      for row, edit cell in column { cell = (left[row] * 7 + right[row] * 4) % values }
-    }
-
-    for _ in 0..rng.below(4) { column[rng.below(column.size)] = rng.below(3) - 1 }
-    columns.push(column)
-  }
-
-  rows = List.filled_by(4500, row => {
-    columns.map(column => if column[row] < 0 { none } else { some("{column[row]}") })
-  })
-
-  Model { fields: ["c", "f", "a", "e", "b", "d"], rows, nulls }
 }
 
 test "on a large table, it finds what asking about every rule does" {

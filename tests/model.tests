@@ -1,7 +1,7 @@
 // A slow model, written from the spec's words. It compares cells pair by pair, tries every way of
 // removing rows, and calls none of the package's logic.
 
-import keydeps { Evidence, Exception, Nulls, Rule, Table }
+import keydeps { Evidence, Exception, Nulls, RankedRule, Rule, Table }
 
 pub data Model { fields: List<Text>, rows: List<List<Text?>>, nulls: Nulls }
 
@@ -10,6 +10,9 @@ pub type Cell = null | empty | x | y
 
 // A generated table. It's small because the model takes exponential time.
 pub data Sample { rows: List<[Cell; 4]>, nulls: Nulls } where rows.size <= 8
+
+// A generated limit.
+pub type Small = Int where 0 <= it <= 5
 
 // The names aren't in alphabetical order, so that it can't pass for the table's order.
 pub fn Sample.model(self) -> Model {
@@ -141,6 +144,29 @@ fn choices(names: [Text], size: Int) -> List<List<Text>> {
 // The rules that hold if `limit` rows may go, and wouldn't with any smaller set of their fields.
 pub fn Model.minimal_rules(self, max_fields: Int, limit: Int) -> List<Rule> {
   simplest(@rules().filter(rule => @fewest_to_remove(rule) <= limit), max_fields)
+}
+
+// It's made in order, one strength and count of exceptions at a time, and not sorted.
+pub fn Model.shortlist(self, max_fields: Int, limit: Int, min_strength: Int) -> List<RankedRule> {
+  found = @minimal_rules(max_fields, 0) + @minimal_rules(max_fields, limit)
+  all = @rules().filter(rule => found.has(rule)).map(rule => {
+    RankedRule { rule, evidence: @evidence(rule), exceptions: @exceptions(rule) }
+  })
+
+  var listed = List<RankedRule>()
+  for strength in reverse min_strength..@rows.size + 1 {
+    for count in 0..=limit {
+      listed.extend(
+        all.filter(it => strength_of(it.evidence) == strength and it.exceptions.size == count)
+      )
+    }
+  }
+
+  listed
+}
+
+fn strength_of(evidence: Evidence) -> Int {
+  min(evidence.support, evidence.margin else evidence.support)
 }
 
 // Leaves out each rule that's too long, says nothing, or has a simpler form among the others.
