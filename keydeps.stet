@@ -83,6 +83,9 @@ pub type Evidence = evidence.Evidence
 // A rule on a shortlist. It's exact if it has no exceptions, and otherwise a near miss.
 pub data RankedRule { rule: Rule, evidence: Evidence, exceptions: List<Exception> }
 
+// Which rules a shortlist is of. The names are those of dependent fields.
+pub type Seek = everything | keys | dependencies(List<Text>) | keys_and_dependencies(List<Text>)
+
 pub type Problem =
   | unknown_field(Text)
   | repeated_field(Text)
@@ -210,7 +213,9 @@ pub fn Table.discover(self, max_fields: Size, max_exceptions: Size = 0) -> Findi
   // The order is strict, so no rule is listed twice.
   claim @are_in_order(result.exact) and @are_in_order(result.near_misses.map(miss => miss.rule))
 
-  found = search.run(@columns, search.Query { max_fields, max_exceptions })
+  is_sought = List.filled(@columns.size, true)
+  query = search.Query { max_fields, max_exceptions, is_sought }
+  found = search.run(@columns, query)
   var exact = List<Rule>(), near_misses = List<NearMiss>()
   for at, finding in found {
     invariant @are_in_order(exact) and @are_in_order(near_misses.map(miss => miss.rule))
@@ -267,15 +272,21 @@ pub proof fn no_key_means_none(
   }
 }
 
-// Returns those of `discover`'s rules that have at least `min_strength`. The strongest come first,
-// then those with fewer exceptions, and then `discover`'s order decides.
+// Returns those of `discover`'s rules that are sought, name no field in `without`, and have at
+// least `min_strength`. The strongest come first, then those with fewer exceptions, and then
+// `discover`'s order decides.
 pub fn Table.shortlist(
   self,
   max_fields: Size,
   max_exceptions: Size = 0,
   min_strength: Size = 1,
-) -> List<RankedRule> {
-  found = search.run(@columns, search.Query { max_fields, max_exceptions, min_strength })
+  without: [Text] = [],
+  seek: Seek = :everything,
+) -> List<RankedRule> fails Problem {
+  left_out = @positions(without)
+  is_sought = @sought_targets(seek)
+  query = search.Query { max_fields, max_exceptions, left_out, is_sought, min_strength }
+  found = search.run(@columns, query)
   var listed = List<RankedRule>()
   for finding in found {
     listed.push(RankedRule {
@@ -288,6 +299,17 @@ pub fn Table.shortlist(
   // The sort is stable, so ties stay in the search's order.
   listed.sort_by(it => (-it.evidence.strength(), it.exceptions.size))
   listed
+}
+
+// Whether the rules that determine each column are sought. The last column stands for keys.
+fn Table.sought_targets(self, seek: Seek) -> List<Bool> fails Problem {
+  var is_sought = List.filled(@columns.size, seek is :everything)
+  if seek is :dependencies(names) | :keys_and_dependencies(names) {
+    for field in @positions(names) { is_sought[field] = true }
+  }
+
+  is_sought[@fields.size] = seek is not :dependencies(_)
+  is_sought
 }
 
 fn Table.rule(self, fields: [Size], target: Size) -> Rule {

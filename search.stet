@@ -18,6 +18,11 @@ part proofs/search, proofs/complete
 pub data Query {
   max_fields: Size,
   max_exceptions: Size,
+  // The search treats these fields as if they weren't there.
+  left_out: List<Size> = [],
+  // Whether to keep the findings for each target. The others are still examined, since knowing what
+  // a set determines lets the search skip larger sets.
+  is_sought: List<Bool>,
   // If this is given, each finding comes with its evidence, and weaker ones are dropped.
   min_strength: Size? = none,
 }
@@ -89,12 +94,13 @@ pub fn run(columns: [Column], query: Query) -> List<Finding> {
     tally: Tally.new(columns[key].codes.size),
   }
 
-  order = by_variety(columns[..key])
+  order = by_variety(columns[..key], query.left_out)
   var level = Level(), at_start = List.filled(columns.size, Wanted.near_or_exact)
+  for field in query.left_out { at_start[field] = :nothing }
   search.examine([], edit at_start)
   if at_start[key] is not :nothing { level[[]] = at_start }
 
-  for size in 1..min(query.max_fields, key) + 1 {
+  for size in 1..min(query.max_fields, order.size) + 1 {
     // A level only wants what its sets fall short of, which is why a finding can spare no field.
     invariant is_level(level, size - 1, order, columns, max_exceptions)
 
@@ -147,12 +153,12 @@ fn sort_findings(edit found: [Finding]) {
 
 // A set lists its fields in this order. The most varied come first, since they leave the fewest
 // rows in groups for the other fields to split.
-fn by_variety(columns: [Column]) -> List<Size> {
+fn by_variety(columns: [Column], left_out: [Size]) -> List<Size> {
   claim is_order(result, columns.size)
 
   varieties = columns.map(column => column.variety())
   fields: List<Size> = List.filled_by(columns.size, field => field)
-  fields.sorted_by(field => -varieties[field])
+  fields.filter(field => not left_out.has(field)).sorted_by(field => -varieties[field])
 }
 
 // Tries the sets of `size` fields, given the level before theirs.
@@ -302,6 +308,8 @@ fn Search.offer(
   take in_the_way: List<Exception>,
   edit coarser: List<Groups>,
 ) {
+  if not @query.is_sought[target] { return }
+
   var counted: Evidence? = none
   if @query.min_strength is some(least) {
     exception_count = in_the_way.size

@@ -1,7 +1,7 @@
 // A slow model, written from the spec's words. It compares cells pair by pair, tries every way of
 // removing rows, and calls none of the package's logic.
 
-import keydeps { Evidence, Exception, Nulls, RankedRule, Rule, Table }
+import keydeps { Evidence, Exception, Nulls, RankedRule, Rule, Seek, Table }
 
 pub data Model { fields: List<Text>, rows: List<List<Text?>>, nulls: Nulls }
 
@@ -32,6 +32,12 @@ pub fn Model.table(self) -> Table {
   var records = Table.new(@fields, @nulls)
   for row in @rows { records.add(row) }
   records
+}
+
+// The table as it would be if it had never had these fields.
+pub fn Model.without(self, left_out: [Text]) -> Model {
+  fields = @fields.filter(name => not left_out.has(name))
+  Model { fields, rows: @rows.map(row => fields.map(name => row[@position(name)])), nulls: @nulls }
 }
 
 fn Model.position(self, name: Text) -> Int {
@@ -163,6 +169,15 @@ pub fn Model.shortlist(self, max_fields: Int, limit: Int, min_strength: Int) -> 
   }
 
   listed
+}
+
+pub fn is_sought(rule: Rule, seek: Seek) -> Bool {
+  match seek {
+    :everything => true
+    :keys => rule is :key(_)
+    :dependencies(names) => rule is :dependency(_, name) and names.has(name)
+    :keys_and_dependencies(names) => is_sought(rule, :keys) or is_sought(rule, :dependencies(names))
+  }
 }
 
 fn strength_of(evidence: Evidence) -> Int {
