@@ -3,47 +3,103 @@
 import cli
 import csv
 import io
-import keydeps { Nulls, Table }
+import keydeps { Exception, Findings, Nulls, RankedRule, Seek, Table }
 
 // Finds the keys and dependencies in a CSV file that has a header. An empty cell is a null, and
-// blank lines are skipped.
+// blank lines are skipped. With --strength, --without, --keys or --for, it prints one shortlist,
+// strongest first.
+data Command { file: cli.File, options: Options }
+
+Command is cli.Cli { file as "FILE" }
+
 data Options {
-  file: cli.File,
   fields: Size = 2,          // the most determining fields in a rule
   exceptions: Size = 1,      // the most rows that may stand in a near miss's way
   nulls: Nulls = :matching,  // whether one null matches another
+  strength: Size?,           // the least strength on the shortlist, which is otherwise 1
+  without: List<Text>,       // leave out this field
+  keys: Bool,                // seek keys
+  dependents: List<Text>,    // seek the dependencies that determine this field
 }
 
-Options is cli.Cli { file as "FILE", nulls as "--nulls" }
+Options is cli.Cli {
+  nulls as "--nulls", without as "--without NAME", dependents as "--for NAME"
+}
 
-fn report(text: Str, max_fields: Size, max_exceptions: Size, nulls: Nulls) -> Text {
+fn Options.seek(self) -> Seek {
+  if @dependents.is_empty() {
+    return if @keys { :keys } else { :everything }
+  }
+
+  if @keys { :keys_and_dependencies(@dependents) } else { :dependencies(@dependents) }
+}
+
+fn Options.wants_shortlist(self) -> Bool {
+  @strength is not none or not @without.is_empty() or @seek() is not :everything
+}
+
+fn report(text: Str, options: Options) -> Text {
   var reader = csv.named_reader(text, ',')
-  var records = Table.new(reader.names, nulls), lines = List<Size>()
+  var records = Table.new(reader.names, options.nulls), lines = List<Size>()
   while reader.next() {
     records.add(reader.row.map(cell => if cell.is_empty() { none } else { some(cell) }))
     lines.push(reader.line)
   }
 
-  found = records.discover(max_fields, max_exceptions)
+  if not options.wants_shortlist() {
+    return findings_text(records.discover(options.fields, options.exceptions), lines)
+  }
+
+  listed = records.shortlist(
+    options.fields,
+    options.exceptions,
+    options.strength else 1,
+    options.without,
+    options.seek(),
+  )
+  shortlist_text(listed, lines)
+}
+
+fn findings_text(found: Findings, lines: [Size]) -> Text {
   var out = "Exact:\n"
   for rule in found.exact { out.add("  {rule}\n") }
 
   out.add("Near misses:\n")
   for miss in found.near_misses {
-    out.add("  {miss.rule}, but for {miss.exceptions.size.with_noun("row", "rows")}\n")
-    for exception in miss.exceptions {
-      out.add(
-        "    line {lines[exception.row]} conflicts with line {lines[exception.conflicts_with]}\n"
-      )
-    }
+    out.add("  {miss.rule}{but_for(miss.exceptions)}\n")
+    add_conflicts(edit out, miss.exceptions, lines)
   }
 
   out
 }
 
+fn shortlist_text(listed: [RankedRule], lines: [Size]) -> Text {
+  var out = "Shortlist:\n"
+  for it in listed {
+    out.add("  {it.rule}{but_for(it.exceptions)}")
+    out.add(": strength {it.evidence.strength()}, support {it.evidence.support}")
+    if it.evidence.margin is some(margin) { out.add(", margin {margin}") }
+    out.add("\n")
+    add_conflicts(edit out, it.exceptions, lines)
+  }
+
+  out
+}
+
+fn but_for(exceptions: [Exception]) -> Text {
+  if exceptions.is_empty() { "" } else { ", but for {exceptions.size.with_noun("row", "rows")}" }
+}
+
+// `lines` has the line of the file that each row starts on.
+fn add_conflicts(edit out: Text, exceptions: [Exception], lines: [Size]) {
+  for it in exceptions {
+    out.add("    line {lines[it.row]} conflicts with line {lines[it.conflicts_with]}\n")
+  }
+}
+
 fn main() -> u8 {
-  options = cli.read<Options>("demo") catch e { return cli.report(e) }
-  text = io.read_text(options.file.path())
-  Console.print(report(text, options.fields, options.exceptions, options.nulls).trim_end())
+  command = cli.read<Command>("demo") catch e { return cli.report(e) }
+  text = io.read_text(command.file.path())
+  Console.print(report(text, command.options).trim_end())
   0
 }

@@ -1,19 +1,68 @@
 const orders: Str = embed "orders.csv"
 
+// What the demo prints for a file that holds this text.
+fn run(text: Str, flags: Str) -> Text {
+  report(text, cli.parse<Options>("demo", flags.words().list()))
+}
+
 test "the sample's key is found, and so is its misspelled city" {
-  printed = report(orders, 2, 1, :matching)
+  printed = run(orders, "")
   expect printed.contains("\n  key (order, line)\n")
   expect printed.contains("\n  (zip) -> city, but for 1 row\n    line 7 conflicts with line 2\n")
 }
 
 test "empty cells are nulls" {
   text = "id,note\n,x\n,x\n"
-  expect report(text, 1, 0, :matching) == "Exact:\n  () -> id\n  () -> note\nNear misses:\n"
-  expect report(text, 1, 0, :distinct) == "Exact:\n  () -> note\n  key (id)\nNear misses:\n"
+  expect run(text, "--fields 1 --exceptions 0")
+    == "Exact:\n  () -> id\n  () -> note\nNear misses:\n"
+  expect run(text, "--fields 1 --exceptions 0 --nulls distinct")
+    == "Exact:\n  () -> note\n  key (id)\nNear misses:\n"
 }
 
 // This is how pandas saves a table, with no name for its index.
 test "a field with no name isn't printed as no field" {
   text = ",name\n0,Ann\n1,Ann\n2,Bo\n"
-  expect report(text, 1, 0, :matching) == "Exact:\n  (\"\") -> name\n  key (\"\")\nNear misses:\n"
+  expect run(text, "--fields 1 --exceptions 0")
+    == "Exact:\n  (\"\") -> name\n  key (\"\")\nNear misses:\n"
+}
+
+test "with a least strength, it prints the shortlist in place of the two lists" {
+  expect run(orders, "--strength 1") == """
+    Shortlist:
+      () -> currency: strength 12, support 12
+      (order) -> zip: strength 7, support 7, margin 8
+      key (order, line): strength 7, support 13, margin 7
+      (order) -> city: strength 6, support 7, margin 6
+      (item) -> price: strength 5, support 10, margin 5
+      (zip) -> city, but for 1 row: strength 5, support 9, margin 5
+        line 7 conflicts with line 2
+      (order, price) -> item, but for 1 row: strength 2, support 3, margin 2
+        line 5 conflicts with line 4
+      (city, item) -> zip, but for 1 row: strength 2, support 5, margin 2
+        line 2 conflicts with line 8
+
+    """
+  expect run(orders, "--strength 13") == "Shortlist:\n"
+  expect run(orders, "--strength 0").ends_with("-> price: strength 0, support 0, margin 3\n")
+}
+
+// The heading and the rules that are printed for the sample, without their evidence.
+fn outline(flags: Str) -> Text {
+  printed = run(orders, flags)
+  printed.lines().filter(line => line.has(':')).map(line => line.cut(':').0.trim()).join("; ")
+}
+
+test "each of the other options asks for a shortlist too, with a least strength of 1" {
+  for_city = "(order) -> city; (zip) -> city, but for 1 row"
+  expect outline("--keys") == "Shortlist; key (order, line)"
+  expect outline("--for city") == "Shortlist; {for_city}"
+  expect outline("--keys --for city") == "Shortlist; key (order, line); {for_city}"
+  expect outline("--for price --for currency") == "Shortlist; () -> currency; (item) -> price"
+  expect outline("--without order --without zip") == "Shortlist; () -> currency; (item) -> price"
+  expect outline("--for city --without city") == "Shortlist"
+}
+
+test "an unknown name is refused" {
+  printed = run(orders, each("--without City", "--for City")) catch e { "{e}" }
+  expect printed == `the table has no field named "City"`
 }
