@@ -5,3 +5,4 @@ work=$(mktemp -d)
 trap 'rm -rf "$work"' EXIT
 stet build bench/main.stet -o "$work/bench"
 "$work/bench" --rows 1000000 --fields 3
+"$work/bench" --rows 1000000 --fields 3 --strength 1
