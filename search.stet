@@ -32,7 +32,8 @@ pub data Finding {
   fields: List<Size>,
   target: Size,
   exceptions: List<Exception>,
-  evidence: Evidence?,
+  // It's behind a pointer, so that it costs little where there are millions of findings without it.
+  evidence: Frozen<Evidence>?,
 }
 
 // What's still worth reporting about a target, for a set of fields and those that contain it.
@@ -310,7 +311,7 @@ fn Search.offer(
 ) {
   if not @query.is_sought[target] { return }
 
-  var counted: Evidence? = none
+  var counted: Frozen<Evidence>? = none
   if @query.min_strength is some(least) {
     exception_count = in_the_way.size
     support = support_of(@columns, fields, target, @trail.groups(), exception_count)
@@ -319,7 +320,7 @@ fn Search.offer(
     if coarser.is_empty() { coarser = groups_without_each(@columns, fields, edit @tally) }
     margin = margin_of(coarser, @columns[target], exception_count, edit @tally)
     if margin is some(rise) and rise < least { return }
-    counted = Evidence { support, margin, exception_count }
+    counted = Frozen.of(Evidence { support, margin, exception_count })
   }
 
   @found.push(Finding { fields, target, exceptions: in_the_way, evidence: counted })
