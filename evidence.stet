@@ -1,11 +1,14 @@
 // Counts the evidence for a rule. Its fields and target are positions in a list of columns, and a
 // key's target is the last of them.
 
-import ./column { Column }
-import ./exceptions
-import ./groups { Groups }
+import ./column { Column, Row }
+import ./exceptions { is_in, is_in_first }
+import ./groups { Groups, are_disjoint, is_ascending, sizes_add_up }
+import ./rules { agree, holds_without, needs, row_count }
 import ./tally { Tally }
 import ./trail { grouped_by }
+
+part proofs/evidence
 
 pub data Evidence {
   // For a dependency, how many rows stay and match an earlier row that stays, on the determining
@@ -19,6 +22,9 @@ pub data Evidence {
 
 // The smaller of the support and any margin.
 pub fn Evidence.strength(self) -> Int {
+  claim result == @support or result == @margin
+  claim result <= @support and if @margin is some(rise) { result <= rise } else { true }
+
   if @margin is some(rise) { min(@support, rise) } else { @support }
 }
 
@@ -30,6 +36,13 @@ pub fn support_of(
   groups: Groups,
   exception_count: Size,
 ) -> Int {
+  proved require rules.is_table(columns) and every field in fields { field < columns.size }
+  proved require rules.is_grouping(groups.lists, columns, fields)
+  proved require needs(columns, fields, target, exception_count)
+  claim is_support(columns, fields, target, exception_count, result)
+
+  proof support_from_totals(groups, columns, fields, target, exception_count)
+
   // A row with a distinct null matches no other, so it's never one of a key's exceptions.
   if target == columns.size - 1 { return comparable_rows(columns, fields) - exception_count }
 
@@ -39,8 +52,14 @@ pub fn support_of(
 
 // How many rows have no distinct null in any of these fields.
 fn comparable_rows(columns: [Column], fields: [Size]) -> Size {
+  proved require rules.is_table(columns) and every field in fields { field < columns.size }
+  claim result
+    == range_list(0, row_count(columns)).count(row => is_comparable(columns, fields, row))
+
   var count = 0
   for row in 0..columns[0].codes.size {
+    invariant count == range_list(0, row).count(it => is_comparable(columns, fields, it))
+
     if not fields.any(field => columns[field].is_distinct_null(row)) { count += 1 }
   }
 
@@ -49,9 +68,15 @@ fn comparable_rows(columns: [Column], fields: [Size]) -> Size {
 
 // The groups for these fields without the first, then without the second, and so on.
 pub fn groups_without_each(columns: [Column], fields: [Size], edit tally: Tally) -> List<Groups> {
+  proved require rules.is_table(columns) and tally.capacity() == row_count(columns)
+  proved require every field in fields { field < columns.size }
+  claim result.size == fields.size and are_coarser(result, columns, fields)
+
   var coarser = List<Groups>()
-  for at in 0..fields.size {
-    coarser.push(grouped_by(columns, fields[..at] + fields[at + 1..], edit tally))
+  for at, lost in fields {
+    invariant coarser.size == at and are_coarser(coarser, columns, fields)
+
+    coarser.push(grouped_by(columns, fields.filter(field => field != lost), edit tally))
   }
 
   coarser
@@ -59,21 +84,128 @@ pub fn groups_without_each(columns: [Column], fields: [Size], edit tally: Tally)
 
 // A rule's margin, given the groups without each of its fields.
 pub fn margin_of(
+  columns: [Column],
+  fields: [Size],
+  target: Size,
   coarser: [Groups],
-  target: Column,
   exception_count: Size,
   edit tally: Tally,
 ) -> Int? {
-  if coarser.is_empty() { return none }
+  proved require rules.is_table(columns) and tally.capacity() == row_count(columns)
+  proved require target < columns.size
+  proved require coarser.size == fields.size and are_coarser(coarser, columns, fields)
+  claim is_margin(columns, fields, target, exception_count, result)
+
+  if fields.is_empty() { return none }
+
+  codes = columns[target].codes
+  var fewest: Size = codes.size
+  proof rules.needs_at_most_all(columns, fields.filter(field => field != fields[0]), target)
 
   // The search puts the least varied field last. Losing it tends to cost least, and then the other
   // counts can stop early.
-  var fewest: Size = target.codes.size
-  for at in reverse 0..coarser.size {
-    if exceptions.count(coarser[at], target.codes, fewest, edit tally) is some(count) {
-      fewest = count
+  for at in reverse 0..fields.size {
+    invariant fewest <= codes.size and not each_loss_needs(columns, fields, target, fewest + 1)
+    invariant every lost in fields[at..] {
+      needs(columns, fields.filter(field => field != lost), target, fewest)
     }
+
+    proof rules.grouping_needs(
+      coarser[at].lists,
+      columns,
+      fields.filter(field => field != fields[at]),
+      target,
+    )
+    if exceptions.count(coarser[at], codes, fewest, edit tally) is some(count) { fewest = count }
   }
 
   fewest - exception_count
+}
+
+// The claims above are written in terms of these definitions.
+
+// Each grouping is by all of the fields but the one at its position.
+pub spec fn are_coarser(coarser: [Groups], columns: [Column], fields: [Size]) -> Bool {
+  coarser.size <= fields.size and every at, it in coarser {
+    rules.is_grouping(it.lists, columns, fields.filter(field => field != fields[at]))
+  }
+}
+
+spec fn is_comparable(columns: [Column], fields: [Size], row: Int) -> Bool {
+  not any field in fields {
+    field < columns.size
+      and columns[field].nulls is :distinct
+      and 0 <= row < columns[field].cells.size
+      and columns[field].cells[row] is none
+  }
+}
+
+// Whether a row agrees with an earlier one that stays.
+spec fn repeats(columns: [Column], fields: [Size], gone: [Int], row: Int) -> Bool {
+  any earlier in 0..row {
+    not gone.has(earlier) and agree(columns, fields, earlier, row)
+  }
+}
+
+pub spec fn supports(
+  columns: [Column],
+  fields: [Size],
+  target: Int,
+  gone: [Int],
+  row: Int,
+) -> Bool {
+  not gone.has(row)
+    and if target == columns.size - 1 {
+      is_comparable(columns, fields, row)
+    } else {
+      repeats(columns, fields, gone, row)
+    }
+}
+
+pub spec fn support_without(columns: [Column], fields: [Size], target: Int, gone: [Int]) -> Int {
+  range_list(0, row_count(columns)).count(row => supports(columns, fields, target, gone, row))
+}
+
+pub spec fn is_support(
+  columns: [Column],
+  fields: [Size],
+  target: Int,
+  count: Int,
+  support: Int,
+) -> Bool {
+  opaque
+  every gone: List<Int> {
+    if holds_without(columns, fields, target, gone) and gone.size == count {
+      support_without(columns, fields, target, gone) == support
+    }
+  }
+}
+
+// Without any one of the fields, at least this many rows would have to go.
+pub spec fn each_loss_needs(columns: [Column], fields: [Size], target: Int, count: Int) -> Bool {
+  every lost in fields {
+    needs(columns, fields.filter(field => field != lost), target, count)
+  }
+}
+
+pub spec fn is_margin(
+  columns: [Column],
+  fields: [Size],
+  target: Int,
+  count: Int,
+  margin: Int?,
+) -> Bool {
+  opaque
+  rise = margin else return fields.size == 0
+  each_loss_needs(columns, fields, target, count + rise)
+    and not each_loss_needs(columns, fields, target, count + rise + 1)
+}
+
+pub spec fn is_evidence(columns: [Column], fields: [Size], target: Int, counted: Evidence) -> Bool {
+  opaque
+  count = counted.exception_count
+  needs(columns, fields, target, count)
+    and not needs(columns, fields, target, count + 1)
+    and is_support(columns, fields, target, count, counted.support)
+    and is_margin(columns, fields, target, count, counted.margin)
 }

@@ -61,14 +61,31 @@ pub fn find(groups: Groups, codes: [Row], limit: Size, edit tally: Tally) -> Lis
 // Returns how many exceptions there are without listing them, or none as soon as there are more
 // than `limit`.
 pub fn count(groups: Groups, codes: [Row], limit: Size, edit tally: Tally) -> Size? {
-  proved require can_count(groups.lists, codes, tally)
+  spec lists = groups.lists
+
+  proved require can_count(lists, codes, tally) and limit <= max_rows
+  claim if result is some(fewest) {
+    fewest <= limit and needs(lists, codes, fewest) and not needs(lists, codes, fewest + 1)
+  } else {
+    needs(lists, codes, limit + 1)
+  }
 
   var total: Size = 0
+  prove is_enough(lists[..0], codes, [])
   for index in 0..groups.count() {
+    invariant total <= limit and loses(lists, index, codes, total)
+    invariant not needs(lists[..index], codes, total + 1)
+
     group = groups.group(index)
     if group.all(row => codes[row] == codes[group[0]]) { continue }
 
-    kept = try commonest(group, codes, limit - total, edit tally)
+    kept = commonest(group, codes, limit - total, edit tally) else {
+      proof loses_more(lists, index, codes, total, limit - total + 1)
+      return none
+    }
+
+    proof loses_more(lists, index, codes, total, others(group, codes, code_of(codes, kept)))
+    proof enough_for_one_more(lists, index, codes, total, code_of(codes, kept))
     total += group.size - tally.count(codes[kept])
   }
 
@@ -89,6 +106,9 @@ fn commonest(group: [Row], codes: [Row], limit: Size, edit tally: Tally) -> Row?
   }
 
   claim if result is some(kept) { beats_earlier(group, codes, kept) }
+  claim if result is some(kept) {
+    tally.at(code_of(codes, kept)) == group.size - others(group, codes, code_of(codes, kept))
+  }
 
   tally.clear()
   var most = 0

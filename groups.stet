@@ -18,6 +18,7 @@ pub type Groups {
   claim is_layout(@rows, @ends, @lists)
   claim are_disjoint(@lists)
   claim every list in @lists { is_ascending(list) }
+  claim every list in @lists { list.size > 0 }
 
 spec fn is_layout(rows: [Row], ends: [Size], lists: [[Row]]) -> Bool {
   ends.size == lists.size and start_of(ends, ends.size) == rows.size and every index, end in ends {
@@ -88,6 +89,12 @@ pub fn Groups.group(self, index: Int) -> [Row] {
 
 // How many rows there are in all the groups together.
 pub fn Groups.size(self) -> Size { @rows.size }
+
+pub proof fn sizes_add_up(groups: Groups) {
+  claim groups.size() == groups.lists.sum(list => list.size)
+
+  first_sizes_add_up(groups.rows, groups.ends, groups.lists, groups.lists.size)
+}
 
 // The first `size` rows, still in their groups. The last group may be cut short.
 pub fn Groups.sample(self, size: Size) -> Groups {

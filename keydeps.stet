@@ -13,7 +13,7 @@ import ./search
 import ./tally { Tally }
 import ./trail { grouped_by }
 
-part proofs/keydeps, proofs/implied
+part proofs/keydeps, proofs/implied, proofs/shortlist
 
 // Whether one null matches another, `:matching` as in SQL's GROUP BY, or `:distinct` as in its `=`.
 pub type Nulls = column.Nulls
@@ -350,20 +350,39 @@ pub fn Table.exceptions(self, rule: Rule) -> List<Exception> fails Problem {
 
 // Counts the evidence for any rule, over all the rows. A field that's listed twice counts once.
 pub fn Table.evidence(self, rule: Rule) -> Evidence fails Problem {
-  var fields = List<Size>()
-  for field in @positions(rule.fields()) { fields.push_unique(field) }
+  claim terminates
+  claim succeeds == @has_fields_of(rule)
+  claim succeeds
+    or (fails :unknown_field(name)
+      and not @fields.has(name)
+      and (rule.fields().has(name) or rule.dependent() == name))
+  claim if succeeds { @has_evidence(rule, result) }
+
+  fields = without_repeats(@positions(rule.fields()))
   target = if rule.dependent() is some(name) { @position(name) } else { @fields.size }
 
   var tally = Tally.new(@row_count)
   groups = grouped_by(@columns, fields, edit tally)
+  proof rules.grouping_needs(groups.lists, @columns, fields, target)
   exception_count = exceptions.count(groups, @columns[target].codes, @row_count, edit tally) else {
+    proof rules.needs_at_most_all(@columns, fields, target)
     never  // There can't be more exceptions than rows.
   }
 
   support = support_of(@columns, fields, target, groups, exception_count)
   coarser = groups_without_each(@columns, fields, edit tally)
-  margin = margin_of(coarser, @columns[target], exception_count, edit tally)
-  Evidence { support, margin, exception_count }
+  margin = margin_of(@columns, fields, target, coarser, exception_count, edit tally)
+  counted = Evidence { support, margin, exception_count }
+  proof same_evidence(self, rule, fields, target, counted)
+  counted
+}
+
+fn without_repeats(fields: [Size]) -> List<Size> {
+  claim rules.same_fields(result, fields)
+
+  var once = List<Size>()
+  for field in fields { once.push_unique(field) }
+  once
 }
 
 fn Table.position(self, name: Text) -> Size fails Problem {
@@ -529,4 +548,41 @@ pub spec fn Table.spares_none(self, rule: Rule, limit: Int) -> Bool {
   every spared in rule.fields() {
     @needs(rule.fields().filter(name => name != spared), rule.dependent(), limit + 1)
   }
+}
+
+// Whether a row counts toward a rule's support, once these rows are gone.
+pub spec fn Table.supports(self, rule: Rule, gone: [Int], row: Int) -> Bool {
+  if gone.has(row) { return false }
+  if rule.dependent() is none {
+    // Only a distinct null doesn't match itself.
+    return every name in rule.fields() { @rows_match(name, row, row) }
+  }
+
+  any earlier in 0..row {
+    not gone.has(earlier) and every name in rule.fields() { @rows_match(name, earlier, row) }
+  }
+}
+
+pub spec fn Table.support(self, rule: Rule, gone: [Int]) -> Int {
+  range_list(0, @row_count).count(row => @supports(rule, gone, row))
+}
+
+// The count is the fewest rows that would have to go, and the support is right whichever of them
+// do. Losing any field would raise the count by at least the margin, and losing some field by no
+// more.
+pub spec fn Table.has_evidence(self, rule: Rule, counted: Evidence) -> Bool {
+  opaque
+  count = counted.exception_count
+  @needs(rule.fields(), rule.dependent(), count)
+    and not @needs(rule.fields(), rule.dependent(), count + 1)
+    and (every gone: List<Int> {
+      if @holds_without(rule.fields(), rule.dependent(), gone) and gone.size == count {
+        @support(rule, gone) == counted.support
+      }
+    })
+    and if counted.margin is some(rise) {
+      @spares_none(rule, count + rise - 1) and not @spares_none(rule, count + rise)
+    } else {
+      rule.fields().size == 0
+    }
 }

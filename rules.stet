@@ -133,6 +133,20 @@ pub proof fn sample_needs(
   claim needs(columns, fields, target, count)
 }
 
+pub proof fn grouping_needs(lists: [[Row]], columns: [Column], fields: [Size], target: Int) {
+  require is_grouping(lists, columns, fields), row_count(columns) <= max_rows
+  claim every count: Int {
+    exceptions.needs(lists, codes_of(columns, target), count)
+      == needs(columns, fields, target, count)
+  }
+
+  prove every a: Int {
+    every b: Int {
+      conflict(lists, codes_of(columns, target), a, b) == breaks(columns, fields, target, a, b)
+    }
+  }
+}
+
 pub proof fn grouping_answers(
   lists: [[Row]],
   columns: [Column],

@@ -318,7 +318,7 @@ fn Search.offer(
     if support < least { return }  // This saves counting the margin, which is far slower.
 
     if coarser.is_empty() { coarser = groups_without_each(@columns, fields, edit @tally) }
-    margin = margin_of(coarser, @columns[target], exception_count, edit @tally)
+    margin = margin_of(@columns, fields, target, coarser, exception_count, edit @tally)
     if margin is some(rise) and rise < least { return }
     counted = Frozen.of(Evidence { support, margin, exception_count })
   }

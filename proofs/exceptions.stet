@@ -1,8 +1,8 @@
 part of exceptions
 
-spec fn is_in(group: [Row], row: Int) -> Bool { 0 <= row <= max_rows and group.has(Row(row)) }
+pub spec fn is_in(group: [Row], row: Int) -> Bool { 0 <= row <= max_rows and group.has(Row(row)) }
 
-spec fn is_in_first(lists: [[Row]], count: Int, row: Int) -> Bool {
+pub spec fn is_in_first(lists: [[Row]], count: Int, row: Int) -> Bool {
   any index in 0..min(count, lists.size) { is_in(lists[index], row) }
 }
 
@@ -136,5 +136,26 @@ proof fn earliest_one_more(
       prove keeps_earlier(lists, before, gone)
       group_loses(lists, index, codes, gone, after.size - before.size)
     }
+  }
+}
+
+// The group's rows that don't have this code.
+spec fn other_rows(group: [Row], codes: [Row], code: Row) -> [Int] {
+  group.filter(row => code_of(codes, row) != code).map(row => Int(row))
+}
+
+proof fn enough_for_one_more(lists: [[Row]], index: Int, codes: [Row], so_far: Int, code: Row) {
+  spec total = so_far + others(lists[index], codes, code)
+
+  require 0 <= index < lists.size, not needs(lists[..index], codes, so_far + 1), total <= max_rows
+
+  claim not needs(lists[..index + 1], codes, total + 1)
+
+  prove every gone: List<Int> {
+    if is_enough(lists[..index], codes, gone) and gone.size <= so_far {
+      not needs(lists[..index + 1], codes, total + 1)
+    }
+  } by {
+    prove is_enough(lists[..index + 1], codes, gone + other_rows(lists[index], codes, code))
   }
 }

@@ -33,6 +33,14 @@ proof fn rows_are_listed(rows: [Row], ends: [Size], lists: [[Row]], count: Int) 
   if count > 0 { rows_are_listed(rows, ends, lists, count - 1) }
 }
 
+proof fn first_sizes_add_up(rows: [Row], ends: [Size], lists: [[Row]], count: Int) {
+  require is_layout(rows, ends, lists), 0 <= count <= ends.size
+  decreases count
+  claim start_of(ends, count) == lists[..count].sum(list => list.size)
+
+  if count > 0 { first_sizes_add_up(rows, ends, lists, count - 1) }
+}
+
 proof fn counts_add_up(seen: [Row], codes: [Row]) {
   require seen.all_distinct(code => code)
   decreases seen.size
