@@ -13,15 +13,15 @@ part proofs/evidence
 pub data Evidence {
   // For a dependency, how many rows stay and match an earlier row that stays, on the determining
   // fields. For a key, how many rows stay and have no distinct null in its fields.
-  support: Int,
+  support: Size,
   // The least by which the count of exceptions would rise if the rule lost one determining field.
   // It's none if the rule has no fields.
-  margin: Int?,
+  margin: Size?,
   exception_count: Size,
 }
 
 // The smaller of the support and any margin.
-pub fn Evidence.strength(self) -> Int {
+pub fn Evidence.strength(self) -> Size {
   claim result == @support or result == @margin
   claim result <= @support and if @margin is some(rise) { result <= rise } else { true }
 
@@ -35,10 +35,11 @@ pub fn support_of(
   target: Size,
   groups: Groups,
   exception_count: Size,
-) -> Int {
+) -> Size {
   proved require rules.is_table(columns) and every field in fields { field < columns.size }
   proved require rules.is_grouping(groups.lists, columns, fields)
   proved require needs(columns, fields, target, exception_count)
+  proved require not needs(columns, fields, target, exception_count + 1)
   claim is_support(columns, fields, target, exception_count, result)
 
   proof support_from_totals(groups, columns, fields, target, exception_count)
@@ -90,10 +91,11 @@ pub fn margin_of(
   coarser: [Groups],
   exception_count: Size,
   edit tally: Tally,
-) -> Int? {
+) -> Size? {
   proved require rules.is_table(columns) and tally.capacity() == row_count(columns)
   proved require target < columns.size
   proved require coarser.size == fields.size and are_coarser(coarser, columns, fields)
+  proved require needs(columns, fields, target, exception_count)
   claim is_margin(columns, fields, target, exception_count, result)
 
   if fields.is_empty() { return none }
@@ -117,6 +119,19 @@ pub fn margin_of(
       target,
     )
     if exceptions.count(coarser[at], codes, fewest, edit tally) is some(count) { fewest = count }
+  }
+
+  // Losing a field never lowers the count.
+  prove every lost in fields {
+    needs(columns, fields.filter(field => field != lost), target, exception_count)
+  } by {
+    rules.fewer_fields(
+      columns,
+      fields.filter(field => field != lost),
+      fields,
+      target,
+      exception_count,
+    )
   }
 
   fewest - exception_count

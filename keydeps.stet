@@ -241,7 +241,7 @@ pub fn Table.discover(self, max_fields: Size, max_exceptions: Size = 0) -> Findi
     }
   }
 
-  proof lists_every_rule(self, found, exact, near_misses, max_fields, max_exceptions)
+  proof lists_every_rule(self, found, exact, near_misses, query)
   prove every rule: Rule {
     if @is_discoverable(rule, max_fields) {
       any reported in exact { reported.implies(rule) }

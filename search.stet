@@ -75,6 +75,7 @@ type Search {
   claim every finding in @found {
     finding.is_right(@columns, @query.max_fields, @query.max_exceptions)
   }
+  claim @query.fits(@columns) and every finding in @found { finding.answers(@columns, @query) }
   claim are_different(@found)
 
 // Returns the findings in the order that they're reported in.
@@ -82,10 +83,11 @@ pub fn run(columns: [Column], query: Query) -> List<Finding> {
   spec max_fields = query.max_fields
   spec max_exceptions = query.max_exceptions
 
-  proved require rules.is_table(columns)
+  proved require rules.is_table(columns) and query.fits(columns)
   claim every finding in result { finding.is_right(columns, max_fields, max_exceptions) }
+  claim every finding in result { finding.answers(columns, query) }
   claim are_sorted(result) and every finding in result { is_ascending(finding.fields) }
-  claim misses_nothing(result, columns, max_fields, max_exceptions)
+  claim misses_nothing(result, columns, query)
 
   key = columns.size - 1
   var search = Search {
@@ -103,7 +105,7 @@ pub fn run(columns: [Column], query: Query) -> List<Finding> {
 
   for size in 1..min(query.max_fields, order.size) + 1 {
     // A level only wants what its sets fall short of, which is why a finding can spare no field.
-    invariant is_level(level, size - 1, order, columns, max_exceptions)
+    invariant is_level(level, size - 1, order, columns, query)
 
     // It only lacks sets whose extensions could all spare a field, which is why nothing is missed.
     invariant search.has_finished(level, size - 1, order)
@@ -116,14 +118,16 @@ pub fn run(columns: [Column], query: Query) -> List<Finding> {
   var found = search.found
   sort_fields(edit found)
   proof sets_differ(unsorted, found, order, max_fields)
-  prove every at, finding in found { finding.is_right(columns, max_fields, max_exceptions) } by {
-    right_when_sorted(unsorted[at], finding, columns, max_fields, max_exceptions)
+  prove every at, finding in found {
+    finding.is_right(columns, max_fields, max_exceptions) and finding.answers(columns, query)
+  } by {
+    right_when_sorted(unsorted[at], finding, columns, query)
   }
 
   proof nothing_is_missed(finished, level, order, found)
   spec in_any_order = found
   sort_findings(edit found)
-  proof missed_in_any_order(in_any_order, found, columns, max_fields, max_exceptions)
+  proof missed_in_any_order(in_any_order, found, columns, query)
   found
 }
 
@@ -155,7 +159,7 @@ fn sort_findings(edit found: [Finding]) {
 // A set lists its fields in this order. The most varied come first, since they leave the fewest
 // rows in groups for the other fields to split.
 fn by_variety(columns: [Column], left_out: [Size]) -> List<Size> {
-  claim is_order(result, columns.size)
+  claim is_order(result, columns.size, left_out)
 
   varieties = columns.map(column => column.variety())
   fields: List<Size> = List.filled_by(columns.size, field => field)
@@ -164,19 +168,19 @@ fn by_variety(columns: [Column], left_out: [Size]) -> List<Size> {
 
 // Tries the sets of `size` fields, given the level before theirs.
 fn Search.next_level(edit self, level: Level, size: Size, order: [Size]) -> Level {
-  proved require 1 <= size <= @query.max_fields and is_order(order, @columns.size - 1)
-  proved require is_level(level, size - 1, order, @columns, @query.max_exceptions)
+  proved require 1 <= size <= @query.max_fields
+    and is_order(order, @columns.size - 1, @query.left_out)
+  proved require is_level(level, size - 1, order, @columns, @query)
   proved require are_sets(@found, order, size - 1)
   proved require @has_finished(level, size - 1, order)
   claim @has_finished(result, size, order)
-  claim is_level(result, size, order, @columns, @query.max_exceptions)
+  claim is_level(result, size, order, @columns, @query)
   claim are_sets(@found, order, size)
   claim @has_settings_of(old self)
 
   var next = Level()
   for parent, _ in level {
-    invariant @has_settings_of(old self)
-      and is_level(next, size, order, @columns, @query.max_exceptions)
+    invariant @has_settings_of(old self) and is_level(next, size, order, @columns, @query)
     invariant are_sets(@found, order, size)
     invariant every it in @found {
       it.fields.size < size or not _rest.has(it.fields[..size - 1])
@@ -196,13 +200,14 @@ fn Search.next_level(edit self, level: Level, size: Size, order: [Size]) -> Leve
 
 // Tries each set that's `parent` and one later field, and adds to `next` those worth extending.
 fn Search.extend(edit self, parent: [Size], level: Level, order: [Size], edit next: Level) {
-  proved require parent.size < @query.max_fields and is_order(order, @columns.size - 1)
+  proved require parent.size < @query.max_fields
+    and is_order(order, @columns.size - 1, @query.left_out)
   proved require is_set(order, parent)
-  proved require is_level(level, parent.size, order, @columns, @query.max_exceptions)
-  proved require is_level(next, parent.size + 1, order, @columns, @query.max_exceptions)
+  proved require is_level(level, parent.size, order, @columns, @query)
+  proved require is_level(next, parent.size + 1, order, @columns, @query)
   proved require every it in @found { not extends(it.fields, parent) }
   proved require is_full(level, parent.size, order, @columns)
-  claim is_level(next, parent.size + 1, order, @columns, @query.max_exceptions)
+  claim is_level(next, parent.size + 1, order, @columns, @query)
   claim adds_extensions(old @found, @found, parent, order, 0)
   claim @has_extended(next, parent, order, 0) and keeps_sets(old next, next)
   claim @has_settings_of(old self)
@@ -222,8 +227,8 @@ fn Search.extend(edit self, parent: [Size], level: Level, order: [Size], edit ne
 
     spec before = self
     spec next_before = next
-    proof inherits_due(level, parent.size, order, @columns, fields, wanted, @query.max_exceptions)
-    proof inherits_open(level, parent.size, order, @columns, fields, wanted, @query.max_exceptions)
+    proof inherits_due(level, parent.size, order, @columns, fields, wanted, @query)
+    proof inherits_open(level, parent.size, order, @columns, fields, wanted, @query)
     @examine(fields, edit wanted)
 
     // A key determines everything, so it leaves nothing for a larger set to find.
@@ -261,14 +266,14 @@ fn inherited(level: Level, fields: [Size], target_count: Size) -> List<Wanted>? 
 fn Search.examine(edit self, fields: [Size], edit wanted: [Wanted]) {
   proved require fields.size <= @query.max_fields
     and every field in fields { field < @columns.size - 1 }
-  proved require fields.all_distinct(field => field)
+  proved require fields.all_distinct(field => field) and @query.allows(fields)
   proved require is_open(@columns, fields, wanted, @query.max_exceptions)
   proved require every it in @found { it.fields != fields }
-  proved require is_settled(@columns, fields, wanted, @query.max_exceptions)
-  proved require wants_all_due(@columns, fields, wanted, @query.max_exceptions)
+  proved require is_settled(@columns, fields, wanted, @query)
+  proved require wants_all_due(@columns, fields, wanted, @query)
   claim is_spent(@columns, fields, wanted, @query.max_exceptions)
-  claim is_settled(@columns, fields, wanted, @query.max_exceptions)
-  claim covers(@found, @columns, fields, @query.max_exceptions)
+  claim is_settled(@columns, fields, wanted, @query)
+  claim covers(@found, @columns, fields, @query)
   claim adds_only(old @found, @found, fields)
   claim @has_settings_of(old self)
 
@@ -282,8 +287,12 @@ fn Search.examine(edit self, fields: [Size], edit wanted: [Wanted]) {
     invariant is_spent_but(@columns, fields, wanted, @query.max_exceptions, open[at..])
     invariant every it in @found { it.fields != fields or not open[at..].has(it.target) }
     invariant every it in 0..wanted.size {
-      wanted[it] == (old wanted)[it] or reports(@found, fields, it)
+      wanted[it] == (old wanted)[it]
+        or reports(@found, fields, it)
+        or not @query.asks_for(@columns, fields, it)
     }
+
+    invariant is_empty_or_coarser(coarser, @columns, fields)
 
     limit = wanted[target].limit(@query.max_exceptions)
     spec lists = @trail.groups().lists
@@ -309,16 +318,32 @@ fn Search.offer(
   take in_the_way: List<Exception>,
   edit coarser: List<Groups>,
 ) {
+  proved require rules.is_grouping(@trail.groups().lists, @columns, fields)
+  proved require Finding { fields, target, exceptions: in_the_way, evidence: none }.is_right(
+    @columns, @query.max_fields, @query.max_exceptions,
+  )
+  proved require @query.allows(fields) and not @query.left_out.has(target)
+  proved require not reports(@found, fields, target)
+  proved require is_empty_or_coarser(coarser, @columns, fields)
+  claim is_empty_or_coarser(coarser, @columns, fields)
+  claim if @query.asks_for(@columns, fields, target) { reports(@found, fields, target) }
+  claim adds_only(old @found, @found, fields)
+  claim every at in (old @found.size)..@found.size { @found[at].target == target }
+  claim @has_settings_of(old self) and identical(@trail, old @trail)
+
   if not @query.is_sought[target] { return }
 
   var counted: Frozen<Evidence>? = none
   if @query.min_strength is some(least) {
     exception_count = in_the_way.size
+    proof rules.answer_is_enough(@columns, fields, target, in_the_way)
     support = support_of(@columns, fields, target, @trail.groups(), exception_count)
+    proof evidence.only_support(@columns, fields, target, exception_count, support)
     if support < least { return }  // This saves counting the margin, which is far slower.
 
     if coarser.is_empty() { coarser = groups_without_each(@columns, fields, edit @tally) }
     margin = margin_of(@columns, fields, target, coarser, exception_count, edit @tally)
+    proof evidence.only_margin(@columns, fields, target, exception_count, margin)
     if margin is some(rise) and rise < least { return }
     counted = Frozen.of(Evidence { support, margin, exception_count })
   }
@@ -403,6 +428,37 @@ pub spec fn Finding.is_right(
     )
 }
 
+pub spec fn Query.fits(self, columns: [Column]) -> Bool {
+  @is_sought.size == columns.size and every field in @left_out { field < columns.size - 1 }
+}
+
+pub spec fn Query.allows(self, fields: [Size]) -> Bool {
+  every field in fields { not @left_out.has(field) }
+}
+
+pub spec fn Query.seeks(self, target: Size) -> Bool {
+  @is_sought.get(target) == true and not @left_out.has(target)
+}
+
+// A rule's target is sought, and the rule is strong enough.
+pub spec fn Query.asks_for(self, columns: [Column], fields: [Size], target: Size) -> Bool {
+  opaque
+  least = @min_strength else return @seeks(target)
+  @seeks(target) and any counted: Evidence {
+    evidence.is_evidence(columns, fields, target, counted) and counted.strength() >= least
+  }
+}
+
+// The query asks for this finding, and it has its evidence if that's needed.
+pub spec fn Finding.answers(self, columns: [Column], query: Query) -> Bool {
+  opaque
+  if not query.allows(@fields) or not query.seeks(@target) { return false }
+  least = query.min_strength else return true
+  counted = @evidence else return false
+  evidence.is_evidence(columns, @fields, @target, counted.value)
+    and counted.value.strength() >= least
+}
+
 pub spec fn is_ascending(fields: [Size]) -> Bool { fields.strictly_sorted((a, b) => a < b) }
 
 spec fn Finding.is_before(self, other: Finding) -> Bool {
@@ -437,33 +493,27 @@ pub spec fn reports(found: [Finding], fields: [Size], target: Int) -> Bool {
   any it in found { it.fields == fields and it.target == target }
 }
 
-// Every rule that's due for these fields is among the findings.
-pub spec fn covers(
-  found: [Finding],
-  columns: [Column],
-  fields: [Size],
-  max_exceptions: Size,
-) -> Bool {
+// Every rule that's due for these fields, and that the query asks for, is among the findings.
+pub spec fn covers(found: [Finding], columns: [Column], fields: [Size], query: Query) -> Bool {
   every target in 0..columns.size {
-    if is_due(columns, fields, target, max_exceptions) { reports(found, fields, target) }
-  }
-}
-
-pub spec fn misses_nothing(
-  found: [Finding],
-  columns: [Column],
-  max_fields: Size,
-  max_exceptions: Size,
-) -> Bool {
-  opaque
-  every fields: List<Size> {
-    if is_choice(fields, columns.size - 1, max_fields) {
-      covers(found, columns, fields, max_exceptions)
+    if is_due(columns, fields, target, query.max_exceptions)
+        and query.asks_for(columns, fields, target) {
+      reports(found, fields, target)
     }
   }
 }
 
-// Up to `max_fields` of the first `count` positions, in order.
-pub spec fn is_choice(fields: [Size], count: Int, max_fields: Int) -> Bool {
-  fields.size <= max_fields and is_ascending(fields) and every field in fields { field < count }
+pub spec fn misses_nothing(found: [Finding], columns: [Column], query: Query) -> Bool {
+  opaque
+  every fields: List<Size> {
+    if is_choice(fields, columns.size - 1, query) { covers(found, columns, fields, query) }
+  }
+}
+
+// Up to `max_fields` of the first `count` positions, in order, and none that's left out.
+pub spec fn is_choice(fields: [Size], count: Int, query: Query) -> Bool {
+  fields.size <= query.max_fields
+    and query.allows(fields)
+    and is_ascending(fields)
+    and every field in fields { field < count }
 }

@@ -3,14 +3,15 @@
 
 part of search
 
-// Whatever is no longer wanted of a set, the set already has.
-spec fn is_settled(
-  columns: [Column],
-  fields: [Size],
-  wanted: [Wanted],
-  max_exceptions: Size,
-) -> Bool {
-  every target, it in wanted { it.is_earned(columns, fields, target, max_exceptions) }
+// Whatever is no longer wanted of a set, the set already has, unless it's left out.
+spec fn is_settled(columns: [Column], fields: [Size], wanted: [Wanted], query: Query) -> Bool {
+  every target, it in wanted {
+    if query.left_out.has(target) {
+      it is :nothing
+    } else {
+      it.is_earned(columns, fields, target, query.max_exceptions)
+    }
+  }
 }
 
 spec fn Wanted.is_earned(
@@ -28,15 +29,11 @@ spec fn Wanted.is_earned(
 }
 
 // Each rule that's due is wanted, with room for all of its exceptions.
-spec fn wants_all_due(
-  columns: [Column],
-  fields: [Size],
-  wanted: [Wanted],
-  max_exceptions: Size,
-) -> Bool {
+spec fn wants_all_due(columns: [Column], fields: [Size], wanted: [Wanted], query: Query) -> Bool {
   every target, it in wanted {
-    if is_due(columns, fields, target, max_exceptions) {
-      it is not :nothing and not rules.needs(columns, fields, target, it.limit(max_exceptions) + 1)
+    if is_due(columns, fields, target, query.max_exceptions) and not query.left_out.has(target) {
+      it is not :nothing
+        and not rules.needs(columns, fields, target, it.limit(query.max_exceptions) + 1)
     }
   }
 }
@@ -87,7 +84,7 @@ spec fn keeps_sets(before: Level, after: Level) -> Bool {
 // A set's rules have been found, and it's in the level if a larger set could need it.
 spec fn Search.has_handled(self, level: Level, fields: [Size]) -> Bool {
   opaque
-  covers(@found, @columns, fields, @query.max_exceptions)
+  covers(@found, @columns, fields, @query)
     and (fields.size >= @query.max_fields or level.has(fields) or is_dead_end(@columns, fields))
 }
 
@@ -106,9 +103,7 @@ spec fn Search.has_extended(self, next: Level, parent: [Size], order: [Size], fr
 spec fn Search.has_finished(self, level: Level, size: Int, order: [Size]) -> Bool {
   (size >= @query.max_fields or is_full(level, size, order, @columns))
     and every fields: List<Size> {
-      if fields.size <= size and is_set(order, fields) {
-        covers(@found, @columns, fields, @query.max_exceptions)
-      }
+      if fields.size <= size and is_set(order, fields) { covers(@found, @columns, fields, @query) }
     }
 }
 
@@ -119,21 +114,21 @@ proof fn inherits_due(
   columns: [Column],
   fields: [Size],
   wanted: [Wanted],
-  max_exceptions: Size,
+  query: Query,
 ) {
-  require is_level(level, size, order, columns, max_exceptions),
-    drops_no_more(level, fields, wanted)
-  claim is_settled(columns, fields, wanted, max_exceptions)
-  claim wants_all_due(columns, fields, wanted, max_exceptions)
+  require is_level(level, size, order, columns, query), drops_no_more(level, fields, wanted)
+  require fields.size > 0, inherits(level, fields, fields.size, wanted)
+  claim is_settled(columns, fields, wanted, query)
+  claim wants_all_due(columns, fields, wanted, query)
 
   prove every target, it in wanted {
     every at in 0..fields.size {
-      if it.is_earned(columns, fields.without(at), target, max_exceptions) {
-        it.is_earned(columns, fields, target, max_exceptions)
+      if it.is_earned(columns, fields.without(at), target, query.max_exceptions) {
+        it.is_earned(columns, fields, target, query.max_exceptions)
       }
     }
   } by {
-    count = if it is :exact { max_exceptions + 1 } else { 1 }
+    count = if it is :exact { query.max_exceptions + 1 } else { 1 }
     if rules.needs(columns, fields, target, count) {
       rules.fewer_fields(columns, fields.without(at), fields, target, count)
     }
@@ -184,8 +179,9 @@ proof fn spare_is_not_minimal(columns: [Column], fields: [Size], target: Int, li
 }
 
 proof fn skips_nothing(search: Search, level: Level, next: Level, order: [Size], fields: [Size]) {
+  require is_order(order, search.columns.size - 1, search.query.left_out)
   require is_set(order, fields), fields.size <= Size.max_items()
-  require is_level(level, fields.size - 1, order, search.columns, search.query.max_exceptions)
+  require is_level(level, fields.size - 1, order, search.columns, search.query)
   require is_full(level, fields.size - 1, order, search.columns)
   require any at in 0..fields.size { rules_out(level, fields, at) }
   claim search.has_handled(next, fields)
@@ -240,26 +236,25 @@ proof fn level_is_finished(
 
 // Any choice of fields is one of the search's sets, in another order.
 proof fn nothing_is_missed(search: Search, level: Level, order: [Size], sorted: [Finding]) {
-  require is_order(order, search.columns.size - 1), are_sorted_forms(sorted, search.found)
+  require is_order(order, search.columns.size - 1, search.query.left_out)
+  require are_sorted_forms(sorted, search.found)
   require search.has_finished(level, min(search.query.max_fields, order.size), order)
-  claim misses_nothing(sorted, search.columns, search.query.max_fields, search.query.max_exceptions)
+  claim misses_nothing(sorted, search.columns, search.query)
 
   prove every fields: List<Size> {
-    if is_choice(fields, order.size, search.query.max_fields) {
-      covers(sorted, search.columns, fields, search.query.max_exceptions)
+    if is_choice(fields, search.columns.size - 1, search.query) {
+      covers(sorted, search.columns, fields, search.query)
     }
   } by {
     set = order.filter(field => fields.has(field))
     filter_is_set(order, fields, order.size)
     pigeonhole(set, field => field, fields)
-    covers_when_sorted(
-      search.found, sorted, search.columns, set, fields, search.query.max_exceptions,
-    )
+    covers_when_sorted(search.found, sorted, search.columns, set, fields, search.query)
   }
 }
 
 proof fn filter_is_set(order: [Size], fields: [Size], count: Int) {
-  require is_order(order, order.size), 0 <= count <= order.size
+  require order.all_distinct(field => field), 0 <= count <= order.size
   decreases count
   claim is_set(order, order[..count].filter(field => fields.has(field)))
 
@@ -272,24 +267,25 @@ proof fn covers_when_sorted(
   columns: [Column],
   set: [Size],
   fields: [Size],
-  max_exceptions: Size,
+  query: Query,
 ) {
-  require are_sorted_forms(sorted, found), covers(found, columns, set, max_exceptions)
+  require are_sorted_forms(sorted, found), covers(found, columns, set, query)
   require rules.same_fields(set, fields), set.all_distinct(field => field), is_ascending(fields)
-  claim covers(sorted, columns, fields, max_exceptions)
+  claim covers(sorted, columns, fields, query)
 
   prove every target in 0..columns.size {
-    if is_due(columns, fields, target, max_exceptions) {
-      is_due(columns, set, target, max_exceptions)
+    if is_due(columns, fields, target, query.max_exceptions) {
+      is_due(columns, set, target, query.max_exceptions)
     }
   } by {
-    limit = if is_minimal(columns, fields, target, 0) { 0 } else { max_exceptions }
+    limit = if is_minimal(columns, fields, target, 0) { 0 } else { query.max_exceptions }
     spares_none_in_any_order(columns, fields, set, target, limit)
     if rules.needs(columns, set, target, limit + 1) {
       rules.fewer_fields(columns, fields, set, target, limit + 1)
     }
   }
 
+  evidence.same_in_any_order(columns, fields, set)
   prove every at, it in found {
     if it.fields == set { sorted[at].fields == fields }
   } by {
@@ -297,13 +293,7 @@ proof fn covers_when_sorted(
   }
 }
 
-proof fn missed_in_any_order(
-  found: [Finding],
-  sorted: [Finding],
-  columns: [Column],
-  max_fields: Size,
-  max_exceptions: Size,
-) {
-  require misses_nothing(found, columns, max_fields, max_exceptions), is_permutation(sorted, found)
-  claim misses_nothing(sorted, columns, max_fields, max_exceptions)
+proof fn missed_in_any_order(found: [Finding], sorted: [Finding], columns: [Column], query: Query) {
+  require misses_nothing(found, columns, query), is_permutation(sorted, found)
+  claim misses_nothing(sorted, columns, query)
 }

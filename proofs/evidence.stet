@@ -172,3 +172,85 @@ proof fn support_from_totals(
     dependency_support(groups, columns, fields, gone)
   }
 }
+
+// A rule has just one support and one margin, so a rule that's dropped really is too weak.
+pub proof fn only_support(
+  columns: [Column],
+  fields: [Size],
+  target: Int,
+  count: Int,
+  support: Int,
+) {
+  require needs(columns, fields, target, count), not needs(columns, fields, target, count + 1)
+  require is_support(columns, fields, target, count, support)
+  claim every counted: Evidence {
+    if is_evidence(columns, fields, target, counted) { counted.support == support }
+  }
+}
+
+pub proof fn only_margin(columns: [Column], fields: [Size], target: Int, count: Int, margin: Int?) {
+  require needs(columns, fields, target, count), not needs(columns, fields, target, count + 1)
+  require is_margin(columns, fields, target, count, margin)
+  claim every counted: Evidence {
+    if is_evidence(columns, fields, target, counted) { counted.margin == margin }
+  }
+}
+
+proof fn same_losses(columns: [Column], fields: [Size], others: [Size], target: Int, count: Int) {
+  require rules.same_fields(others, fields)
+  claim if each_loss_needs(columns, fields, target, count) {
+    each_loss_needs(columns, others, target, count)
+  } by {
+    prove every lost in others {
+      needs(columns, others.filter(field => field != lost), target, count)
+    } by {
+      rest = others.filter(field => field != lost)
+      rules.fewer_fields(columns, rest, fields.filter(field => field != lost), target, count)
+    }
+  }
+}
+
+pub proof fn same_in_any_order(columns: [Column], fields: [Size], others: [Size]) {
+  require rules.same_fields(others, fields)
+  claim every target: Size {
+    every counted: Evidence {
+      if is_evidence(columns, fields, target, counted) {
+        is_evidence(columns, others, target, counted)
+      }
+    }
+  } by {
+    stays_evidence(columns, fields, others, target, counted)
+  }
+}
+
+proof fn stays_evidence(
+  columns: [Column],
+  fields: [Size],
+  others: [Size],
+  target: Int,
+  counted: Evidence,
+) {
+  require rules.same_fields(others, fields), is_evidence(columns, fields, target, counted)
+  claim is_evidence(columns, others, target, counted)
+
+  count = counted.exception_count
+  prove every a: Int {
+    every b: Int { agree(columns, others, a, b) == agree(columns, fields, a, b) }
+  }
+
+  prove every gone: List<Int> {
+    support_without(columns, others, target, gone) == support_without(columns, fields, target, gone)
+  } by {
+    count_same(
+      range_list(0, row_count(columns)),
+      row => supports(columns, others, target, gone, row),
+      row => supports(columns, fields, target, gone, row),
+    )
+  }
+
+  prove is_support(columns, others, target, count, counted.support)
+  if counted.margin is some(rise) {
+    same_losses(columns, fields, others, target, count + rise)
+    same_losses(columns, others, fields, target, count + rise + 1)
+  }
+}

@@ -191,23 +191,18 @@ proof fn same_minimal(records: Table, rule: Rule, fields: [Size], target: Int, l
   }
 }
 
-proof fn has_finding(
-  records: Table,
-  rule: Rule,
-  found: [search.Finding],
-  max_fields: Size,
-  max_exceptions: Size,
-) {
-  spec limit = if records.holds(rule) { 0 } else { max_exceptions }
+proof fn has_finding(records: Table, rule: Rule, found: [search.Finding], query: search.Query) {
+  spec limit = if records.holds(rule) { 0 } else { query.max_exceptions }
+  spec fields = records.places(rule.fields())
+  spec target = records.target_of(rule)
 
-  require search.misses_nothing(found, records.columns, max_fields, max_exceptions)
-  require records.is_candidate(rule, max_fields), records.spares_none(rule, limit)
-  require records.holds(rule) or records.nearly_holds(rule, max_exceptions)
+  require search.misses_nothing(found, records.columns, query)
+  require records.is_candidate(rule, query.max_fields), records.spares_none(rule, limit)
+  require records.holds(rule) or records.nearly_holds(rule, query.max_exceptions)
+  require query.allows(fields), query.asks_for(records.columns, fields, target)
 
   claim any finding in found { records.is_rule_of(rule, finding) }
 
-  fields = records.places(rule.fields())
-  target = records.target_of(rule)
   same_minimal(records, rule, fields, target, limit)
 }
 
@@ -234,10 +229,14 @@ proof fn lists_every_rule(
   found: [search.Finding],
   exact: [Rule],
   near_misses: [NearMiss],
-  max_fields: Size,
-  max_exceptions: Size,
+  query: search.Query,
 ) {
-  require search.misses_nothing(found, records.columns, max_fields, max_exceptions)
+  spec max_fields = query.max_fields
+  spec max_exceptions = query.max_exceptions
+
+  require query.left_out.size == 0, query.min_strength is none
+  require every target in 0..records.columns.size { query.seeks(target) }
+  require search.misses_nothing(found, records.columns, query)
   require every finding in found {
     finding.is_right(records.columns, max_fields, max_exceptions)
       and records.lists(exact, near_misses, finding)
@@ -254,7 +253,7 @@ proof fn lists_every_rule(
       }
     }
   } by {
-    has_finding(records, rule, found, max_fields, max_exceptions)
+    has_finding(records, rule, found, query)
     if found.first_where(it => records.is_rule_of(rule, it)) is some(finding) {
       has_one_rule(records, rule, finding, max_fields, max_exceptions)
     }

@@ -1,10 +1,10 @@
 part of search
 
-// It lists each of the first `count` positions once.
-spec fn is_order(order: [Size], count: Int) -> Bool {
-  order.size == count
-    and order.all_distinct(field => field)
-    and every field: Size { order.has(field) == (field < count) }
+// It lists each of the first `count` positions once, apart from those that are left out.
+spec fn is_order(order: [Size], count: Int, left_out: [Size]) -> Bool {
+  order.all_distinct(field => field) and every field: Size {
+    order.has(field) == (field < count and not left_out.has(field))
+  }
 }
 
 spec fn rank(order: [Size], field: Size) -> Int { order.find(field) else order.size }
@@ -12,12 +12,12 @@ spec fn rank(order: [Size], field: Size) -> Int { order.find(field) else order.s
 // A set of fields is only ever written in one way, which follows the order.
 spec fn is_set(order: [Size], fields: [Size]) -> Bool {
   every j, field in fields {
-    field < order.size and every i in 0..j { rank(order, fields[i]) < rank(order, field) }
+    order.has(field) and every i in 0..j { rank(order, fields[i]) < rank(order, field) }
   }
 }
 
 proof fn one_later(order: [Size], parent: [Size], at: Int) {
-  require is_order(order, order.size), is_set(order, parent), 0 <= at < order.size
+  require order.all_distinct(field => field), is_set(order, parent), 0 <= at < order.size
   require parent.last() != order[at], every it in parent { rank(order, it) <= at }
   claim every it in parent { rank(order, it) < at }
   claim rank(order, order[at]) == at
@@ -44,18 +44,12 @@ spec fn is_spent(
   }
 }
 
-spec fn is_level(
-  level: Level,
-  size: Int,
-  order: [Size],
-  columns: [Column],
-  max_exceptions: Size,
-) -> Bool {
+spec fn is_level(level: Level, size: Int, order: [Size], columns: [Column], query: Query) -> Bool {
   every fields, wanted in level {
     fields.size == size
       and is_set(order, fields)
-      and is_spent(columns, fields, wanted, max_exceptions)
-      and is_settled(columns, fields, wanted, max_exceptions)
+      and is_spent(columns, fields, wanted, query.max_exceptions)
+      and is_settled(columns, fields, wanted, query)
   }
 }
 
@@ -98,11 +92,11 @@ proof fn inherits_open(
   columns: [Column],
   fields: [Size],
   wanted: [Wanted],
-  max_exceptions: Size,
+  query: Query,
 ) {
-  require is_level(level, size, order, columns, max_exceptions)
+  require is_level(level, size, order, columns, query)
   require wanted.size == columns.size, inherits(level, fields, fields.size, wanted)
-  claim is_open(columns, fields, wanted, max_exceptions)
+  claim is_open(columns, fields, wanted, query.max_exceptions)
 }
 
 // Each finding's fields are a set of at most this size.
@@ -142,6 +136,7 @@ spec fn is_sorted_form(sorted: Finding, finding: Finding) -> Bool {
     and rules.same_fields(sorted.fields, finding.fields)
     and sorted.target == finding.target
     and sorted.exceptions == finding.exceptions
+    and identical(sorted.evidence, finding.evidence)
 }
 
 spec fn are_sorted_forms(sorted: [Finding], found: [Finding]) -> Bool {
@@ -180,18 +175,16 @@ proof fn spares_none_in_any_order(
   }
 }
 
-proof fn right_when_sorted(
-  finding: Finding,
-  sorted: Finding,
-  columns: [Column],
-  max_fields: Int,
-  max_exceptions: Int,
-) {
-  require is_sorted_form(sorted, finding), finding.is_right(columns, max_fields, max_exceptions)
-  claim sorted.is_right(columns, max_fields, max_exceptions)
+proof fn right_when_sorted(finding: Finding, sorted: Finding, columns: [Column], query: Query) {
+  require is_sorted_form(sorted, finding),
+    finding.is_right(columns, query.max_fields, query.max_exceptions)
+  require finding.answers(columns, query)
+  claim sorted.is_right(columns, query.max_fields, query.max_exceptions)
+  claim sorted.answers(columns, query)
 
-  limit = if finding.exceptions.size == 0 { 0 } else { max_exceptions }
+  limit = if finding.exceptions.size == 0 { 0 } else { query.max_exceptions }
   spares_none_in_any_order(columns, finding.fields, sorted.fields, finding.target, limit)
+  evidence.same_in_any_order(columns, finding.fields, sorted.fields)
   rules.answer_in_any_order(
     columns, finding.fields, sorted.fields, finding.target, finding.exceptions,
   )
@@ -210,4 +203,9 @@ proof fn first_difference(a: [Size], b: [Size], count: Int) {
   claim a[..count] == b[..count] or any at in 0..count { a[..at] == b[..at] and a[at] != b[at] }
 
   if count > 0 { first_difference(a, b, count - 1) }
+}
+
+spec fn is_empty_or_coarser(coarser: [Groups], columns: [Column], fields: [Size]) -> Bool {
+  coarser.size == 0
+    or (coarser.size == fields.size and evidence.are_coarser(coarser, columns, fields))
 }
