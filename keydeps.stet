@@ -283,12 +283,41 @@ pub fn Table.shortlist(
   without: [Text] = [],
   seek: Seek = :everything,
 ) -> List<RankedRule> fails Problem {
+  spec names = without + seek.dependents()
+
+  claim terminates
+  claim succeeds == every name in names { @fields.has(name) }
+  claim succeeds or (fails :unknown_field(name) and not @fields.has(name) and names.has(name))
+  claim if succeeds {
+    every it in result {
+      @is_reportable(it.rule, max_fields, max_exceptions)
+        and it.rule.is_asked_for(without, seek)
+        and it.evidence.strength() >= min_strength
+        and @is_accurate(it)
+    }
+  }
+
+  // Nothing is missed.
+  claim if succeeds {
+    every rule: Rule {
+      if @is_reportable(rule, max_fields, max_exceptions)
+          and rule.is_asked_for(without, seek)
+          and @has_strength(rule, min_strength) {
+        any it in result { it.rule == rule }
+      }
+    }
+  }
+
+  claim if succeeds { @are_ranked(result) and result.all_distinct(it => it.rule) }
+
   left_out = @positions(without)
   is_sought = @sought_targets(seek)
   query = search.Query { max_fields, max_exceptions, left_out, is_sought, min_strength }
   found = search.run(@columns, query)
   var listed = List<RankedRule>()
-  for finding in found {
+  for at, finding in found {
+    invariant listed.size == at and every done in 0..at { @stands_for(listed[done], found[done]) }
+
     listed.push(RankedRule {
       rule: @rule(finding.fields, finding.target),
       evidence: finding.evidence else never,
@@ -296,13 +325,43 @@ pub fn Table.shortlist(
     })
   }
 
-  // The sort is stable, so ties stay in the search's order.
-  listed.sort_by(it => (-it.evidence.strength(), it.exceptions.size))
+  prove every at, it in listed {
+    @is_reportable(it.rule, max_fields, max_exceptions)
+      and it.rule.is_asked_for(without, seek)
+      and it.evidence.strength() >= min_strength
+      and @is_accurate(it)
+  } by {
+    belongs_on_shortlist(self, it, found[at], query, without, seek, min_strength)
+  }
+
+  prove every rule: Rule {
+    if @is_reportable(rule, max_fields, max_exceptions)
+        and rule.is_asked_for(without, seek)
+        and @has_strength(rule, min_strength) {
+      any it in listed { it.rule == rule }
+    }
+  } by {
+    is_shortlisted(self, rule, listed, found, query, without, seek, min_strength)
+  }
+
+  proof keeps_search_order(self, listed, found)
+  @rank(edit listed)
   listed
+}
+
+// The sort is stable, so ties stay in the search's order.
+fn Table.rank(self, edit listed: [RankedRule]) {
+  proved require @are_in_order(listed.map(it => it.rule))
+  claim is_permutation(listed, old listed) and @are_ranked(listed)
+
+  listed.sort_by(it => (-it.evidence.strength(), it.exceptions.size))
 }
 
 // Whether the rules that determine each column are sought. The last column stands for keys.
 fn Table.sought_targets(self, seek: Seek) -> List<Bool> fails Problem {
+  claim succeeds == every name in seek.dependents() { @fields.has(name) }
+  claim if succeeds { @are_sought(result, seek) }
+
   var is_sought = List.filled(@columns.size, seek is :everything)
   if seek is :dependencies(names) | :keys_and_dependencies(names) {
     for field in @positions(names) { is_sought[field] = true }
@@ -585,4 +644,60 @@ pub spec fn Table.has_evidence(self, rule: Rule, counted: Evidence) -> Bool {
     } else {
       rule.fields().size == 0
     }
+}
+
+pub spec fn Table.has_strength(self, rule: Rule, least: Int) -> Bool {
+  any counted: Evidence { @has_evidence(rule, counted) and counted.strength() >= least }
+}
+
+// A rule that `discover` reports under these limits, as exact or as a near miss.
+pub spec fn Table.is_reportable(self, rule: Rule, max_fields: Int, max_exceptions: Int) -> Bool {
+  opaque
+  @is_candidate(rule, max_fields)
+    and if @holds(rule) {
+      @spares_none(rule, 0)
+    } else {
+      @nearly_holds(rule, max_exceptions) and @spares_none(rule, max_exceptions)
+    }
+}
+
+pub spec fn Seek.dependents(self) -> [Text] {
+  if self is :dependencies(names) | :keys_and_dependencies(names) { names } else { [] }
+}
+
+// A rule is sought, and names no field that's left out.
+pub spec fn Rule.is_asked_for(self, without: [Text], seek: Seek) -> Bool {
+  opaque
+  (every name in @fields() { not without.has(name) })
+    and if @dependent() is some(name) {
+      not without.has(name) and (seek is :everything or seek.dependents().has(name))
+    } else {
+      seek is :everything | :keys | :keys_and_dependencies(_)
+    }
+}
+
+// The evidence and the exceptions are the rule's own.
+pub spec fn Table.is_accurate(self, it: RankedRule) -> Bool {
+  opaque
+  @has_evidence(it.rule, it.evidence)
+    and it.evidence.exception_count == it.exceptions.size
+    and @has_exceptions(it.rule, it.exceptions)
+    and is_by_row(it.exceptions)
+    and @keeps_earliest(it.rule, it.exceptions)
+}
+
+// The stronger rule comes first, then the one with fewer exceptions.
+pub spec fn Table.ranks_before(self, a: RankedRule, b: RankedRule) -> Bool {
+  if a.evidence.strength() != b.evidence.strength() {
+    return a.evidence.strength() > b.evidence.strength()
+  }
+
+  if a.exceptions.size != b.exceptions.size { return a.exceptions.size < b.exceptions.size }
+  @comes_before(a.rule, b.rule)
+}
+
+pub spec fn Table.are_ranked(self, listed: [RankedRule]) -> Bool {
+  every j in 0..listed.size {
+    every i in 0..j { @ranks_before(listed[i], listed[j]) }
+  }
 }

@@ -1,4 +1,4 @@
-// Evidence means the same by a table's cells and names as by its codes and positions.
+// Evidence and queries mean the same by a table's cells and names as by its codes and positions.
 
 part of keydeps
 
@@ -47,8 +47,8 @@ proof fn same_needs_without(records: Table, rule: Rule, fields: [Size], target: 
 
 proof fn same_evidence(records: Table, rule: Rule, fields: [Size], target: Int, counted: Evidence) {
   require records.are_at(rule.fields(), fields), records.is_target(rule.dependent(), target)
-  require evidence.is_evidence(records.columns, fields, target, counted)
   claim records.has_evidence(rule, counted)
+    == evidence.is_evidence(records.columns, fields, target, counted)
 
   count = counted.exception_count
   same_breaks(records, rule.fields(), rule.dependent(), fields, target)
@@ -64,5 +64,113 @@ proof fn same_evidence(records: Table, rule: Rule, fields: [Size], target: Int, 
   if counted.margin is some(rise) {
     same_needs_without(records, rule, fields, target, count + rise)
     same_needs_without(records, rule, fields, target, count + rise + 1)
+  }
+}
+
+spec fn Table.are_sought(self, is_sought: [Bool], seek: Seek) -> Bool {
+  is_sought.size == @fields.size + 1
+    and is_sought[@fields.size] == (seek is not :dependencies(_))
+    and every field, name in @fields {
+      is_sought[field] == (seek is :everything or seek.dependents().has(name))
+    }
+}
+
+spec fn Table.is_query_for(self, query: search.Query, without: [Text], seek: Seek) -> Bool {
+  @are_at(without, query.left_out) and @are_sought(query.is_sought, seek)
+}
+
+proof fn same_question(
+  records: Table,
+  rule: Rule,
+  fields: [Size],
+  target: Size,
+  query: search.Query,
+  without: [Text],
+  seek: Seek,
+) {
+  require records.are_at(rule.fields(), fields), records.is_target(rule.dependent(), target)
+  require records.is_query_for(query, without, seek)
+  claim rule.is_asked_for(without, seek) == (query.allows(fields) and query.seeks(target))
+}
+
+spec fn Table.stands_for(self, it: RankedRule, finding: search.Finding) -> Bool {
+  @is_rule_of(it.rule, finding)
+    and @are_at(it.rule.fields(), finding.fields)
+    and it.exceptions == finding.exceptions
+    and finding.evidence is some(counted)
+    and counted.value == it.evidence
+}
+
+proof fn belongs_on_shortlist(
+  records: Table,
+  it: RankedRule,
+  finding: search.Finding,
+  query: search.Query,
+  without: [Text],
+  seek: Seek,
+  min_strength: Size,
+) {
+  require records.stands_for(it, finding), search.is_ascending(finding.fields)
+  require records.is_query_for(query, without, seek), query.min_strength == min_strength
+  require finding.is_right(records.columns, query.max_fields, query.max_exceptions)
+  require finding.answers(records.columns, query)
+  claim records.is_reportable(it.rule, query.max_fields, query.max_exceptions)
+  claim it.rule.is_asked_for(without, seek) and it.evidence.strength() >= min_strength
+  claim records.is_accurate(it)
+
+  finding_is_candidate(records, it.rule, finding, query.max_fields, query.max_exceptions)
+  same_finding(records, it.rule, finding, query.max_fields, query.max_exceptions)
+  same_question(records, it.rule, finding.fields, finding.target, query, without, seek)
+  same_evidence(records, it.rule, finding.fields, finding.target, it.evidence)
+  rules.answer_is_enough(records.columns, finding.fields, finding.target, finding.exceptions)
+}
+
+proof fn is_shortlisted(
+  records: Table,
+  rule: Rule,
+  listed: [RankedRule],
+  found: [search.Finding],
+  query: search.Query,
+  without: [Text],
+  seek: Seek,
+  min_strength: Size,
+) {
+  require records.is_query_for(query, without, seek), query.min_strength == min_strength
+  require search.misses_nothing(found, records.columns, query), listed.size == found.size
+  require every at, finding in found {
+    records.stands_for(listed[at], finding)
+      and finding.is_right(records.columns, query.max_fields, query.max_exceptions)
+  }
+
+  require records.is_reportable(rule, query.max_fields, query.max_exceptions)
+  require rule.is_asked_for(without, seek), records.has_strength(rule, min_strength)
+  claim any it in listed { it.rule == rule }
+
+  fields = records.places(rule.fields())
+  target = records.target_of(rule)
+  same_question(records, rule, fields, target, query, without, seek)
+  prove every counted: Evidence {
+    records.has_evidence(rule, counted)
+      == evidence.is_evidence(records.columns, fields, target, counted)
+  } by {
+    same_evidence(records, rule, fields, target, counted)
+  }
+
+  has_finding(records, rule, found, query)
+  if found.find_where(it => records.is_rule_of(rule, it)) is some(at) {
+    has_one_rule(records, rule, found[at], query.max_fields, query.max_exceptions)
+    prove listed[at].rule == rule
+  }
+}
+
+proof fn keeps_search_order(records: Table, listed: [RankedRule], found: [search.Finding]) {
+  require search.are_sorted(found), listed.size == found.size
+  require every at, finding in found { records.is_rule_of(listed[at].rule, finding) }
+  claim records.are_in_order(listed.map(it => it.rule)) and listed.all_distinct(it => it.rule)
+
+  prove every j in 0..listed.size {
+    every i in 0..j { records.comes_before(listed[i].rule, listed[j].rule) }
+  } by {
+    comes_last(records, listed[j].rule, found, j)
   }
 }
