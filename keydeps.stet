@@ -13,7 +13,7 @@ import ./search
 import ./tally { Tally }
 import ./trail { grouped_by }
 
-part proofs/keydeps, proofs/implied, proofs/shortlist
+part proofs/keydeps, proofs/implied, proofs/shortlist, proofs/agreement
 
 // Whether one null matches another, `:matching` as in SQL's GROUP BY, or `:distinct` as in its `=`.
 pub type Nulls = column.Nulls
@@ -347,6 +347,37 @@ pub fn Table.shortlist(
   proof keeps_search_order(self, listed, found)
   @rank(edit listed)
   listed
+}
+
+// A rule is on the shortlist just if `discover` reports it, it's asked for, and `evidence` says
+// that it's strong enough. It has that same evidence there, and the same exceptions as in other
+// calls.
+pub proof fn calls_agree(
+  records: Table,
+  rule: Rule,
+  max_fields: Size,
+  max_exceptions: Size,
+  min_strength: Size,
+  without: List<Text>,
+  seek: Seek,
+) {
+  claim if records.shortlist(max_fields, max_exceptions, min_strength, without, seek) returns listed
+      and records.discover(max_fields, max_exceptions) returns found
+      and records.evidence(rule) returns counted
+      and records.exceptions(rule) returns in_the_way {
+    is_found = found.exact.has(rule) or any miss in found.near_misses { miss.rule == rule }
+    is_listed = any it in listed { it.rule == rule }
+    is_listed
+        == (is_found and rule.is_asked_for(without, seek) and counted.strength() >= min_strength)
+      and (every it in listed {
+        if it.rule == rule { it.evidence == counted and it.exceptions == in_the_way }
+      })
+      and every miss in found.near_misses {
+        if miss.rule == rule { miss.exceptions == in_the_way }
+      }
+  }
+
+  answers_are_unique(records, rule)
 }
 
 // The sort is stable, so ties stay in the search's order.
