@@ -59,8 +59,6 @@ fn comparable_rows(columns: [Column], fields: [Size]) -> Size {
 
   var count = 0
   for row in 0..columns[0].codes.size {
-    invariant count == range_list(0, row).count(it => is_comparable(columns, fields, it))
-
     if not fields.any(field => columns[field].is_distinct_null(row)) { count += 1 }
   }
 

@@ -52,9 +52,7 @@ pub fn find(groups: Groups, codes: [Row], limit: Size, edit tally: Tally) -> Lis
     proof earliest_one_more(lists, index, codes, before, found, kept)
   }
 
-  spec unsorted = found
   found.sort_by_int(exception => exception.row)
-  proof resolves_in_any_order(lists, codes, unsorted, found)
   found
 }
 

@@ -139,12 +139,6 @@ pub proof fn grouping_needs(lists: [[Row]], columns: [Column], fields: [Size], t
     exceptions.needs(lists, codes_of(columns, target), count)
       == needs(columns, fields, target, count)
   }
-
-  prove every a: Int {
-    every b: Int {
-      conflict(lists, codes_of(columns, target), a, b) == breaks(columns, fields, target, a, b)
-    }
-  }
 }
 
 pub proof fn grouping_answers(

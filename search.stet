@@ -148,7 +148,6 @@ fn sort_findings(edit found: [Finding]) {
     every i in 0..j { not found[j].is_before(found[i]) }
   }
 
-  prove are_different(found)
   prove every j in 0..found.size {
     every i in 0..j { found[i].is_before(found[j]) }
   } by {
@@ -338,6 +337,8 @@ fn Search.offer(
     exception_count = in_the_way.size
     proof rules.answer_is_enough(@columns, fields, target, in_the_way)
     support = support_of(@columns, fields, target, @trail.groups(), exception_count)
+
+    // No other evidence fits this rule, so dropping it can't lose one that's strong enough.
     proof evidence.only_support(@columns, fields, target, exception_count, support)
     if support < least { return }  // This saves counting the margin, which is far slower.
 

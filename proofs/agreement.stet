@@ -2,13 +2,6 @@
 
 part of keydeps
 
-proof fn only_evidence(records: Table, rule: Rule, a: Evidence, b: Evidence) {
-  require records.has_evidence(rule, a), records.has_evidence(rule, b)
-  claim a == b
-
-  prove a.exception_count == b.exception_count
-}
-
 spec fn Table.is_answer(self, rule: Rule, found: [Exception]) -> Bool {
   @has_exceptions(rule, found) and is_by_row(found) and @keeps_earliest(rule, found)
 }
@@ -36,7 +29,6 @@ proof fn same_counterexample(
 proof fn has_each_exception(records: Table, rule: Rule, a: List<Exception>, b: List<Exception>) {
   require records.is_answer(rule, a), records.is_answer(rule, b)
   claim every i, it in a { b.has(it) } by {
-    prove any other in b { other.row == it.row or other.row == it.conflicts_with }
     j = b.find_where(other => other.row == it.row or other.row == it.conflicts_with) else 0
     same_counterexample(records, rule, a, b, i, j)
   }
@@ -56,8 +48,6 @@ proof fn answers_are_unique(records: Table, rule: Rule) {
     every b: Evidence {
       if records.has_evidence(rule, a) and records.has_evidence(rule, b) { a == b }
     }
-  } by {
-    only_evidence(records, rule, a, b)
   }
 
   claim every a: List<Exception> {

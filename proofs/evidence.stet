@@ -67,7 +67,7 @@ proof fn all_but_one(lists: [[Row]], columns: [Column], fields: [Size], gone: [I
     }
   }
 
-  prove any row in group { not gone.has(row) } by { cases gone.has(group[0]) }
+  prove any row in group { not gone.has(row) }
   first = group.find_where(row => not gone.has(row)) else 0
   prove every at, row in group {
     is_gone_or_repeats(columns, fields, gone, row) == (at != first)
@@ -109,20 +109,7 @@ proof fn all_but_one_of_each(
   if done > 0 {
     all_but_one_of_each(lists, columns, fields, gone, done - 1)
     all_but_one(lists, columns, fields, gone, done - 1)
-    count_next_group(
-      lists,
-      done - 1,
-      range_list(0, row_count(columns)),
-      row => is_gone_or_repeats(columns, fields, gone, row),
-    )
   }
-}
-
-proof fn count_next_group(lists: [[Row]], index: Int, rows: [Int], counts: fn(Int) -> Bool) {
-  require 0 <= index < lists.size, are_disjoint(lists)
-  claim rows.count(row => is_in_first(lists, index + 1, row) and counts(row))
-    == rows.count(row => is_in_first(lists, index, row) and counts(row))
-      + rows.count(row => is_in(lists[index], row) and counts(row))
 }
 
 proof fn dependency_support(groups: Groups, columns: [Column], fields: [Size], gone: [Int]) {

@@ -79,16 +79,6 @@ proof fn resolves_one_more(
   claim resolves(lists[..index + 1], codes, after)
 }
 
-proof fn resolves_in_any_order(
-  lists: [[Row]],
-  codes: [Row],
-  found: [Exception],
-  sorted: [Exception],
-) {
-  require resolves(lists, codes, found), is_permutation(sorted, found)
-  claim resolves(lists, codes, sorted)
-}
-
 // To keep an earlier row, more than these exceptions have to go from the first `done` groups.
 spec fn earlier_loses_more(lists: [[Row]], done: Int, codes: [Row], found: [Exception]) -> Bool {
   every gone: List<Int> {

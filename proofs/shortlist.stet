@@ -118,11 +118,8 @@ proof fn belongs_on_shortlist(
   claim it.rule.is_asked_for(without, seek) and it.evidence.strength() >= min_strength
   claim records.is_accurate(it)
 
-  finding_is_candidate(records, it.rule, finding, query.max_fields, query.max_exceptions)
   same_finding(records, it.rule, finding, query.max_fields, query.max_exceptions)
-  same_question(records, it.rule, finding.fields, finding.target, query, without, seek)
   same_evidence(records, it.rule, finding.fields, finding.target, it.evidence)
-  rules.answer_is_enough(records.columns, finding.fields, finding.target, finding.exceptions)
 }
 
 proof fn is_shortlisted(
@@ -159,7 +156,6 @@ proof fn is_shortlisted(
   has_finding(records, rule, found, query)
   if found.find_where(it => records.is_rule_of(rule, it)) is some(at) {
     has_one_rule(records, rule, found[at], query.max_fields, query.max_exceptions)
-    prove listed[at].rule == rule
   }
 }
 
@@ -167,10 +163,4 @@ proof fn keeps_search_order(records: Table, listed: [RankedRule], found: [search
   require search.are_sorted(found), listed.size == found.size
   require every at, finding in found { records.is_rule_of(listed[at].rule, finding) }
   claim records.are_in_order(listed.map(it => it.rule)) and listed.all_distinct(it => it.rule)
-
-  prove every j in 0..listed.size {
-    every i in 0..j { records.comes_before(listed[i].rule, listed[j].rule) }
-  } by {
-    comes_last(records, listed[j].rule, found, j)
-  }
 }
