@@ -1,7 +1,9 @@
 # Notes
 
 ## Open questions about the spec
-None.
+- **Should a key that could be chance count as weak?** Strength is counted as the ticket defines it,
+  and doesn't allow for luck. So 100 random rows of 1,000 fields still shortlist about 300,000 keys
+  of two fields, with strengths around 35.
 
 ## Rules that must always hold
 1. A key or a dependency that I'm told is exact holds in all of my records.

@@ -2,7 +2,8 @@
 
 A Stet package that finds what really identifies a table's rows. It reports the smallest sets of
 fields that are unique (*keys*) or that determine another field (*dependencies*). For a near miss,
-it returns the fewest rows that stand in the way, each with a counterexample.
+it returns the fewest rows that stand in the way, each with a counterexample. It can also rank the
+rules by the evidence for each.
 
 Add it with `stet add DIR local/keydeps`, where DIR is this folder.
 
@@ -41,6 +42,8 @@ nearly (city) -> zip: row 5 conflicts with row 3
 | `table.add(cells)` | Adds a row. Rows are numbered from 0. Cells are texts, compared byte for byte. |
 | `table.discover(max_fields, max_exceptions = 0)` | Returns the `exact` rules and the `near_misses`. Its result's `keys()` lists just the exact keys' fields. |
 | `table.exceptions(rule)` | Returns the fewest rows that would have to go for one rule, such as `:key(["name"])` or `:dependency(["zip"], "city")`. There are none if it holds. |
+| `table.shortlist(max_fields, max_exceptions = 0, min_strength = 1, without = [], seek = :everything)` | Returns one list of exact rules and near misses, strongest first. Each item has its `rule`, `evidence` and `exceptions`. |
+| `table.evidence(rule)` | Returns the `support`, `margin`, `strength()` and `exception_count` of any rule. A field that's listed twice counts once. |
 
 A near miss has from 1 to `max_exceptions` rows in its way, and would go over that limit if it
 lost a field. So raising the limit can replace a near miss with a rougher one that has fewer fields.
@@ -48,11 +51,45 @@ lost a field. So raising the limit can replace a near miss with a rougher one th
 
 A repeated or unknown field name, or a row of the wrong width, fails with a `Problem`.
 
+## The shortlist
+```stet
+for it in people.shortlist(max_fields: 2, max_exceptions: 1) {
+  Console.print("{it.rule}: strength {it.evidence.strength()}")
+}
+```
+```text
+key (name): strength 5
+(zip) -> city: strength 2
+(city) -> zip: strength 2
+```
+
+The rows that *stay* are those that aren't a rule's exceptions.
+- A dependency's *support* counts the rows that stay and match an earlier row that stays, on all the
+  determining fields. So an exact key's dependencies have none, and are dropped by default.
+- A key's support counts the rows that stay. If nulls are distinct, a row with a null in any of the
+  key's fields doesn't count.
+- A rule's *margin* is the least by which its count of exceptions would rise if it lost one
+  determining field. It's `none` for a rule with no fields.
+- Its *strength* is the smaller of the two, or its support if it has no margin.
+
+The shortlist has those of `discover`'s rules that have at least `min_strength`, name no field in
+`without`, and are what you `seek`. That's `:everything`, `:keys`, `:dependencies(["city"])` or
+`:keys_and_dependencies(["city"])`, where the names are of the fields that are determined. Of two
+rules that are equally strong, the one with fewer exceptions comes first, and then `discover`'s
+order decides. Dropping a weak rule never brings in one with more fields.
+
 ## The demo
 It examines any CSV file that has a header.
 
     stet build demo/main.stet -o tmp/demo
     tmp/demo demo/orders.csv --fields 2 --exceptions 1 --nulls distinct
+    tmp/demo demo/orders.csv --strength 5 --without price --keys --for city
+
+With `--strength`, `--without`, `--keys` or `--for`, it prints a shortlist in place of its two lists.
+`--without` and `--for` may be repeated.
+
+It skips blank lines, even in a file of one column, where some databases export a null that way. It
+can then call a rule exact that those rows break. To have such a null counted, write it as `""`.
 
 ## Speed
 bench/main.stet searches a million rows of 20 fields in 4 to 6 s for up to three fields, and 12 to
@@ -65,10 +102,23 @@ field. A wide table with few rows has many keys by chance, so its answer can be 
 `max_fields: 2`, 100 random rows of 200 fields gave 690,000 rules in 140 MB, and 1,000 fields needed
 more than 23 GB.
 
+`shortlist` drops a rule as soon as it's found, so only those that it keeps take memory. These were
+measured on one core, where `discover` takes 2.6 s for the million rows:
+
+| Run | Table and limits | Rules listed | Time | Peak memory |
+|-|-|-|-|-|
+| bench/wide.stet | 100 rows of 1,000 fields, each cell drawn from 100 values; up to two fields, no exceptions and a least strength of 5 | 303,112 | 5 to 6 s | under 100 MB |
+| bench/main.stet `--strength 1` | A million rows of 20 fields; up to three fields and 100 exceptions | 665 | 10 to 11 s | 290 MB |
+
+With the demo's one exception, such a wide table took 8 to 10 s and 150 MB. Its rules are keys by
+chance, which can still be strong. Leaving fields out shortens the search, while seeking less only
+saves counting evidence. A margin groups the rows again without each field, so `evidence` on a
+million rows took 0.07 s for a rule of three fields, and 3 s for one of 20.
+
 ## What's proved
 These hold for every table. They're stated in keydeps.stet, in terms of the cells that were added.
 
-**What's reported is right.**
+**What `discover` reports is right.**
 - Every exact key and dependency holds in all the rows, and wouldn't without any one of its
   determining fields.
 - A near miss has from 1 to `max_exceptions` exceptions, and would have more than that without any
@@ -78,7 +128,7 @@ These hold for every table. They're stated in keydeps.stet, in terms of the cell
 - No rule is reported twice. Both lists go by the number of fields, then by the table's order of
   those fields, and then by its order of the dependent one, with a key last.
 
-**Nothing is missed.**
+**It misses nothing.**
 - Every exact rule and near miss that fits the description above is reported.
 - If a rule of up to `max_fields` fields holds, it's reported with those fields or with some of
   them, unless it's one such as `(a, b) -> a`.
@@ -92,13 +142,22 @@ These hold for every table. They're stated in keydeps.stet, in terms of the cell
   more having to go. So in a tie, the rows with the earliest value stay.
 - They're in order of their rows, and no row is listed twice.
 
+**Evidence and the shortlist.**
+- Support, margin, strength and the count of exceptions are exactly as defined above, over all the
+  rows. The support would be the same whichever rows stayed in a tie.
+- A rule is on the shortlist just if `discover` reports it under the same limits, it's sought, it
+  names no field that's left out, and it's strong enough. Each comes once, in the order above.
+- It has the same evidence there as `evidence` gives, and the same exceptions as `discover` and
+  `exceptions` give.
+
 **Calls.**
 - In all of the above, nulls match or don't as the table was told, on both sides of a rule.
 - `add` stores just the cells that it's given, and a row that's refused changes nothing.
 - `Table.new` fails just if a name is repeated, `add` if the row has the wrong width or the table is
-  full, and `exceptions` if a name is unknown. The `Problem` says which it was, and has the name or
-  the two widths.
-- No call of the package panics. `Table.new`, `add`, `discover` and `exceptions` always end.
+  full, and `exceptions`, `evidence` and `shortlist` if a name is unknown. The `Problem` says which
+  it was, and has the name or the two widths.
+- No call of the package panics. `Table.new`, `add`, `discover`, `exceptions`, `evidence` and
+  `shortlist` always end.
 
 The proofs stop at memory and time. They assume that neither runs out, and that a level's sets of
 fields fit in a Map, which holds about four billion. A wide table can exhaust those even with a
@@ -109,10 +168,13 @@ its sorts sort.
 - The printed forms of rules and problems. They're read back, with awkward field names, to see that
   no two print alike.
 - The demo, including how it reads a CSV file.
-- That a large table is practical. A script looks for the rules planted in a million rows. The times
-  and memory above were measured by hand.
+- That a large table is practical. A script looks for the rules planted in a million rows, and
+  another shortlists the 1,000 fields. The times and memory above were measured by hand, and no test
+  sets a limit on memory.
 - That the claims mean what the spec does. A brute-force model, written from the spec's words, has
-  to give the same rules, exceptions and counterexamples on small generated tables, in the same
-  order. On tables of 4,500 rows, `discover` is compared with `exceptions` of every rule.
+  to give the same rules, exceptions, counterexamples, evidence and shortlists on small generated
+  tables, in the same order. It leaves a field out by deleting it from the table. On tables of 4,500
+  rows, `discover` is compared with `exceptions` of every rule, and `shortlist` with both of those
+  and `evidence`.
 
 No test fills a table to its limit of rows, which would take at least 16 GB.
