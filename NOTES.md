@@ -1,9 +1,10 @@
 # Notes
 
 ## Open questions about the spec
-- **Should a key that could be chance count as weak?** Strength is counted as the ticket defines it,
-  and doesn't allow for luck. So 100 random rows of 1,000 fields still shortlist about 300,000 keys
-  of two fields, with strengths around 35.
+- **How should two long names that start alike be shortened?** The ticket cuts every name of more
+  than N characters. But `Rate the staff` and `Rate the store` would then both be `Rate the…` at 8,
+  and two rules would print alike, against rule 9. So such names are printed whole. Would you rather
+  have them cut just after they differ, or numbered?
 
 ## Rules that must always hold
 1. A key or a dependency that I'm told is exact holds in all of my records.
@@ -15,7 +16,8 @@
 6. My choice about whether nulls match is applied everywhere, on both sides of a rule.
 7. A rule that I'm told of names only my table's fields, and none twice. I'm told of it only once.
 8. No call panics or runs forever, whatever I pass it, as long as there's enough memory.
-9. A printed rule can't be taken for another, whatever my fields are called.
+9. A printed rule can't be taken for another, whatever my fields are called, and even if their names
+   are shortened.
 10. The shortlist has exactly those rules of `discover`, under the same limits, that I seek, that
     name no field that I left out, and that are strong enough. Each comes once, with the same
     exceptions. The strongest come first, then those with fewer exceptions, and then `discover`'s
@@ -23,6 +25,8 @@
 11. Support and margin are exact counts over all my rows. A rule's evidence is the same however I
     ask for it.
 12. Rules that the shortlist drops don't pile up in memory.
+13. Shortening changes only how names are printed. I get the same rules, in the same order, with the
+    same evidence and exceptions.
 
 ## Other rules
 - Rules are listed by their number of fields, and then by the order of the table's fields. A key
@@ -31,6 +35,12 @@
 - A printed rule puts a name in double quotes if it's empty, starts or ends with a space, or has a
   comma, a parenthesis, a double quote, `->` or a character that can't be seen. A `Problem` quotes
   every name. Inside the quotes, `"` is `\"`, `\` is `\\`, and an unseen character is as in `\u{a}`.
+- Shortened to N characters, a name of more than N code points is printed as its first N and `…`,
+  and that text is then quoted if it needs to be. It's printed whole if another of the table's
+  fields would be cut to the same text, even one that's left out or that no listed rule names.
+- Names are shortened only in a printed rule, and only if I ask. I give them in full, and returned
+  rules and error messages have them in full.
+- Strength doesn't allow for luck, so a key by chance can be strong.
 - If several values are equally common in a group, the rows with the earliest one stay. An
   exception's counterexample is the first row that stays in its group.
 - A key determines every other field, and `discover` reports those dependencies too, unless fewer

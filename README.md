@@ -70,7 +70,8 @@ The rows that *stay* are those that aren't a rule's exceptions.
   key's fields doesn't count.
 - A rule's *margin* is the least by which its count of exceptions would rise if it lost one
   determining field. It's `none` for a rule with no fields.
-- Its *strength* is the smaller of the two, or its support if it has no margin.
+- Its *strength* is the smaller of the two, or its support if it has no margin. Strength doesn't
+  allow for luck, so a key by chance can be strong, as many are in a wide table with few rows.
 
 The shortlist has those of `discover`'s rules that have at least `min_strength`, name no field in
 `without`, and are what you `seek`. That's `:everything`, `:keys`, `:dependencies(["city"])` or
