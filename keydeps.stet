@@ -7,7 +7,7 @@ must not panic
 import ./column { Column, max_rows }
 import ./evidence { groups_without_each, margin_of, support_of }
 import ./exceptions
-import ./printing { quoted, quoted_if_needed }
+import ./printing { quoted, quoted_if_needed, shortened }
 import ./rules
 import ./search
 import ./tally { Tally }
@@ -473,6 +473,24 @@ fn without_repeats(fields: [Size]) -> List<Size> {
   var once = List<Size>()
   for field in fields { once.push_unique(field) }
   once
+}
+
+// Prints a rule with each name of more than `max_chars` code points cut to that many, and `…`.
+// Fields that would be cut to the same text are printed whole, so no two rules print alike.
+pub fn Table.shortened_text(self, rule: Rule, max_chars: Size) -> Text fails Problem {
+  "{@with_short_names(rule, max_chars)}"
+}
+
+// The result is only for printing, since its names may not be the table's.
+fn Table.with_short_names(self, rule: Rule, max_chars: Size) -> Rule fails Problem {
+  fields = rule.fields().map(name => @short_name(name, max_chars))
+  dependent = rule.dependent() else return :key(fields)
+  :dependency(fields, @short_name(dependent, max_chars))
+}
+
+fn Table.short_name(self, name: Text, max_chars: Size) -> Text fails Problem {
+  if not @fields.has(name) { fail :unknown_field(name) }
+  shortened(name, @fields, max_chars)
 }
 
 fn Table.position(self, name: Text) -> Size fails Problem {

@@ -2,6 +2,16 @@
 
 import unicode
 
+// Cuts a long name to its first `max_chars` characters and `…`. It stays whole if another of the
+// table's `fields` would be cut to the same text, since either could be taken for the other.
+pub fn shortened(name: Text, fields: [Text], max_chars: Size) -> Text {
+  start = name.first_chars(max_chars)
+  if start.size == name.size { return name }
+
+  is_shared = fields.any(it => it.size > start.size and it.starts_with(start) and it != name)
+  if is_shared { name } else { "{start}…" }
+}
+
 // An ordinary name is left as it is, and any other is quoted.
 pub fn quoted_if_needed(name: Text) -> Text {
   is_ordinary = not name.is_empty()
