@@ -3,7 +3,7 @@
 import cli
 import csv
 import io
-import keydeps { Exception, Findings, Nulls, RankedRule, Seek, Table }
+import keydeps { Exception, Findings, Nulls, RankedRule, Rule, Seek, Table }
 
 // Finds the keys and dependencies in a CSV file that has a header. An empty cell is a null, and
 // blank lines are skipped. With --strength, --without, --keys or --for, it prints one shortlist,
@@ -20,6 +20,7 @@ data Options {
   without: List<Text>,       // leave out this field
   keys: Bool,                // seek keys
   dependents: List<Text>,    // seek the dependencies that determine this field
+  shorten: Size?,            // cut names to this many characters, unless two would be alike
 }
 
 Options is cli.Cli {
@@ -47,7 +48,8 @@ fn report(text: Str, options: Options) -> Text {
   }
 
   if not options.wants_shortlist() {
-    return findings_text(records.discover(options.fields, options.exceptions), lines)
+    found = records.discover(options.fields, options.exceptions)
+    return findings_text(records, found, lines, options.shorten)
   }
 
   listed = records.shortlist(
@@ -57,26 +59,26 @@ fn report(text: Str, options: Options) -> Text {
     options.without,
     options.seek(),
   )
-  shortlist_text(listed, lines)
+  shortlist_text(records, listed, lines, options.shorten)
 }
 
-fn findings_text(found: Findings, lines: [Size]) -> Text {
+fn findings_text(records: Table, found: Findings, lines: [Size], max_chars: Size?) -> Text {
   var out = "Exact:\n"
-  for rule in found.exact { out.add("  {rule}\n") }
+  for rule in found.exact { out.add("  {rule_text(records, rule, max_chars)}\n") }
 
   out.add("Near misses:\n")
   for miss in found.near_misses {
-    out.add("  {miss.rule}{but_for(miss.exceptions)}\n")
+    out.add("  {rule_text(records, miss.rule, max_chars)}{but_for(miss.exceptions)}\n")
     add_conflicts(edit out, miss.exceptions, lines)
   }
 
   out
 }
 
-fn shortlist_text(listed: [RankedRule], lines: [Size]) -> Text {
+fn shortlist_text(records: Table, listed: [RankedRule], lines: [Size], max_chars: Size?) -> Text {
   var out = "Shortlist:\n"
   for it in listed {
-    out.add("  {it.rule}{but_for(it.exceptions)}")
+    out.add("  {rule_text(records, it.rule, max_chars)}{but_for(it.exceptions)}")
     out.add(": strength {it.evidence.strength()}, support {it.evidence.support}")
     if it.evidence.margin is some(margin) { out.add(", margin {margin}") }
     out.add("\n")
@@ -84,6 +86,10 @@ fn shortlist_text(listed: [RankedRule], lines: [Size]) -> Text {
   }
 
   out
+}
+
+fn rule_text(records: Table, rule: Rule, max_chars: Size?) -> Text {
+  if max_chars is some(limit) { records.shortened_text(rule, limit) } else { "{rule}" }
 }
 
 fn but_for(exceptions: [Exception]) -> Text {

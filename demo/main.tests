@@ -66,3 +66,75 @@ test "an unknown name is refused" {
   printed = run(orders, each("--without City", "--for City")) catch e { "{e}" }
   expect printed == `the table has no field named "City"`
 }
+
+const survey = """
+  id,Which store did you visit today?,In which town is that store?,"Overall, how happy were you?"
+  1,Harbour,Oslo,4
+  2,Harbour,Oslo,5
+  3,Station,Oslo,4
+  4,Market,Bergen,5
+  5,Market,Bergen,3
+  6,Market,Bergn,4
+  """
+
+test "--shorten cuts the names in the two lists, and doesn't ask for a shortlist" {
+  expect run(survey, "--fields 1 --shorten 10") == """
+    Exact:
+      (id) -> Which stor…
+      (id) -> In which t…
+      (id) -> "Overall, h…"
+      key (id)
+    Near misses:
+      (Which stor…) -> In which t…, but for 1 row
+        line 7 conflicts with line 5
+      (In which t…) -> Which stor…, but for 1 row
+        line 4 conflicts with line 2
+
+    """
+}
+
+test "--shorten cuts the names in the shortlist" {
+  expect run(orders, "--strength 5 --shorten 4") == """
+    Shortlist:
+      () -> curr…: strength 12, support 12
+      (orde…) -> zip: strength 7, support 7, margin 8
+      key (orde…, line): strength 7, support 13, margin 7
+      (orde…) -> city: strength 6, support 7, margin 6
+      (item) -> pric…: strength 5, support 10, margin 5
+      (zip) -> city, but for 1 row: strength 5, support 9, margin 5
+        line 7 conflicts with line 2
+
+    """
+}
+
+fn shortened_survey_for(name: Str) -> Text {
+  report(survey, cli.parse<Options>("demo", ["--fields", "1", "--shorten", "10", "--for", name]))
+}
+
+test "an option still takes a name in full" {
+  expect shortened_survey_for("In which town is that store?") == """
+    Shortlist:
+      (Which stor…) -> In which t…, but for 1 row: strength 2, support 2, margin 2
+        line 7 conflicts with line 5
+
+    """
+  printed = shortened_survey_for("In which t…") catch e { "{e}" }
+  expect printed == `the table has no field named "In which t…"`
+}
+
+test "--shorten changes nothing but the names" {
+  flags = each("", "--strength 0", "--fields 3 --exceptions 3", "--without zip --for city")
+  expect run(orders, "{flags} --shorten 4")
+    == run(orders, flags)
+      .replace("order", "orde…")
+      .replace("price", "pric…")
+      .replace("currency", "curr…")
+}
+
+test "a name that starts like another stays whole, even if the other is left out" {
+  text = "question 1,question 2,remarks\na,x,ok\nb,x,ok\n"
+  expect run(text, "--fields 0 --exceptions 0 --shorten 4")
+    == "Exact:\n  () -> question 2\n  () -> rema…\nNear misses:\n"
+  options = cli.parse<Options>("demo", ["--shorten", "4", "--without", "question 1"])
+  expect report(text, options).contains("\n  () -> question 2: ")
+}
