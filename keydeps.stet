@@ -7,7 +7,7 @@ must not panic
 import ./column { Column, max_rows }
 import ./evidence { groups_without_each, margin_of, support_of }
 import ./exceptions
-import ./printing { quoted, quoted_if_needed, shortened }
+import ./printing { quoted, quoted_if_needed, short_form, shortened, stay_apart }
 import ./rules
 import ./search
 import ./tally { Tally }
@@ -478,11 +478,50 @@ fn without_repeats(fields: [Size]) -> List<Size> {
 // Prints a rule with each name of more than `max_chars` code points cut to that many, and `…`.
 // Fields that would be cut to the same text are printed whole, so no two rules print alike.
 pub fn Table.shortened_text(self, rule: Rule, max_chars: Size) -> Text fails Problem {
-  "{@with_short_names(rule, max_chars)}"
+  claim terminates
+  claim succeeds == @has_fields_of(rule)
+  claim succeeds
+    or (fails :unknown_field(name)
+      and not @fields.has(name)
+      and (rule.fields().has(name) or rule.dependent() == name))
+  claim if succeeds {
+    any short: Rule {
+      @is_short_form(short, rule, max_chars) and result == short.text()
+    }
+  }
+
+  @with_short_names(rule, max_chars).text()
+}
+
+// Shortening never makes two rules alike, nor one like another that's in full.
+pub proof fn short_rules_stay_apart(
+  records: Table,
+  a: Rule,
+  b: Rule,
+  short: Rule,
+  max_chars: Size,
+) {
+  require records.has_fields_of(a), records.has_fields_of(b)
+  require records.is_short_form(short, a, max_chars)
+  claim if short == b or records.is_short_form(short, b, max_chars) { a == b }
+
+  prove every x in records.fields {
+    every y in records.fields {
+      if x != y {
+        short_form(x, records.fields, max_chars) != short_form(y, records.fields, max_chars)
+          and short_form(x, records.fields, max_chars) != y
+      }
+    }
+  } by {
+    stay_apart(x, y, records.fields, max_chars)
+  }
 }
 
 // The result is only for printing, since its names may not be the table's.
 fn Table.with_short_names(self, rule: Rule, max_chars: Size) -> Rule fails Problem {
+  claim succeeds == @has_fields_of(rule)
+  claim if succeeds { @is_short_form(result, rule, max_chars) }
+
   fields = rule.fields().map(name => @short_name(name, max_chars))
   dependent = rule.dependent() else return :key(fields)
   :dependency(fields, @short_name(dependent, max_chars))
@@ -749,4 +788,17 @@ pub spec fn Table.are_ranked(self, listed: [RankedRule]) -> Bool {
   every j in 0..listed.size {
     every i in 0..j { @ranks_before(listed[i], listed[j]) }
   }
+}
+
+// The two rules are the same but for their names, each of which is in its short form.
+pub spec fn Table.is_short_form(self, short: Rule, rule: Rule, max_chars: Size) -> Bool {
+  short.fields().size == rule.fields().size
+    and (every at, name in rule.fields() {
+      short.fields()[at] == short_form(name, @fields, max_chars)
+    })
+    and if rule.dependent() is some(name) {
+      short.dependent() is some(it) and it == short_form(name, @fields, max_chars)
+    } else {
+      short.dependent() is none
+    }
 }

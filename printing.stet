@@ -2,14 +2,37 @@
 
 import unicode
 
+part proofs/printing
+
 // Cuts a long name to its first `max_chars` characters and `…`. It stays whole if another of the
 // table's `fields` would be cut to the same text, since either could be taken for the other.
 pub fn shortened(name: Text, fields: [Text], max_chars: Size) -> Text {
+  claim result == short_form(name, fields, max_chars)
+
   start = name.first_chars(max_chars)
+  proof is_long_if_cut(name, max_chars)
   if start.size == name.size { return name }
+
+  prove every it in fields {
+    (it.size > start.size and it.starts_with(start))
+      == (it.char_count() > max_chars and it.first_chars(max_chars) == start)
+  } by {
+    starts_alike(it, start, max_chars)
+  }
 
   is_shared = fields.any(it => it.size > start.size and it.starts_with(start) and it != name)
   if is_shared { name } else { "{start}…" }
+}
+
+// A name is cut just if it's long, and no other long name has the same first `max_chars`
+// characters.
+pub spec fn short_form(name: Text, fields: [Text], max_chars: Size) -> [u8] {
+  start = name.first_chars(max_chars)
+  is_cut = name.char_count() > max_chars and every other in fields {
+    other == name or other.char_count() <= max_chars or other.first_chars(max_chars) != start
+  }
+
+  if is_cut { start + "…" } else { name }
 }
 
 // An ordinary name is left as it is, and any other is quoted.
