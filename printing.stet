@@ -10,7 +10,6 @@ pub fn shortened(name: Text, fields: [Text], max_chars: Size) -> Text {
   claim result == short_form(name, fields, max_chars)
 
   start = name.first_chars(max_chars)
-  proof is_long_if_cut(name, max_chars)
   if start.size == name.size { return name }
 
   prove every it in fields {
