@@ -44,6 +44,7 @@ nearly (city) -> zip: row 5 conflicts with row 3
 | `table.exceptions(rule)` | Returns the fewest rows that would have to go for one rule, such as `:key(["name"])` or `:dependency(["zip"], "city")`. There are none if it holds. |
 | `table.shortlist(max_fields, max_exceptions = 0, min_strength = 1, without = [], seek = :everything)` | Returns one list of exact rules and near misses, strongest first. Each item has its `rule`, `evidence` and `exceptions`. |
 | `table.evidence(rule)` | Returns the `support`, `margin`, `strength()` and `exception_count` of any rule. A field that's listed twice counts once. |
+| `table.shortened_text(rule, max_chars)` | Returns a rule's printed form, with its long names cut short. |
 
 A near miss has from 1 to `max_exceptions` rows in its way, and would go over that limit if it
 lost a field. So raising the limit can replace a near miss with a rougher one that has fewer fields.
@@ -79,15 +80,26 @@ The shortlist has those of `discover`'s rules that have at least `min_strength`,
 rules that are equally strong, the one with fewer exceptions comes first, and then `discover`'s
 order decides. Dropping a weak rule never brings in one with more fields.
 
+## Long names
+`people.shortened_text(:dependency(["name"], "zip"), 3)` returns `(nam…) -> zip`. A name of more
+than `max_chars` Unicode code points is cut to that many, and `…`. What's left is quoted and escaped
+like any other name, which doesn't count toward the limit. You still give names in full, and
+returned rules and error messages have them in full.
+
+If several of a table's fields would be cut to the same text, they're printed whole, so that one
+rule can't be taken for another. `Rate the staff` and `Rate the store` stay whole up to a limit of
+11, and are cut at 12.
+
 ## The demo
 It examines any CSV file that has a header.
 
     stet build demo/main.stet -o tmp/demo
     tmp/demo demo/orders.csv --fields 2 --exceptions 1 --nulls distinct
     tmp/demo demo/orders.csv --strength 5 --without price --keys --for city
+    tmp/demo demo/orders.csv --shorten 4
 
 With `--strength`, `--without`, `--keys` or `--for`, it prints a shortlist in place of its two lists.
-`--without` and `--for` may be repeated.
+`--without` and `--for` may be repeated. `--shorten N` cuts long names in whichever it prints.
 
 It skips blank lines, even in a file of one column, where some databases export a null that way. It
 can then call a rule exact that those rows break. To have such a null counted, write it as `""`.
@@ -115,6 +127,9 @@ With the demo's one exception, such a wide table took 8 to 10 s and 150 MB. Its 
 chance, which can still be strong. Leaving fields out shortens the search, while seeking less only
 saves counting evidence. A margin groups the rows again without each field, so `evidence` on a
 million rows took 0.07 s for a rule of three fields, and 3 s for one of 20.
+
+Shortening compares each name with all of the table's. That added 1 to 2 s to printing 300,000 keys
+of a table with 1,000 long names.
 
 ## What's proved
 These hold for every table. They're stated in keydeps.stet, in terms of the cells that were added.
@@ -151,14 +166,21 @@ These hold for every table. They're stated in keydeps.stet, in terms of the cell
 - It has the same evidence there as `evidence` gives, and the same exceptions as `discover` and
   `exceptions` give.
 
+**Shortened names,** as they are before they're quoted and laid out:
+- `shortened_text` prints the rule that it's given, with only its names changed.
+- A name is cut, to its first `max_chars` code points and `…`, just if it has more than that, and no
+  other field that has more starts with the same ones. Any other name is whole. This is `short_form`
+  in printing.stet.
+- Two of a table's rules are never alike once both are shortened to the same limit, or just one is.
+
 **Calls.**
 - In all of the above, nulls match or don't as the table was told, on both sides of a rule.
 - `add` stores just the cells that it's given, and a row that's refused changes nothing.
 - `Table.new` fails just if a name is repeated, `add` if the row has the wrong width or the table is
-  full, and `exceptions`, `evidence` and `shortlist` if a name is unknown. The `Problem` says which
-  it was, and has the name or the two widths.
-- No call of the package panics. `Table.new`, `add`, `discover`, `exceptions`, `evidence` and
-  `shortlist` always end.
+  full, and `exceptions`, `evidence`, `shortlist` and `shortened_text` if a name is unknown. The
+  `Problem` says which it was, and has the name or the two widths.
+- No call of the package panics. `Table.new`, `add`, `discover`, `exceptions`, `evidence`,
+  `shortlist` and `shortened_text` always end.
 
 The proofs stop at memory and time. They assume that neither runs out, and that a level's sets of
 fields fit in a Map, which holds about four billion. A wide table can exhaust those even with a
@@ -167,11 +189,11 @@ its sorts sort.
 
 ## What's only tested
 - The printed forms of rules and problems. They're read back, with awkward field names, to see that
-  no two print alike.
+  no two print alike. A shortened rule is quoted and laid out by the same code.
 - The demo, including how it reads a CSV file.
-- That a large table is practical. A script looks for the rules planted in a million rows, and
-  another shortlists the 1,000 fields. The times and memory above were measured by hand, and no test
-  sets a limit on memory.
+- That a large table is practical. A script looks for the rules planted in a million rows,
+  another shortlists the 1,000 fields, and a third shortens 1,000 long names. The times and memory
+  above were measured by hand, and no test sets a limit on memory.
 - That the claims mean what the spec does. A brute-force model, written from the spec's words, has
   to give the same rules, exceptions, counterexamples, evidence and shortlists on small generated
   tables, in the same order. It leaves a field out by deleting it from the table. On tables of 4,500
