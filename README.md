@@ -147,15 +147,15 @@ These hold for every table. They're stated in keydeps.stet, in terms of the cell
 **It misses nothing.**
 - Every exact rule and near miss that fits the description above is reported.
 - If a rule of up to `max_fields` fields holds, it's reported with those fields or with some of
-  them, unless it's one such as `(a, b) -> a`.
+  them. The exception is a field that determines itself, as in `(a, b) -> a`.
 - `keys()` lists just the exact keys, in order. If it's empty, then whichever fields you choose, up
   to `max_fields` of them, two rows match on them all. A key with more fields may still exist.
 
 **Exceptions,** both those of a near miss and those from `exceptions`:
 - A rule holds once its exceptions are removed, and removing fewer rows can't make it hold.
 - Each exception breaks the rule together with the row that it `conflicts_with`, and that row stays.
-- Of the rows that match it on the determining fields, that row is the first that could stay without
-  more having to go. So in a tie, the rows with the earliest value stay.
+- Among rows that match on the determining fields, a tie goes to the value that comes first. An
+  exception `conflicts_with` the first of those rows that stays.
 - They're in order of their rows, and no row is listed twice.
 
 **Evidence and the shortlist.**
@@ -166,12 +166,15 @@ These hold for every table. They're stated in keydeps.stet, in terms of the cell
 - It has the same evidence there as `evidence` gives, and the same exceptions as `discover` and
   `exceptions` give.
 
-**Shortened names,** as they are before they're quoted and laid out:
+**Shortened names.** Choosing the names is proved. Quoting them and laying out the rule are only
+tested.
 - `shortened_text` prints the rule that it's given, with only its names changed.
-- A name is cut, to its first `max_chars` code points and `…`, just if it has more than that, and no
-  other field that has more starts with the same ones. Any other name is whole. This is `short_form`
-  in printing.stet.
-- Two of a table's rules are never alike once both are shortened to the same limit, or just one is.
+- A name of more than `max_chars` code points is cut to that many, and `…`, unless another of the
+  table's fields would be cut to the same text. Any other name is whole. This is `short_form` in
+  printing.stet.
+- Shortening never turns two of a table's rules into the same one, whether both are shortened to one
+  limit or one is left in full. Names are compared by their bytes, so two may still look the same,
+  as Latin and Cyrillic `a` do.
 
 **Calls.**
 - In all of the above, nulls match or don't as the table was told, on both sides of a rule.
@@ -182,10 +185,10 @@ These hold for every table. They're stated in keydeps.stet, in terms of the cell
 - No call of the package panics. `Table.new`, `add`, `discover`, `exceptions`, `evidence`,
   `shortlist` and `shortened_text` always end.
 
-The proofs stop at memory and time. They assume that neither runs out, and that a level's sets of
-fields fit in a Map, which holds about four billion. A wide table can exhaust those even with a
-small `max_fields` (see Speed). The proofs also rely on what Stet's own library claims, such as that
-its sorts sort.
+The proofs say nothing about how much time or memory a call takes. They assume that neither runs
+out, and that the search never has to keep more than about four billion sets of fields of one size.
+A wide table can break those assumptions even with a small `max_fields` (see Speed). The proofs also
+rely on what Stet's own library claims, such as that its sorts sort.
 
 ## What's only tested
 - The printed forms of rules and problems. They're read back, with awkward field names, to see that
