@@ -57,7 +57,7 @@ this takes about 40.
 5. **Different names can look the same in a printed rule.** `café` with one code point for `é` and
    with two both print as `key (café)`. So do Latin and Cyrillic `a`, and `id` with and without a
    blank Braille cell (U+2800) after it. The bytes differ. Does rule 9 in NOTES.md ask for more?
-6. **Strength doesn't allow for luck,** as you've settled. In the bug's table, the 93,443
-   dependencies hold by chance, and the repeated row's support of 1 puts them on the default
-   shortlist. Without that row, it has 2,210 lines in place of 129,029. Should a row that's a copy
-   of another count as support?
+6. **Strength doesn't allow for luck,** as you've settled. In the bug's table, about 93,000
+   dependencies hold or nearly hold by chance, and the repeated row's support of 1 puts them on the
+   default shortlist. Without that row, it has 2,210 lines in place of 129,029. Should a row that's
+   a copy of another count as support?
