@@ -19,6 +19,40 @@ test "empty cells are nulls" {
     == "Exact:\n  () -> note\n  key (id)\nNear misses:\n"
 }
 
+test "in a file of one column, a blank line is a null" {
+  text = each("email\na@x\n\n\nb@x\n", "\u{feff}\"email\"\r\na@x\r\n\r\n\r\nb@x\r\n")
+  expect run(text, "") == """
+    Exact:
+    Near misses:
+      key (email), but for 1 row
+        line 4 conflicts with line 3
+
+    """
+  expect run(text, "--nulls distinct") == "Exact:\n  key (email)\nNear misses:\n"
+}
+
+test "a blank line at the end is a row, but the last line break starts none" {
+  expect run("country\nNO\nNO\n", "").starts_with("Exact:\n  () -> country\n")
+  expect run("country\nNO\nNO\n\n", "") == """
+    Exact:
+    Near misses:
+      () -> country, but for 1 row
+        line 4 conflicts with line 2
+      key (country), but for 1 row
+        line 3 conflicts with line 2
+
+    """
+}
+
+test "a blank line before the header, or inside quotes, isn't a row" {
+  expect run("\nnote\n\"a\n\nb\"\n\n\nc\n", "")
+    == "Exact:\nNear misses:\n  key (note), but for 1 row\n    line 7 conflicts with line 6\n"
+}
+
+test "in a file of several columns, a blank line is skipped" {
+  expect run("id,size\n1,a\n\n1,b\n", "").starts_with("Exact:\n  () -> id\n  key (size)\nNear")
+}
+
 // This is how pandas saves a table, with no name for its index.
 test "a field with no name isn't printed as no field" {
   text = ",name\n0,Ann\n1,Ann\n2,Bo\n"
