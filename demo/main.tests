@@ -53,6 +53,61 @@ test "in a file of several columns, a blank line is skipped" {
   expect run("id,size\n1,a\n\n1,b\n", "").starts_with("Exact:\n  () -> id\n  key (size)\nNear")
 }
 
+// The ways to write a cell. An empty value is a null.
+table Cell    | written: Str | value: Str {
+  bare_null   | ""           | ""
+  quoted_null | "\"\""       | ""
+  space       | " "          | " "
+  bare        | "x"          | "x"
+  quoted      | "\"x\""      | "x"
+  three_lines | "\"\n\n\""   | "\n\n"
+}
+
+type Few = Int where 0 <= it <= 2
+
+// A generated file. Its first column's name may be empty, which mustn't pass for a blank line.
+data Export {
+  has_mark: Bool,
+  leading_blanks: Few,
+  is_unnamed: Bool,
+  more_columns: Few,
+  rows: List<[Cell; 3]>,
+  ending: csv.LineEnding,
+  ends_last_line: Bool,
+}
+
+test "the answer is about all the rows that were written, on their lines" (
+  file: Export,
+  nulls: Nulls,
+) {
+  all_names: List<Text> = [if file.is_unnamed { "" } else { "a" }, "b", "c"]
+  names = all_names[..1 + file.more_columns]
+  ending = file.ending.text()
+  var text = "{if file.has_mark { "\u{feff}" } else { "" }}{ending.repeat(file.leading_blanks)}"
+  text.add(names.map(name => "\"{name}\"").join(","))
+
+  var records = Table.new(names, nulls), lines = List<Size>()
+  for row in file.rows {
+    cells = row[..names.size]
+    text.add(ending)
+    lines.push(text.count("\n") + 1)
+    text.add(cells.map(cell => cell.written).join(","))
+    records.add(cells.map(cell => if cell.value == "" { none } else { some("{cell.value}") }))
+  }
+
+  // A blank line is only there if it's ended.
+  if file.ends_last_line or text.ends_with("\n") { text.add(ending) }
+
+  // With this many allowed, every row but the first is an exception to `key ()`.
+  expect run(text, "--exceptions {lines.size} --nulls {nulls.name}")
+    == findings_text(records, records.discover(2, lines.size), lines, none)
+}
+
+test "a row with too many cells is refused, even in a file of one column" {
+  text = each("a\n1\n\n2,3\n", "a,b\n1,2\n\n3,4,5\n")
+  expect run(text, "") fails csv.ParseError { line: 4, kind: :wrong_cell_count }
+}
+
 // This is how pandas saves a table, with no name for its index.
 test "a field with no name isn't printed as no field" {
   text = ",name\n0,Ann\n1,Ann\n2,Bo\n"
