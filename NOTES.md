@@ -7,7 +7,8 @@
   have them cut just after they differ, or numbered?
 
 ## Rules that must always hold
-1. A key or a dependency that I'm told is exact holds in all of my records.
+1. A key or a dependency that I'm told is exact holds in all of my records. For the demo, that's
+   every row of my file, nulls included.
 2. None of its determining fields can be spared.
 3. Nothing is missed: `discover` reports every such key and dependency, up to the number of fields
    that I chose, and every near miss.
@@ -57,7 +58,10 @@
   a distinct null tells them apart.
 - An empty text is a value and not a null. Only the demo reads an empty CSV cell as a null, even if
   it's quoted. It refuses a file in which two columns have no name, or the same one, even if
-  `--without` names them. It skips blank lines, even in a file of one column.
+  `--without` names them.
+- In a file whose header has one column, the demo reads every blank line after the header as a row
+  with a null, even at the end. The line break that ends the last line starts no row. It skips blank
+  lines before the header, and in a file of several columns.
 - Seeking the dependencies of an empty list of fields finds none.
 - If a shortlist is given several unknown names, it's refused for the first one that's left out, or
   else the first one that's sought.

@@ -101,8 +101,9 @@ It examines any CSV file that has a header.
 With `--strength`, `--without`, `--keys` or `--for`, it prints a shortlist in place of its two lists.
 `--without` and `--for` may be repeated. `--shorten N` cuts long names in whichever it prints.
 
-It skips blank lines, even in a file of one column, where some databases export a null that way. It
-can then call a rule exact that those rows break. To have such a null counted, write it as `""`.
+An empty cell is a null. In a file of one column, so is each blank line after the header, even at
+the end. A stray blank line can't be told from a null there, so it counts as a row too. Blank lines
+before the header, or in a file of several columns, are skipped.
 
 ## Speed
 bench/main.stet searches a million rows of 20 fields in 4 to 6 s for up to three fields, and 12 to

@@ -5,9 +5,9 @@ import csv
 import io
 import keydeps { Exception, Findings, Nulls, RankedRule, Rule, Seek, Table }
 
-// Finds the keys and dependencies in a CSV file that has a header. An empty cell is a null, and
-// blank lines are skipped. With --strength, --without, --keys or --for, it prints one shortlist,
-// strongest first.
+// Finds the keys and dependencies in a CSV file that has a header. An empty cell is a null, and so
+// is a blank line in a file of one column. With --strength, --without, --keys or --for, it prints
+// one shortlist, strongest first.
 data Command { file: cli.File, options: Options }
 
 Command is cli.Cli { file as "FILE" }
@@ -39,14 +39,29 @@ fn Options.wants_shortlist(self) -> Bool {
   @strength is not none or not @without.is_empty() or @seek() is not :everything
 }
 
-fn report(text: Str, options: Options) -> Text {
+// Returns a file's table, and the line that each of its rows starts on.
+fn read_table(text: Str, nulls: Nulls) -> (Table, List<Size>) {
   var reader = csv.named_reader(text, ',')
-  var records = Table.new(reader.names, options.nulls), lines = List<Size>()
+  var records = Table.new(reader.names, nulls), lines = List<Size>()
+
+  // With one column, a blank line is how a null is written, and the named reader would skip it.
+  if records.fields.size == 1 {
+    header_line = reader.line
+    while reader.next() {}  // Only the named reader refuses a row of the wrong width.
+    reader = csv.reader_with_blank_lines(text.trim_prefix("\u{feff}"), ',')
+    for _ in 0..header_line { _ = reader.next() }
+  }
+
   while reader.next() {
     records.add(reader.row.map(cell => if cell.is_empty() { none } else { some(cell) }))
     lines.push(reader.line)
   }
 
+  (records, lines)
+}
+
+fn report(text: Str, options: Options) -> Text {
+  (records, lines) = read_table(text, options.nulls)
   if not options.wants_shortlist() {
     found = records.discover(options.fields, options.exceptions)
     return findings_text(records, found, lines, options.shorten)
