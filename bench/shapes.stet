@@ -1,0 +1,72 @@
+// Draws tables, and checks that a change which should cost little doesn't make a search far slower.
+// The exit code is 1 if one does, or if it gives a wrong answer.
+
+import cli
+import keydeps { Table }
+import random { Rng }
+import tasks
+
+// Compares the times of two searches, on several tables of one shape.
+data Command { shape: Shape }
+
+Command is cli.Cli { shape as "SHAPE" }
+
+type Shape = | reordered
+
+type Rows = List<List<Text?>>
+data WrongAnswer {}
+
+const draws = 4
+
+fn drawn(row_count: Size, field_count: Size, values: Size, edit rng: Rng) -> Rows {
+  List.filled_by(row_count, _ => List.filled_by(field_count, _ => some("{rng.below(values)}")))
+}
+
+fn table_of(rows: Rows) -> Table {
+  var records = Table.new(List.filled_by(rows[0].size, field => "f{field}"), :matching)
+  for row in rows { records.add(row) }
+  records
+}
+
+// Returns a search's answer, and the time that a comparable one may take. That leaves room for a
+// busy machine.
+fn timed<Answer>(search: fn() -> Answer) -> (Answer, tasks.Limits) {
+  started = Clock.monotonic()
+  answer = search()
+  (answer, tasks.Limits { cpu: :total((Clock.monotonic() - started) * 5 + 300ms) })
+}
+
+// Some rows leave a stretch of fields blank. It doesn't matter where those rows are.
+fn reordered(edit rng: Rng) {
+  var rows = drawn(40_000, 40, 2 + rng.below(8), edit rng)
+  first_blank = 20 - 10 * rng.below(2)
+  answered_one_in = 2 + rng.below(8)
+  for at, edit row in rows {
+    row[0] = "{at}"
+    if at % answered_one_in != 0 { row[first_blank..].fill(none) }
+  }
+
+  filled_first = table_of(rows.sorted_by(row => row[first_blank] is none))
+  (expected, limits) = timed(() => filled_first.discover(3))
+
+  blanks_first = rows.sorted_by(row => row[first_blank] is not none)
+  by_last_fields = rows.map(row => row.reversed()).sorted_by(row => row.map(cell => cell else ""))
+  rng.shuffle(edit rows)
+  for order in [blanks_first, by_last_fields.map(row => row.reversed()), rows] {
+    records = table_of(order)
+    if tasks.isolated(limits: limits, () => records.discover(3)) != expected { fail WrongAnswer {} }
+  }
+}
+
+fn main() -> u8 {
+  command = cli.read<Command>("shapes") catch e { return cli.report(e) }
+  for seed in 0..draws {
+    Console.print("seed {seed}")
+    var rng = random.new(seed)
+    match command.shape {
+      :reordered => reordered(edit rng)
+    }
+  }
+
+  0
+}
