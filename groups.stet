@@ -1,5 +1,6 @@
 // Groups of rows that match on some fields, and how to refine them by one more field.
 
+import random { Rng }
 import ./column { Row, max_rows }
 import ./tally { Tally, rows_with, start_of }
 
@@ -96,25 +97,69 @@ pub proof fn sizes_add_up(groups: Groups) {
   first_sizes_add_up(groups.rows, groups.ends, groups.lists, groups.lists.size)
 }
 
-// The first `size` rows, still in their groups. The last group may be cut short.
+// Up to `size` of the rows, still in their groups. They come from all over, since neighbors are
+// often alike. Half are shared out by the groups' sizes and half evenly, so that one huge group,
+// such as that of the blank rows, is neither missed nor all that's seen.
 pub fn Groups.sample(self, size: Size) -> Groups {
   require 0 < size <= @size()
-  claim every a: Row {
-    every b: Row {
-      if together(result.lists, a, b) { together(@lists, a, b) }
+  claim is_part_of(result.lists, @lists)
+
+  mean_size = @size() / @count()
+  step = 2 * @size().ceil_div(size)
+
+  // Rows only conflict within a group, so it's better to skip some groups than to thin them all.
+  fewest = 2 * size.isqrt()
+
+  var sample = Groups {}, rng = random.new(size)
+  for index, end in @ends {
+    invariant is_part_of(sample.lists, @lists[..index])
+
+    group = @group(index)
+    due = (end + (index + 1) * mean_size) / step - sample.size()
+    if due >= group.size {
+      sample.add(group)
+    } else if due > fewest {
+      sample.add(scattered(group, due, edit rng))
     }
   }
 
-  var ends = List<Size>()
-  for end in @ends {
-    if end >= size { break }
-    ends.push(end)
+  sample
+}
+
+// One row from each of `count` even stretches of a group.
+fn scattered(group: [Row], count: Size, edit rng: Rng) -> List<Row> {
+  proved require count <= group.size and is_ascending(group)
+  claim result.size == count and is_ascending(result) and every row in result { group.has(row) }
+
+  var rows = List<Row>(), start = 0
+  for done in 0..count {
+    invariant rows.size == done and 0 <= start <= group.size - (count - done)
+    invariant is_ascending(rows) and every row in rows { group[..start].has(row) }
+
+    stretch = (group.size - start) / (count - done)
+    rows.push(group[start + rng.below(stretch)])
+    start += stretch
   }
 
-  spec whole = ends.size
-  spec lists = @lists[..whole] + [@rows[start_of(ends, whole)..size]]
-  ends.push(size)
-  Groups { rows: copy @rows[..size], ends, lists: proof_only(lists) }
+  rows
+}
+
+fn Groups.add(edit self, group: [Row]) {
+  proved require group.size > 0 and is_new(group, @lists) and is_ascending(group)
+  claim @lists == old @lists + [group]
+
+  @rows.extend(group)
+  @ends.push(@rows.size)
+  @lists = proof_only(@lists + [group])
+}
+
+// Rows are together in the part only if they are in the whole.
+pub spec fn is_part_of(part: [[Row]], whole: [[Row]]) -> Bool {
+  every a: Row {
+    every b: Row {
+      if together(part, a, b) { together(whole, a, b) }
+    }
+  }
 }
 
 // Splits each group by one more field, whose codes are given.

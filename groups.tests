@@ -7,12 +7,15 @@ test "refining splits the groups, and drops the rows that are left alone" {
   expect by_one.refined([0, 0, 2, 0, 0, 0, 0], edit tally).listed() == [[0, 5], [1, 4, 6]]
 }
 
-test "a sample is the first rows, in their groups" {
-  var tally = Tally.new(7)
-  groups = Groups.whole(7).refined([0, 1, 0, 3, 1, 0, 1], edit tally)
-  expect groups.sample(3).listed() == [[0, 2, 5]]
-  expect groups.sample(4).listed() == [[0, 2, 5], [1]]
-  expect groups.sample(6).listed() == groups.listed()
+test "a sample has rows from all through a huge group, and from the small ones, wherever it is" {
+  first_small = each(0, 9900)
+  codes =
+    List.filled_by(10_000, row => Row(if 0 <= row - first_small < 100 { 1 + row % 5 } else { 0 }))
+  var tally = Tally.new(6)
+  sample = Groups.whole(codes.size).refined(codes, edit tally).sample(256)
+  expect sample.size() <= 256 and sample.count() == 6
+  expect sample.listed().all(group => group.all(row => codes[row] == codes[group[0]]))
+  expect Set.of(sample.rows.map(row => (row / 1000, row % 2))).size == 20
 }
 
 expect Groups.whole(0).count() == 0 and Groups.whole(1).count() == 0

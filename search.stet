@@ -279,7 +279,7 @@ fn Search.examine(edit self, fields: [Size], edit wanted: [Wanted]) {
   open = @unrefuted(fields, wanted)
   if open.is_empty() { return }
 
-  @trail.move_to(fields, @columns, edit @tally)
+  groups = @trail.groups_for(fields, @columns, edit @tally)
   var coarser = List<Groups>()
   for at, target in open {
     invariant every later in open[at..] { wanted[later] == (old wanted)[later] }
@@ -294,8 +294,8 @@ fn Search.examine(edit self, fields: [Size], edit wanted: [Wanted]) {
     invariant is_empty_or_coarser(coarser, @columns, fields)
 
     limit = wanted[target].limit(@query.max_exceptions)
-    spec lists = @trail.groups().lists
-    in_the_way = exceptions.find(@trail.groups(), @columns[target].codes, limit, edit @tally) else {
+    spec lists = groups.lists
+    in_the_way = exceptions.find(groups, @columns[target].codes, limit, edit @tally) else {
       proof rules.sample_needs(lists, @columns, fields, target, limit + 1)
       continue
     }
@@ -303,7 +303,7 @@ fn Search.examine(edit self, fields: [Size], edit wanted: [Wanted]) {
     proof rules.grouping_answers(lists, @columns, fields, target, in_the_way)
     proof rules.answer_is_enough(@columns, fields, target, in_the_way)
     wanted[target] = if in_the_way.is_empty() { :nothing } else { :exact }
-    @offer(fields, target, in_the_way, edit coarser)
+    @offer(fields, groups, target, in_the_way, edit coarser)
   }
 }
 
@@ -313,11 +313,12 @@ fn Search.examine(edit self, fields: [Size], edit wanted: [Wanted]) {
 fn Search.offer(
   edit self,
   fields: [Size],
+  groups: Groups,
   target: Size,
   take in_the_way: List<Exception>,
   edit coarser: List<Groups>,
 ) {
-  proved require rules.is_grouping(@trail.groups().lists, @columns, fields)
+  proved require rules.is_grouping(groups.lists, @columns, fields)
   proved require Finding { fields, target, exceptions: in_the_way, evidence: none }.is_right(
     @columns, @query.max_fields, @query.max_exceptions,
   )
@@ -328,7 +329,7 @@ fn Search.offer(
   claim if @query.asks_for(@columns, fields, target) { reports(@found, fields, target) }
   claim adds_only(old @found, @found, fields)
   claim every at in (old @found.size)..@found.size { @found[at].target == target }
-  claim @has_settings_of(old self) and identical(@trail, old @trail)
+  claim @has_settings_of(old self)
 
   if not @query.is_sought[target] { return }
 
@@ -336,7 +337,7 @@ fn Search.offer(
   if @query.min_strength is some(least) {
     exception_count = in_the_way.size
     proof rules.answer_is_enough(@columns, fields, target, in_the_way)
-    support = support_of(@columns, fields, target, @trail.groups(), exception_count)
+    support = support_of(@columns, fields, target, groups, exception_count)
 
     // No other evidence fits this rule, so dropping it can't lose one that's strong enough.
     proof evidence.only_support(@columns, fields, target, exception_count, support)
@@ -375,28 +376,25 @@ fn Search.unrefuted(edit self, fields: [Size], wanted: [Wanted]) -> List<Size> {
     invariant is_open_list(open, wanted)
       and is_spent_but(@columns, fields, wanted, @query.max_exceptions, open)
 
-    first_rows = @trail.groups().sample(size)
-    sample = first_rows.refined(@columns[last].codes, edit @tally)
-    proof rules.one_more_field(
-      sample.lists,
-      first_rows.lists,
-      @columns,
-      fields[..fields.size - 1],
-      last,
-    )
-
-    // One target that survives is enough to call for a larger sample.
-    while open.last() is some(target) {
-      limit = wanted[target].limit(@query.max_exceptions)
-      if exceptions.find(sample, @columns[target].codes, limit, edit @tally) is not none { break }
-      proof rules.sample_needs(sample.lists, @columns, fields, target, limit + 1)
-      _ = open.pop()
-    }
-
+    sample = @trail.sample_with(last, size, @columns, edit @tally)
+    open = @survivors(sample, open, wanted)
     size *= sample_growth
   }
 
   open
+}
+
+// Returns the targets that don't have too many exceptions in a sample.
+fn Search.survivors(edit self, sample: Groups, open: [Size], wanted: [Wanted]) -> List<Size> {
+  var left = List<Size>()
+  for target in open {
+    limit = wanted[target].limit(@query.max_exceptions)
+    if exceptions.find(sample, @columns[target].codes, limit, edit @tally) is not none {
+      left.push(target)
+    }
+  }
+
+  left
 }
 
 // The claims above are written in terms of these definitions.

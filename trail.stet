@@ -8,12 +8,18 @@ import ./groups { Groups }
 import ./rules
 import ./tally { Tally }
 
-pub type Trail { pub readonly fields: List<Size>, steps: List<Groups> }
+pub type Trail {
+  pub readonly fields: List<Size>,
+  steps: List<Groups>,
+  // Samples of the last step, by their sizes. All the sets that extend its fields share them.
+  samples: Map<Size, Groups> = Map(),
+}
 
 // Whether these are the groups that the columns give.
 pub spec fn Trail.is_of(self, columns: [Column]) -> Bool {
   @steps.size == @fields.size + 1
-    and every size, step in @steps { rules.is_grouping(step.lists, columns, @fields[..size]) }
+    and (every size, step in @steps { rules.is_grouping(step.lists, columns, @fields[..size]) })
+    and every _, sample in @samples { rules.is_sample(sample.lists, columns, @fields) }
 }
 
 pub fn Trail.new(columns: [Column]) -> Trail {
@@ -29,11 +35,47 @@ pub fn Trail.groups(self) -> read Groups {
   @steps[@fields.size]
 }
 
+// Returns a sample of up to `size` rows, grouped by the trail's fields and one more.
+pub fn Trail.sample_with(
+  edit self,
+  field: Size,
+  size: Size,
+  columns: [Column],
+  edit tally: Tally,
+) -> Groups {
+  proved require @is_of(columns) and field < columns.size and 0 < size <= @groups().size()
+  proved require rules.is_table(columns) and tally.capacity() == rules.row_count(columns)
+  claim @is_of(columns) and @fields == old @fields
+  claim rules.is_sample(result.lists, columns, @fields + [field])
+
+  if not @samples.has(size) { @samples[size] = @groups().sample(size) }
+  sample = @samples[size].refined(columns[field].codes, edit tally)
+  proof rules.one_more_field(sample.lists, @samples[size].lists, columns, @fields, field)
+  sample
+}
+
+// Returns the groups for these fields. The trail stops short of the last one, so that it keeps its
+// samples for the next set.
+pub fn Trail.groups_for(edit self, fields: [Size], columns: [Column], edit tally: Tally) -> Groups {
+  proved require @is_of(columns) and every field in fields { field < columns.size }
+  proved require rules.is_table(columns) and tally.capacity() == rules.row_count(columns)
+  claim @is_of(columns) and rules.is_grouping(result.lists, columns, fields)
+
+  last = fields.last() else return @steps[0]
+  @move_to(fields[..fields.size - 1], columns, edit tally)
+  groups = @groups().refined(columns[last].codes, edit tally)
+  proof rules.one_more_field(groups.lists, @groups().lists, columns, @fields, last)
+  groups
+}
+
 pub fn Trail.move_to(edit self, fields: [Size], columns: [Column], edit tally: Tally) {
   proved require @is_of(columns) and every field in fields { field < columns.size }
   proved require rules.is_table(columns) and tally.capacity() == rules.row_count(columns)
   claim @is_of(columns) and @fields == fields
   claim rules.is_grouping(@groups().lists, columns, fields)
+
+  if fields == @fields { return }
+  @samples.clear()
 
   var shared = 0
   while shared < min(fields.size, @fields.size) and fields[shared] == @fields[shared] {
