@@ -11,7 +11,7 @@ data Command { shape: Shape }
 
 Command is cli.Cli { shape as "SHAPE" }
 
-type Shape = | reordered
+type Shape = reordered | reloaded
 
 type Rows = List<List<Text?>>
 data WrongAnswer {}
@@ -58,6 +58,22 @@ fn reordered(edit rng: Rng) {
   }
 }
 
+// Some or all of the rows are loaded again. That loses the keys, and changes no dependency.
+fn reloaded(edit rng: Rng) {
+  rows = drawn(20_000, 30, 2000 + rng.below(20_000), edit rng)
+  once = table_of(rows)
+  (found, limits) = timed(() => once.discover(3))
+  expected = found.exact.filter(rule => rule is :dependency(_, _))
+
+  var mixed = rows + rows[rng.below(rows.size / 2)..]
+  rng.shuffle(edit mixed)
+  for loaded in [rows + rows, mixed] {
+    records = table_of(loaded)
+    exact = tasks.isolated(limits: limits, () => records.discover(3).exact)
+    if exact != expected { fail WrongAnswer {} }
+  }
+}
+
 fn main() -> u8 {
   command = cli.read<Command>("shapes") catch e { return cli.report(e) }
   for seed in 0..draws {
@@ -65,6 +81,7 @@ fn main() -> u8 {
     var rng = random.new(seed)
     match command.shape {
       :reordered => reordered(edit rng)
+      :reloaded => reloaded(edit rng)
     }
   }
 
