@@ -144,6 +144,19 @@ fn scattered(group: [Row], count: Size, edit rng: Rng) -> List<Row> {
   rows
 }
 
+// The groups whose rows don't all have the same code.
+pub fn Groups.varied(self, codes: [Row]) -> Groups {
+  proved require are_within(@lists, codes.size)
+
+  var varied = Groups {}
+  for index in 0..@count() {
+    group = @group(index)
+    if group.any(row => codes[row] != codes[group[0]]) { varied.add(group) }
+  }
+
+  varied
+}
+
 fn Groups.add(edit self, group: [Row]) {
   proved require group.size > 0 and is_new(group, @lists) and is_ascending(group)
   claim @lists == old @lists + [group]
@@ -206,6 +219,9 @@ fn Groups.add_parts(edit self, group: [Row], codes: [Row], edit tally: Tally) {
   proved require is_new(group, @lists) and is_ascending(group)
   proved require every code in codes { code < tally.capacity() }
   claim adds_parts(old @lists, @lists, group, codes)
+
+  // A group of copies never splits, so this is most of the work on a table that has many.
+  if codes.size > 1 and codes.all(code => code == codes[0]) { return @add(group) }
 
   tally.clear()
   for at, code in codes {

@@ -5,6 +5,7 @@
 // rows match in it, so a set that determines it is a key.
 
 import ./column { Column }
+import ./copies { Copies }
 import ./evidence { Evidence, groups_without_each, margin_of, support_of }
 import ./exceptions { Exception }
 import ./groups { Groups }
@@ -90,14 +91,11 @@ pub fn run(columns: [Column], query: Query) -> List<Finding> {
   claim misses_nothing(result, columns, query)
 
   key = columns.size - 1
-  var search = Search {
-    columns,
-    query,
-    trail: Trail.new(columns),
-    tally: Tally.new(columns[key].codes.size),
-  }
-
   order = by_variety(columns[..key], query.left_out)
+  var tally = Tally.new(columns[key].codes.size)
+  copies = Copies.new(columns, order, edit tally)
+  var search = Search { columns, query, trail: Trail.new(columns, copies), tally }
+
   var level = Level(), at_start = List.filled(columns.size, Wanted.near_or_exact)
   for field in query.left_out { at_start[field] = :nothing }
   search.examine([], edit at_start)
@@ -279,7 +277,8 @@ fn Search.examine(edit self, fields: [Size], edit wanted: [Wanted]) {
   open = @unrefuted(fields, wanted)
   if open.is_empty() { return }
 
-  groups = @trail.groups_for(fields, @columns, edit @tally)
+  groups = @trail.groups_for(fields, @can_skip_copies(open), @columns, edit @tally)
+  varied = @trail.copies.skipped_in(groups)
   var coarser = List<Groups>()
   for at, target in open {
     invariant every later in open[at..] { wanted[later] == (old wanted)[later] }
@@ -295,7 +294,7 @@ fn Search.examine(edit self, fields: [Size], edit wanted: [Wanted]) {
 
     limit = wanted[target].limit(@query.max_exceptions)
     spec lists = groups.lists
-    in_the_way = exceptions.find(groups, @columns[target].codes, limit, edit @tally) else {
+    in_the_way = @exceptions_in(groups, varied, target, limit) else {
       proof rules.sample_needs(lists, @columns, fields, target, limit + 1)
       continue
     }
@@ -372,7 +371,8 @@ fn Search.unrefuted(edit self, fields: [Size], wanted: [Wanted]) -> List<Size> {
   last = fields.last() else return open
   @trail.move_to(fields[..fields.size - 1], @columns, edit @tally)
   var size = first_sample
-  while not open.is_empty() and size * sample_growth <= @trail.groups().size() {
+  while not open.is_empty()
+      and size * sample_growth <= @trail.last_step(@can_skip_copies(open)).size() {
     invariant is_open_list(open, wanted)
       and is_spent_but(@columns, fields, wanted, @query.max_exceptions, open)
 
@@ -386,15 +386,32 @@ fn Search.unrefuted(edit self, fields: [Size], wanted: [Wanted]) -> List<Size> {
 
 // Returns the targets that don't have too many exceptions in a sample.
 fn Search.survivors(edit self, sample: Groups, open: [Size], wanted: [Wanted]) -> List<Size> {
+  varied = @trail.copies.skipped_in(sample)
   var left = List<Size>()
   for target in open {
     limit = wanted[target].limit(@query.max_exceptions)
-    if exceptions.find(sample, @columns[target].codes, limit, edit @tally) is not none {
-      left.push(target)
-    }
+    if @exceptions_in(sample, varied, target, limit) is not none { left.push(target) }
   }
 
   left
+}
+
+fn Search.exceptions_in(
+  edit self,
+  groups: Groups,
+  varied: Groups,
+  target: Size,
+  limit: Size,
+) -> List<Exception>? {
+  relevant = if @trail.copies.match_on(target) { varied } else { groups }
+  exceptions.find(relevant, @columns[target].codes, limit, edit @tally)
+}
+
+// Copies are needed to break a key, or to count toward a rule's support.
+fn Search.can_skip_copies(self, targets: [Size]) -> Bool {
+  targets.all(target => {
+    @trail.copies.match_on(target) and (@query.min_strength is none or not @query.is_sought[target])
+  })
 }
 
 // The claims above are written in terms of these definitions.

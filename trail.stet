@@ -4,6 +4,7 @@
 // start with the same fields, so this gets by with one grouping for each field.
 
 import ./column { Column }
+import ./copies { Copies }
 import ./groups { Groups }
 import ./rules
 import ./tally { Tally }
@@ -13,6 +14,9 @@ pub type Trail {
   steps: List<Groups>,
   // Samples of the last step, by their sizes. All the sets that extend its fields share them.
   samples: Map<Size, Groups> = Map(),
+  pub readonly copies: Copies,
+  // The last step, less its groups of copies.
+  varied: Groups,
 }
 
 // Whether these are the groups that the columns give.
@@ -22,17 +26,25 @@ pub spec fn Trail.is_of(self, columns: [Column]) -> Bool {
     and every _, sample in @samples { rules.is_sample(sample.lists, columns, @fields) }
 }
 
-pub fn Trail.new(columns: [Column]) -> Trail {
+pub fn Trail.new(columns: [Column], take copies: Copies) -> Trail {
   proved require rules.is_table(columns)
   claim result.is_of(columns)
 
-  Trail { fields: [], steps: [Groups.whole(columns[0].codes.size)] }
+  whole = Groups.whole(columns[0].codes.size)
+  varied = copies.skipped_in(whole)
+  Trail { fields: [], steps: [whole], copies, varied }
 }
 
 pub fn Trail.groups(self) -> read Groups {
   proved require @steps.size == @fields.size + 1
 
   @steps[@fields.size]
+}
+
+pub fn Trail.last_step(self, skips_copies: Bool) -> read Groups {
+  proved require @steps.size == @fields.size + 1
+
+  if skips_copies { @varied } else { @groups() }
 }
 
 // Returns a sample of up to `size` rows, grouped by the trail's fields and one more.
@@ -56,14 +68,20 @@ pub fn Trail.sample_with(
 
 // Returns the groups for these fields. The trail stops short of the last one, so that it keeps its
 // samples for the next set.
-pub fn Trail.groups_for(edit self, fields: [Size], columns: [Column], edit tally: Tally) -> Groups {
+pub fn Trail.groups_for(
+  edit self,
+  fields: [Size],
+  skips_copies: Bool,
+  columns: [Column],
+  edit tally: Tally,
+) -> Groups {
   proved require @is_of(columns) and every field in fields { field < columns.size }
   proved require rules.is_table(columns) and tally.capacity() == rules.row_count(columns)
   claim @is_of(columns) and rules.is_grouping(result.lists, columns, fields)
 
   last = fields.last() else return @steps[0]
   @move_to(fields[..fields.size - 1], columns, edit tally)
-  groups = @groups().refined(columns[last].codes, edit tally)
+  groups = @last_step(skips_copies).refined(columns[last].codes, edit tally)
   proof rules.one_more_field(groups.lists, @groups().lists, columns, @fields, last)
   groups
 }
@@ -96,6 +114,8 @@ pub fn Trail.move_to(edit self, fields: [Size], columns: [Column], edit tally: T
     @fields.push(fields[at])
     prove @fields[..at + 1] == before + [fields[at]]
   }
+
+  @varied = @copies.skipped_in(@groups())
 }
 
 // The groups for just one list of fields, with none kept for the lists that it starts with.

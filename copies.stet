@@ -1,0 +1,55 @@
+// Rows that are copies of one another, as far as some fields go.
+//
+// None of those fields can split a group of copies, so it never shrinks away as other groups do.
+// But nor can it break a rule that determines one of them, so the search can skip it.
+
+import ./column { Column, Row }
+import ./groups { Groups }
+import ./rules
+import ./tally { Tally }
+import ./trail { grouped_by }
+
+pub type Copies {
+  // Whether copies match in each column. If there are none worth skipping, both lists are empty.
+  is_shared: List<Bool> = [],
+  // For each row, the first of its copies.
+  originals: List<Row> = [],
+}
+
+pub spec fn Copies.are_of(self, columns: [Column]) -> Bool {
+  every target: Size {
+    if @match_on(target) {
+      @originals.size == rules.row_count(columns)
+        and every row, original in @originals { rules.same_code(columns, target, row, original) }
+    }
+  }
+}
+
+// Finds the rows that match on all of these fields.
+pub fn Copies.new(columns: [Column], fields: [Size], edit tally: Tally) -> Copies {
+  proved require rules.is_table(columns) and tally.capacity() == rules.row_count(columns)
+  proved require every field in fields { field < columns.size }
+  claim result.are_of(columns)
+
+  groups = grouped_by(columns, fields, edit tally)
+  row_count = columns[0].codes.size
+
+  // It's quicker to read a few copies for every target than to look for them among all the groups.
+  if groups.size() <= row_count / columns.size { return Copies {} }
+
+  var originals = List.filled_by(row_count, row => Row(row))
+  for index in 0..groups.count() {
+    group = groups.group(index)
+    for row in group { originals[row] = group[0] }
+  }
+
+  Copies { is_shared: List.filled_by(columns.size, field => fields.has(field)), originals }
+}
+
+pub fn Copies.match_on(self, target: Size) -> Bool { @is_shared.get(target) == true }
+
+// Returns the groups that have more than one row and its copies. They only serve for the targets
+// that copies match on, so if there are no copies, there's no need for them.
+pub fn Copies.skipped_in(self, groups: Groups) -> Groups {
+  if @originals.is_empty() { Groups.whole(0) } else { groups.varied(@originals) }
+}
