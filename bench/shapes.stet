@@ -11,7 +11,7 @@ data Command { shape: Shape }
 
 Command is cli.Cli { shape as "SHAPE" }
 
-type Shape = reordered | reloaded
+type Shape = reordered | reloaded | ranked
 
 type Rows = List<List<Text?>>
 data WrongAnswer {}
@@ -74,6 +74,18 @@ fn reloaded(edit rng: Rng) {
   }
 }
 
+// Thousands of rules hold by chance. Ranking them costs little more than finding them, whether
+// they're kept for the support of a few repeated rows, or because no strength is asked for.
+fn ranked(edit rng: Rng) {
+  rows = drawn(20_000, 50, 15_000 + rng.below(30_000), edit rng)
+  for (repeats, min_strength) in [(1 + rng.below(3), 1), (0, 0)] {
+    records = table_of(rows + rows[..repeats])
+    (found, limits) = timed(() => records.discover(2, 1))
+    listed = tasks.isolated(limits: limits, () => records.shortlist(2, 1, min_strength))
+    if listed.size != found.exact.size + found.near_misses.size { fail WrongAnswer {} }
+  }
+}
+
 fn main() -> u8 {
   command = cli.read<Command>("shapes") catch e { return cli.report(e) }
   for seed in 0..draws {
@@ -82,6 +94,7 @@ fn main() -> u8 {
     match command.shape {
       :reordered => reordered(edit rng)
       :reloaded => reloaded(edit rng)
+      :ranked => ranked(edit rng)
     }
   }
 
