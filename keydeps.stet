@@ -5,8 +5,9 @@ pub module
 must not panic
 
 import ./column { Column, max_rows }
-import ./evidence { groups_without_each, margin_of, support_of }
+import ./evidence { Counts, exception_count_of, margin_of, support_of }
 import ./exceptions
+import ./groups { Groups }
 import ./printing { quoted, quoted_if_needed, short_form, shortened, stay_apart }
 import ./rules
 import ./search
@@ -453,15 +454,11 @@ pub fn Table.evidence(self, rule: Rule) -> Evidence fails Problem {
 
   var tally = Tally.new(@row_count)
   groups = grouped_by(@columns, fields, edit tally)
-  proof rules.grouping_needs(groups.lists, @columns, fields, target)
-  exception_count = exceptions.count(groups, @columns[target].codes, @row_count, edit tally) else {
-    proof rules.needs_at_most_all(@columns, fields, target)
-    never  // There can't be more exceptions than rows.
-  }
-
+  exception_count = exception_count_of(@columns, fields, target, groups, edit tally)
   support = support_of(@columns, fields, target, groups, exception_count)
-  coarser = groups_without_each(@columns, fields, edit tally)
-  margin = margin_of(@columns, fields, target, coarser, exception_count, edit tally)
+  var known = Counts(), coarser = List<Groups>()
+  margin =
+    margin_of(@columns, fields, target, exception_count, edit known, edit coarser, edit tally)
   counted = Evidence { support, margin, exception_count }
   proof same_evidence(self, rule, fields, target, counted)
   counted

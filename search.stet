@@ -6,7 +6,7 @@
 
 import ./column { Column }
 import ./copies { Copies }
-import ./evidence { Evidence, groups_without_each, margin_of, support_of }
+import ./evidence { Counts, Evidence, is_empty_or_coarser, margin_of, support_of }
 import ./exceptions { Exception }
 import ./groups { Groups }
 import ./rules
@@ -69,10 +69,11 @@ type Search {
   query: Query,
   trail: Trail,
   tally: Tally,
+  counts: Counts = Counts(),
   found: List<Finding> = [],
 }
   claim rules.is_table(@columns) and @tally.capacity() == rules.row_count(@columns)
-  claim @trail.is_of(@columns)
+  claim @trail.is_of(@columns) and evidence.are_right(@counts, @columns)
   claim every finding in @found {
     finding.is_right(@columns, @query.max_fields, @query.max_exceptions)
   }
@@ -342,8 +343,8 @@ fn Search.offer(
     proof evidence.only_support(@columns, fields, target, exception_count, support)
     if support < least { return }  // This saves counting the margin, which is far slower.
 
-    if coarser.is_empty() { coarser = groups_without_each(@columns, fields, edit @tally) }
-    margin = margin_of(@columns, fields, target, coarser, exception_count, edit @tally)
+    margin =
+      margin_of(@columns, fields, target, exception_count, edit @counts, edit coarser, edit @tally)
     proof evidence.only_margin(@columns, fields, target, exception_count, margin)
     if margin is some(rise) and rise < least { return }
     counted = Frozen.of(Evidence { support, margin, exception_count })

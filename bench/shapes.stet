@@ -79,7 +79,7 @@ fn reloaded(edit rng: Rng) {
 fn ranked(edit rng: Rng) {
   rows = drawn(20_000, 50, 15_000 + rng.below(30_000), edit rng)
   for (repeats, min_strength) in [(1 + rng.below(3), 1), (0, 0)] {
-    records = table_of(rows + rows[..repeats])
+    records = table_of(rows[..repeats] + rows)
     (found, limits) = timed(() => records.discover(2, 1))
     listed = tasks.isolated(limits: limits, () => records.shortlist(2, 1, min_strength))
     if listed.size != found.exact.size + found.near_misses.size { fail WrongAnswer {} }

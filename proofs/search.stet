@@ -204,8 +204,3 @@ proof fn first_difference(a: [Size], b: [Size], count: Int) {
 
   if count > 0 { first_difference(a, b, count - 1) }
 }
-
-spec fn is_empty_or_coarser(coarser: [Groups], columns: [Column], fields: [Size]) -> Bool {
-  coarser.size == 0
-    or (coarser.size == fields.size and evidence.are_coarser(coarser, columns, fields))
-}
