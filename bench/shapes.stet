@@ -2,7 +2,7 @@
 // The exit code is 1 if one does, or if it gives a wrong answer.
 
 import cli
-import keydeps { Table }
+import keydeps { RankedRule, Seek, Table }
 import random { Rng }
 import tasks
 
@@ -11,7 +11,7 @@ data Command { shape: Shape }
 
 Command is cli.Cli { shape as "SHAPE" }
 
-type Shape = reordered | reloaded | ranked
+type Shape = reordered | reloaded | ranked | sought
 
 type Rows = List<List<Text?>>
 data WrongAnswer {}
@@ -30,7 +30,7 @@ fn table_of(rows: Rows) -> Table {
 
 // Returns a search's answer, and the time that a comparable one may take. That leaves room for a
 // busy machine.
-fn timed<Answer>(search: fn() -> Answer) -> (Answer, tasks.Limits) {
+fn timed<Answer, Failure>(search: fn() -> Answer fails Failure) -> (Answer, tasks.Limits) {
   started = Clock.monotonic()
   answer = search()
   (answer, tasks.Limits { cpu: :total((Clock.monotonic() - started) * 5 + 300ms) })
@@ -79,10 +79,30 @@ fn reloaded(edit rng: Rng) {
 fn ranked(edit rng: Rng) {
   rows = drawn(20_000, 50, 15_000 + rng.below(30_000), edit rng)
   for (repeats, min_strength) in [(1 + rng.below(3), 1), (0, 0)] {
-    records = table_of(rows[..repeats] + rows)
+    records = table_of(rows[..repeats] + copy rows)
     (found, limits) = timed(() => records.discover(2, 1))
     listed = tasks.isolated(limits: limits, () => records.shortlist(2, 1, min_strength))
     if listed.size != found.exact.size + found.near_misses.size { fail WrongAnswer {} }
+  }
+}
+
+// Fields that aren't sought add nothing to the cost of a pair. So a table that's 20 times as wide
+// takes as long as 400 searches of the narrow one.
+fn sought(edit rng: Rng) {
+  rows = drawn(20 + rng.below(20), 500, 4 + rng.below(4), edit rng)
+  narrow = table_of(rows.map(row => copy row[..25]))
+  wide = table_of(rows)
+  names: List<Text> = ["f{rng.below(25)}", "f{rng.below(25)}"]
+  for seek in [Seek.keys, Seek.dependencies(names), Seek.keys_and_dependencies(names)] {
+    (expected, limits) = timed(() => {
+      var listed = List<RankedRule>()
+      for _ in 0..400 { listed = narrow.shortlist(2, 3, seek: seek) }
+      listed
+    })
+
+    listed = tasks.isolated(limits: limits, () => wide.shortlist(2, 3, seek: seek))
+    in_narrow = listed.filter(it => it.rule.fields().all(name => narrow.fields.has(name)))
+    if in_narrow != expected { fail WrongAnswer {} }
   }
 }
 
@@ -95,6 +115,7 @@ fn main() -> u8 {
       :reordered => reordered(edit rng)
       :reloaded => reloaded(edit rng)
       :ranked => ranked(edit rng)
+      :sought => sought(edit rng)
     }
   }
 
