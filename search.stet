@@ -21,11 +21,23 @@ pub data Query {
   max_exceptions: Size,
   // The search treats these fields as if they weren't there.
   left_out: List<Size> = [],
-  // Whether to keep the findings for each target. The others are still examined, since knowing what
-  // a set determines lets the search skip larger sets.
+  // Whether to keep the findings for each target.
   is_sought: List<Bool>,
   // If this is given, each finding comes with its evidence, and weaker ones are dropped.
   min_strength: Size? = none,
+}
+
+// Whether sets of this size are tried on a target. One that isn't sought is still tried if there
+// are larger sets to come, since knowing what a set determines lets the search skip some of those.
+fn Query.tries(self, target: Size, size: Size) -> Bool {
+  not @left_out.has(target) and (size < @max_fields or @is_sought.get(target) == true)
+}
+
+fn Query.targets(self, size: Size) -> List<Size> {
+  claim @are_targets(result, size)
+
+  all: List<Size> = List.filled_by(@is_sought.size, target => target)
+  all.filter(target => @tries(target, size))
 }
 
 // The fields determine the target once the exceptions are gone.
@@ -97,9 +109,9 @@ pub fn run(columns: [Column], query: Query) -> List<Finding> {
   copies = Copies.new(columns, order, edit tally)
   var search = Search { columns, query, trail: Trail.new(columns, copies), tally }
 
-  var level = Level(), at_start = List.filled(columns.size, Wanted.near_or_exact)
-  for field in query.left_out { at_start[field] = :nothing }
-  search.examine([], edit at_start)
+  targets = query.targets(0)
+  var level = Level(), at_start = wanting(targets, columns.size)
+  search.examine([], targets, edit at_start)
   if at_start[key] is not :nothing { level[[]] = at_start }
 
   for size in 1..min(query.max_fields, order.size) + 1 {
@@ -176,6 +188,7 @@ fn Search.next_level(edit self, level: Level, size: Size, order: [Size]) -> Leve
   claim are_sets(@found, order, size)
   claim @has_settings_of(old self)
 
+  targets = @query.targets(size)
   var next = Level()
   for parent, _ in level {
     invariant @has_settings_of(old self) and is_level(next, size, order, @columns, @query)
@@ -188,7 +201,7 @@ fn Search.next_level(edit self, level: Level, size: Size, order: [Size]) -> Leve
 
     spec before = self
     spec next_before = next
-    @extend(parent, level, order, edit next)
+    @extend(parent, level, order, targets, edit next)
     proof stays_handled(before, next_before, self, next)
   }
 
@@ -197,10 +210,17 @@ fn Search.next_level(edit self, level: Level, size: Size, order: [Size]) -> Leve
 }
 
 // Tries each set that's `parent` and one later field, and adds to `next` those worth extending.
-fn Search.extend(edit self, parent: [Size], level: Level, order: [Size], edit next: Level) {
+fn Search.extend(
+  edit self,
+  parent: [Size],
+  level: Level,
+  order: [Size],
+  targets: [Size],
+  edit next: Level,
+) {
   proved require parent.size < @query.max_fields
     and is_order(order, @columns.size - 1, @query.left_out)
-  proved require is_set(order, parent)
+  proved require is_set(order, parent) and @query.are_targets(targets, parent.size + 1)
   proved require is_level(level, parent.size, order, @columns, @query)
   proved require is_level(next, parent.size + 1, order, @columns, @query)
   proved require every it in @found { not extends(it.fields, parent) }
@@ -218,16 +238,16 @@ fn Search.extend(edit self, parent: [Size], level: Level, order: [Size], edit ne
     if parent.last() == field { break }
     fields = copy parent + [field]
     proof one_later(order, parent, at)
-    var wanted = inherited(level, fields, @columns.size) else {
+    var wanted = inherited(level, fields, targets, @columns.size) else {
       proof skips_nothing(self, level, next, order, fields)
       continue
     }
 
     spec before = self
     spec next_before = next
-    proof inherits_due(level, parent.size, order, @columns, fields, wanted, @query)
+    proof inherits_due(level, parent.size, order, @columns, fields, targets, wanted, @query)
     proof inherits_open(level, parent.size, order, @columns, fields, wanted, @query)
-    @examine(fields, edit wanted)
+    @examine(fields, targets, edit wanted)
 
     // A key determines everything, so it leaves nothing for a larger set to find.
     if fields.size < @query.max_fields and wanted[key] is not :nothing { next[fields] = wanted }
@@ -236,24 +256,37 @@ fn Search.extend(edit self, parent: [Size], level: Level, order: [Size], edit ne
   }
 }
 
+// Wants everything of these targets, and nothing of the others.
+fn wanting(targets: [Size], target_count: Size) -> List<Wanted> {
+  proved require every target in targets { target < target_count }
+  claim result.size == target_count and every target, it in result {
+    it == if targets.has(target) { Wanted.near_or_exact } else { Wanted.nothing }
+  }
+
+  var wanted = List.filled(target_count, Wanted.nothing)
+  for target in targets { wanted[target] = :near_or_exact }
+  wanted
+}
+
 // Works out what's wanted of a set from the sets that have one field fewer. Returns none if it has
 // a field that the others determine, since then it and every larger set could spare that field.
-fn inherited(level: Level, fields: [Size], target_count: Size) -> List<Wanted>? {
+fn inherited(level: Level, fields: [Size], targets: [Size], target_count: Size) -> List<Wanted>? {
+  proved require every target in targets { target < target_count }
   proved require every field in fields { field < target_count }
   proved require every _, list in level { list.size == target_count }
   claim if result is some(list) {
     list.size == target_count
       and inherits(level, fields, fields.size, list)
-      and drops_no_more(level, fields, list)
+      and drops_no_more(level, fields, targets, list)
   } else {
     any at in 0..fields.size { rules_out(level, fields, at) }
   }
 
-  var wanted = List.filled(target_count, Wanted.near_or_exact)
+  var wanted = wanting(targets, target_count)
   for at, field in fields {
     before = try level.get(fields[..at] + fields[at + 1..])
     if before[field] is :nothing { return none }
-    for target in 0..target_count { wanted[target] = narrower(wanted[target], before[target]) }
+    for target in targets { wanted[target] = narrower(wanted[target], before[target]) }
     wanted[field] = :nothing  // A set always determines its own fields.
   }
 
@@ -261,12 +294,13 @@ fn inherited(level: Level, fields: [Size], target_count: Size) -> List<Wanted>? 
 }
 
 // Tries a set of fields on each target that's still wanted.
-fn Search.examine(edit self, fields: [Size], edit wanted: [Wanted]) {
+fn Search.examine(edit self, fields: [Size], targets: [Size], edit wanted: [Wanted]) {
   proved require fields.size <= @query.max_fields
     and every field in fields { field < @columns.size - 1 }
   proved require fields.all_distinct(field => field) and @query.allows(fields)
   proved require is_open(@columns, fields, wanted, @query.max_exceptions)
   proved require every it in @found { it.fields != fields }
+  proved require @query.are_targets(targets, fields.size)
   proved require is_settled(@columns, fields, wanted, @query)
   proved require wants_all_due(@columns, fields, wanted, @query)
   claim is_spent(@columns, fields, wanted, @query.max_exceptions)
@@ -275,7 +309,7 @@ fn Search.examine(edit self, fields: [Size], edit wanted: [Wanted]) {
   claim adds_only(old @found, @found, fields)
   claim @has_settings_of(old self)
 
-  open = @unrefuted(fields, wanted)
+  open = @unrefuted(fields, targets, wanted)
   if open.is_empty() { return }
 
   groups = @trail.groups_for(fields, @can_skip_copies(open), @columns, edit @tally)
@@ -355,20 +389,15 @@ fn Search.offer(
 
 // Returns the wanted targets, less some that have too many exceptions in just a sample of the rows.
 // Most sets determine nothing, and this shows it without grouping all the rows by their last field.
-fn Search.unrefuted(edit self, fields: [Size], wanted: [Wanted]) -> List<Size> {
+fn Search.unrefuted(edit self, fields: [Size], targets: [Size], wanted: [Wanted]) -> List<Size> {
   proved require wanted.size == @columns.size and every field in fields { field < @columns.size }
+  proved require @query.are_targets(targets, fields.size)
+  proved require is_settled(@columns, fields, wanted, @query)
   claim is_open_list(result, wanted)
   claim is_spent_but(@columns, fields, wanted, @query.max_exceptions, result)
   claim @has_settings_of(old self)
 
-  var open = List<Size>()
-  for target in 0..wanted.size {
-    invariant is_open_list(open, wanted) and every it in open { it < target }
-    invariant every it in 0..target { wanted[it] is :nothing or open.has(it) }
-
-    if wanted[target] is not :nothing { open.push(target) }
-  }
-
+  var open = targets.filter(target => wanted[target] is not :nothing)
   last = fields.last() else return open
   @trail.move_to(fields[..fields.size - 1], @columns, edit @tally)
   var size = first_sample

@@ -3,10 +3,10 @@
 
 part of search
 
-// Whatever is no longer wanted of a set, the set already has, unless it's left out.
+// Whatever is no longer wanted of a set, the set already has, unless it isn't tried.
 spec fn is_settled(columns: [Column], fields: [Size], wanted: [Wanted], query: Query) -> Bool {
   every target, it in wanted {
-    if query.left_out.has(target) {
+    if not query.tries(target, fields.size) {
       it is :nothing
     } else {
       it.is_earned(columns, fields, target, query.max_exceptions)
@@ -31,18 +31,23 @@ spec fn Wanted.is_earned(
 // Each rule that's due is wanted, with room for all of its exceptions.
 spec fn wants_all_due(columns: [Column], fields: [Size], wanted: [Wanted], query: Query) -> Bool {
   every target, it in wanted {
-    if is_due(columns, fields, target, query.max_exceptions) and not query.left_out.has(target) {
+    if is_due(columns, fields, target, query.max_exceptions) and query.tries(target, fields.size) {
       it is not :nothing
         and not rules.needs(columns, fields, target, it.limit(query.max_exceptions) + 1)
     }
   }
 }
 
-// Less is wanted only of the set's own fields, or where a set with one field fewer wants less.
-spec fn drops_no_more(level: Level, fields: [Size], wanted: [Wanted]) -> Bool {
+// Only the targets are wanted. Less is wanted of one only if it's among the set's own fields, or a
+// set with one field fewer wants less.
+spec fn drops_no_more(level: Level, fields: [Size], targets: [Size], wanted: [Wanted]) -> Bool {
   every target, it in wanted {
-    it is :near_or_exact or fields.has(target) or any at in 0..fields.size {
-      level.get(fields.without(at)) is some(before) and before.get(target) == it
+    if not targets.has(target) {
+      it is :nothing
+    } else {
+      it is :near_or_exact or fields.has(target) or any at in 0..fields.size {
+        level.get(fields.without(at)) is some(before) and before.get(target) == it
+      }
     }
   }
 }
@@ -113,10 +118,13 @@ proof fn inherits_due(
   order: [Size],
   columns: [Column],
   fields: [Size],
+  targets: [Size],
   wanted: [Wanted],
   query: Query,
 ) {
-  require is_level(level, size, order, columns, query), drops_no_more(level, fields, wanted)
+  require fields.size <= query.max_fields, query.are_targets(targets, fields.size)
+  require wanted.size == query.is_sought.size, drops_no_more(level, fields, targets, wanted)
+  require is_level(level, size, order, columns, query)
   require fields.size > 0, inherits(level, fields, fields.size, wanted)
   claim is_settled(columns, fields, wanted, query)
   claim wants_all_due(columns, fields, wanted, query)

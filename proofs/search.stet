@@ -204,3 +204,9 @@ proof fn first_difference(a: [Size], b: [Size], count: Int) {
 
   if count > 0 { first_difference(a, b, count - 1) }
 }
+
+spec fn Query.are_targets(self, targets: [Size], size: Size) -> Bool {
+  targets.all_distinct(target => target) and every target: Size {
+    targets.has(target) == (target < @is_sought.size and @tries(target, size))
+  }
+}
