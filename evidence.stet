@@ -28,26 +28,6 @@ pub fn Evidence.strength(self) -> Size {
   if @margin is some(rise) { min(@support, rise) } else { @support }
 }
 
-// How many exceptions a rule has, given the groups for its fields.
-pub fn exception_count_of(
-  columns: [Column],
-  fields: [Size],
-  target: Size,
-  groups: Groups,
-  edit tally: Tally,
-) -> Size {
-  proved require rules.is_table(columns) and tally.capacity() == row_count(columns)
-  proved require target < columns.size and rules.is_grouping(groups.lists, columns, fields)
-  claim is_count(columns, fields, target, result)
-
-  codes = columns[target].codes
-  proof rules.grouping_needs(groups.lists, columns, fields, target)
-  exceptions.count(groups, codes, codes.size, edit tally) else {
-    proof rules.needs_at_most_all(columns, fields, target)
-    never  // There can't be more exceptions than rows.
-  }
-}
-
 // A rule's support, given the groups for its fields.
 pub fn support_of(
   columns: [Column],
@@ -85,25 +65,14 @@ fn comparable_rows(columns: [Column], fields: [Size]) -> Size {
   count
 }
 
-// The groups for these fields without the first, then without the second, and so on.
-fn groups_without_each(columns: [Column], fields: [Size], edit tally: Tally) -> List<Groups> {
-  proved require rules.is_table(columns) and tally.capacity() == row_count(columns)
-  proved require every field in fields { field < columns.size }
-  claim result.size == fields.size and are_coarser(result, columns, fields)
-
-  var coarser = List<Groups>()
-  for at, lost in fields {
-    invariant coarser.size == at and are_coarser(coarser, columns, fields)
-
-    coarser.push(grouped_by(columns, fields.filter(field => field != lost), edit tally))
-  }
-
-  coarser
-}
+// The groups for some lists of fields.
+pub type Groupings = Map<List<Size>, Groups>
 
 // The counts of exceptions that margins have needed, by their rules' fields and targets. Many rules
 // share each one: `(a, b) -> x` and `(a, c) -> x` both need that of `(a) -> x`.
-pub type Counts = Map<(List<Size>, Size), Size>
+pub type Counts = Map<(List<Size>, Size), Count>
+
+pub type Count = exactly(Size) | more_than(Size)
 
 // A count takes about as much memory as this many cells.
 const cells_per_count = 16
@@ -115,14 +84,14 @@ pub fn margin_of(
   target: Size,
   exception_count: Size,
   edit known: Counts,
-  edit coarser: List<Groups>,
+  edit coarser: Groupings,
   edit tally: Tally,
 ) -> Size? {
   proved require rules.is_table(columns) and tally.capacity() == row_count(columns)
   proved require target < columns.size and every field in fields { field < columns.size }
-  proved require are_right(known, columns) and is_empty_or_coarser(coarser, columns, fields)
+  proved require are_right(known, columns) and are_groupings(coarser, columns)
   proved require needs(columns, fields, target, exception_count)
-  claim are_right(known, columns) and is_empty_or_coarser(coarser, columns, fields)
+  claim are_right(known, columns) and are_groupings(coarser, columns)
   claim is_margin(columns, fields, target, exception_count, result)
 
   if fields.is_empty() { return none }
@@ -131,15 +100,17 @@ pub fn margin_of(
   var fewest: Size = codes.size
   proof rules.needs_at_most_all(columns, fields.filter(field => field != fields[0]), target)
 
-  for at in 0..fields.size {
-    invariant are_right(known, columns) and is_empty_or_coarser(coarser, columns, fields)
-    invariant not each_loss_needs(columns, fields, target, fewest + 1)
-    invariant every lost in fields[..at] {
+  // The search puts the least varied field last. Losing it tends to cost least, and then the other
+  // counts can stop early.
+  for at in reverse 0..fields.size {
+    invariant are_right(known, columns) and are_groupings(coarser, columns)
+    invariant fewest <= codes.size and not each_loss_needs(columns, fields, target, fewest + 1)
+    invariant every lost in fields[at..] {
       needs(columns, fields.filter(field => field != lost), target, fewest)
     }
 
-    count = count_without(columns, fields, at, target, edit known, edit coarser, edit tally)
-    fewest = min(fewest, count)
+    rest = fields.filter(field => field != fields[at])
+    fewest = count_up_to(columns, rest, target, fewest, edit known, edit coarser, edit tally)
   }
 
   // Losing a field never lowers the count.
@@ -158,55 +129,63 @@ pub fn margin_of(
   fewest - exception_count
 }
 
-// How many exceptions a rule would have without the field at this position.
-fn count_without(
+// Returns how many exceptions a rule has, or `most` if that's less.
+fn count_up_to(
   columns: [Column],
   fields: [Size],
-  at: Size,
   target: Size,
+  most: Size,
   edit known: Counts,
-  edit coarser: List<Groups>,
+  edit coarser: Groupings,
   edit tally: Tally,
 ) -> Size {
   proved require rules.is_table(columns) and tally.capacity() == row_count(columns)
   proved require target < columns.size and every field in fields { field < columns.size }
-  proved require at < fields.size
-  proved require are_right(known, columns) and is_empty_or_coarser(coarser, columns, fields)
-  claim are_right(known, columns) and is_empty_or_coarser(coarser, columns, fields)
-  claim is_count(columns, fields.filter(field => field != fields[at]), target, result)
+  proved require are_right(known, columns) and are_groupings(coarser, columns)
+  proved require most <= row_count(columns)
+  claim are_right(known, columns) and are_groupings(coarser, columns)
+  claim result <= most and needs(columns, fields, target, result)
+  claim result == most or not needs(columns, fields, target, result + 1)
 
-  rule = (fields.filter(field => field != fields[at]), target)
-  if known.get(rule) is some(count) { return count }
-
-  if coarser.is_empty() { coarser = groups_without_each(columns, fields, edit tally) }
-  count = exception_count_of(columns, rule.0, target, coarser[at], edit tally)
+  codes = columns[target].codes
+  rule = (copy fields, target)
+  limit = match known.get(rule) {
+    some(:exactly(count)) => return min(count, most)
+    some(:more_than(count)) if count >= most => return most
+    // A count only stops early once, so that it's never made a third time.
+    some(:more_than(_)) => codes.size
+    none => most
+  }
 
   // The counts mustn't outgrow the table, since the rules that needed them may have been dropped.
-  if known.size / columns.size > columns[0].codes.size / cells_per_count { known.clear() }
-  known[rule] = count
-  count
+  if known.size / columns.size > codes.size / cells_per_count { known.clear() }
+
+  if not coarser.has(fields) { coarser[fields] = grouped_by(columns, fields, edit tally) }
+  proof rules.grouping_needs(coarser[fields].lists, columns, fields, target)
+  count = exceptions.count(coarser[fields], codes, limit, edit tally) else {
+    known[rule] = :more_than(limit)
+    return most
+  }
+
+  known[rule] = :exactly(count)
+  min(count, most)
 }
 
 // The claims above are written in terms of these definitions.
 
-// This many rows would have to go, and no more.
-pub spec fn is_count(columns: [Column], fields: [Size], target: Int, count: Int) -> Bool {
-  needs(columns, fields, target, count) and not needs(columns, fields, target, count + 1)
-}
-
 pub spec fn are_right(known: Counts, columns: [Column]) -> Bool {
-  every rule, count in known { is_count(columns, rule.0, rule.1, count) }
-}
-
-pub spec fn is_empty_or_coarser(coarser: [Groups], columns: [Column], fields: [Size]) -> Bool {
-  coarser.size == 0 or (coarser.size == fields.size and are_coarser(coarser, columns, fields))
-}
-
-// Each grouping is by all of the fields but the one at its position.
-spec fn are_coarser(coarser: [Groups], columns: [Column], fields: [Size]) -> Bool {
-  coarser.size <= fields.size and every at, it in coarser {
-    rules.is_grouping(it.lists, columns, fields.filter(field => field != fields[at]))
+  every (fields, target), it in known {
+    match it {
+      :exactly(count) => {
+        needs(columns, fields, target, count) and not needs(columns, fields, target, count + 1)
+      }
+      :more_than(count) => needs(columns, fields, target, count + 1)
+    }
   }
+}
+
+pub spec fn are_groupings(groupings: Groupings, columns: [Column]) -> Bool {
+  every fields, it in groupings { rules.is_grouping(it.lists, columns, fields) }
 }
 
 spec fn is_comparable(columns: [Column], fields: [Size], row: Int) -> Bool {

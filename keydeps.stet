@@ -5,9 +5,8 @@ pub module
 must not panic
 
 import ./column { Column, max_rows }
-import ./evidence { Counts, exception_count_of, margin_of, support_of }
+import ./evidence { Counts, Groupings, margin_of, support_of }
 import ./exceptions
-import ./groups { Groups }
 import ./printing { quoted, quoted_if_needed, short_form, shortened, stay_apart }
 import ./rules
 import ./search
@@ -454,9 +453,14 @@ pub fn Table.evidence(self, rule: Rule) -> Evidence fails Problem {
 
   var tally = Tally.new(@row_count)
   groups = grouped_by(@columns, fields, edit tally)
-  exception_count = exception_count_of(@columns, fields, target, groups, edit tally)
+  proof rules.grouping_needs(groups.lists, @columns, fields, target)
+  exception_count = exceptions.count(groups, @columns[target].codes, @row_count, edit tally) else {
+    proof rules.needs_at_most_all(@columns, fields, target)
+    never  // There can't be more exceptions than rows.
+  }
+
   support = support_of(@columns, fields, target, groups, exception_count)
-  var known = Counts(), coarser = List<Groups>()
+  var known = Counts(), coarser = Groupings()
   margin =
     margin_of(@columns, fields, target, exception_count, edit known, edit coarser, edit tally)
   counted = Evidence { support, margin, exception_count }

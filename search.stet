@@ -6,7 +6,7 @@
 
 import ./column { Column }
 import ./copies { Copies }
-import ./evidence { Counts, Evidence, is_empty_or_coarser, margin_of, support_of }
+import ./evidence { Counts, Evidence, Groupings, are_groupings, margin_of, support_of }
 import ./exceptions { Exception }
 import ./groups { Groups }
 import ./rules
@@ -314,7 +314,7 @@ fn Search.examine(edit self, fields: [Size], targets: [Size], edit wanted: [Want
 
   groups = @trail.groups_for(fields, @can_skip_copies(open), @columns, edit @tally)
   varied = @trail.copies.skipped_in(groups)
-  var coarser = List<Groups>()
+  var coarser = Groupings()
   for at, target in open {
     invariant every later in open[at..] { wanted[later] == (old wanted)[later] }
     invariant is_spent_but(@columns, fields, wanted, @query.max_exceptions, open[at..])
@@ -325,7 +325,7 @@ fn Search.examine(edit self, fields: [Size], targets: [Size], edit wanted: [Want
         or not @query.asks_for(@columns, fields, it)
     }
 
-    invariant is_empty_or_coarser(coarser, @columns, fields)
+    invariant are_groupings(coarser, @columns)
 
     limit = wanted[target].limit(@query.max_exceptions)
     spec lists = groups.lists
@@ -350,7 +350,7 @@ fn Search.offer(
   groups: Groups,
   target: Size,
   take in_the_way: List<Exception>,
-  edit coarser: List<Groups>,
+  edit coarser: Groupings,
 ) {
   proved require rules.is_grouping(groups.lists, @columns, fields)
   proved require Finding { fields, target, exceptions: in_the_way, evidence: none }.is_right(
@@ -358,8 +358,8 @@ fn Search.offer(
   )
   proved require @query.allows(fields) and not @query.left_out.has(target)
   proved require not reports(@found, fields, target)
-  proved require is_empty_or_coarser(coarser, @columns, fields)
-  claim is_empty_or_coarser(coarser, @columns, fields)
+  proved require are_groupings(coarser, @columns)
+  claim are_groupings(coarser, @columns)
   claim if @query.asks_for(@columns, fields, target) { reports(@found, fields, target) }
   claim adds_only(old @found, @found, fields)
   claim every at in (old @found.size)..@found.size { @found[at].target == target }
@@ -426,7 +426,7 @@ fn Search.survivors(edit self, sample: Groups, open: [Size], wanted: [Wanted]) -
   left
 }
 
-fn Search.exceptions_in(
+inline fn Search.exceptions_in(
   edit self,
   groups: Groups,
   varied: Groups,
