@@ -434,6 +434,7 @@ inline fn Search.exceptions_in(
   limit: Size,
 ) -> List<Exception>? {
   relevant = if @trail.copies.match_on(target) { varied } else { groups }
+  if relevant.count() == 0 { return some([]) }  // A wide table gets here millions of times.
   exceptions.find(relevant, @columns[target].codes, limit, edit @tally)
 }
 
