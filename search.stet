@@ -4,11 +4,11 @@
 // Fields and targets are positions in a list of columns. The last column isn't a field: no two
 // rows match in it, so a set that determines it is a key.
 
-import ./column { Column }
+import ./column { Column, Row }
 import ./copies { Copies }
 import ./evidence { Counts, Evidence, Groupings, are_groupings, margin_of, support_of }
 import ./exceptions { Exception }
-import ./groups { Groups }
+import ./groups { Groups, can_count }
 import ./rules
 import ./tally { Tally }
 import ./trail { Trail }
@@ -76,11 +76,16 @@ type Level = Map<List<Size>, List<Wanted>>
 const first_sample = 256
 const sample_growth = 4
 
+// How many times over the table may be read before it's worth looking for other copies.
+const max_rereads = 20.0
+
 type Search {
   columns: [Column],
   query: Query,
   trail: Trail,
   tally: Tally,
+  // About how many cells have been read to confirm rules, since the trail's copies were found.
+  cells_read: F64 = 0.0,
   counts: Counts = Counts(),
   found: List<Finding> = [],
 }
@@ -328,8 +333,9 @@ fn Search.examine(edit self, fields: [Size], targets: [Size], edit wanted: [Want
     invariant are_groupings(coarser, @columns)
 
     limit = wanted[target].limit(@query.max_exceptions)
-    spec lists = groups.lists
-    in_the_way = @exceptions_in(groups, varied, target, limit) else {
+    relevant = if @trail.copies.match_on(target) { varied } else { groups }
+    spec lists = relevant.lists
+    in_the_way = exceptions_in(relevant, @columns[target].codes, limit, edit @tally) else {
       proof rules.sample_needs(lists, @columns, fields, target, limit + 1)
       continue
     }
@@ -338,12 +344,38 @@ fn Search.examine(edit self, fields: [Size], targets: [Size], edit wanted: [Want
     proof rules.answer_is_enough(@columns, fields, target, in_the_way)
     wanted[target] = if in_the_way.is_empty() { :nothing } else { :exact }
     @offer(fields, groups, target, in_the_way, edit coarser)
+    @cells_read += F64(relevant.size())
+  }
+
+  if @cells_read > max_rereads * F64(@columns.size) * F64(@columns[0].codes.size) {
+    @find_copies(fields + targets.filter(target => wanted[target] is not :near_or_exact))
   }
 }
 
-// Keeps a rule of the trail's fields, if the query asks for it. The search goes on in the same way
-// if it's dropped, so that never brings in a rule with more fields. `coarser` is filled for the
-// first of a set's rules that needs a margin, and the others share it.
+// A wide table has millions of rules with no groups, and this saves a call for each.
+inline fn exceptions_in(
+  groups: Groups,
+  codes: [Row],
+  limit: Size,
+  edit tally: Tally,
+) -> List<Exception>? {
+  proved require can_count(groups.lists, codes, tally)
+
+  if groups.count() == 0 { some([]) } else { exceptions.find(groups, codes, limit, edit tally) }
+}
+
+// From now on, rows count as copies if they match on these fields. So the search learns to skip
+// rows that were loaded again with, say, a new id.
+fn Search.find_copies(edit self, fields: [Size]) {
+  proved require every field in fields { field < @columns.size }
+  claim @has_settings_of(old self)
+
+  @trail = Trail.new(@columns, Copies.new(@columns, fields, edit @tally))
+  @cells_read = 0.0
+}
+
+// Keeps a rule, if the query asks for it. The search goes on in the same way if it's dropped, so
+// that never brings in a rule with more fields. A set's rules share `coarser` for their margins.
 fn Search.offer(
   edit self,
   fields: [Size],
@@ -420,22 +452,13 @@ fn Search.survivors(edit self, sample: Groups, open: [Size], wanted: [Wanted]) -
   var left = List<Size>()
   for target in open {
     limit = wanted[target].limit(@query.max_exceptions)
-    if @exceptions_in(sample, varied, target, limit) is not none { left.push(target) }
+    relevant = if @trail.copies.match_on(target) { varied } else { sample }
+    if exceptions.find(relevant, @columns[target].codes, limit, edit @tally) is not none {
+      left.push(target)
+    }
   }
 
   left
-}
-
-inline fn Search.exceptions_in(
-  edit self,
-  groups: Groups,
-  varied: Groups,
-  target: Size,
-  limit: Size,
-) -> List<Exception>? {
-  relevant = if @trail.copies.match_on(target) { varied } else { groups }
-  if relevant.count() == 0 { return some([]) }  // A wide table gets here millions of times.
-  exceptions.find(relevant, @columns[target].codes, limit, edit @tally)
 }
 
 // Copies are needed to break a key, or to count toward a rule's support.

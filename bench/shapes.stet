@@ -11,7 +11,7 @@ data Command { shape: Shape }
 
 Command is cli.Cli { shape as "SHAPE" }
 
-type Shape = reordered | reloaded | ranked | sought
+type Shape = reordered | reloaded | renumbered | ranked | sought
 
 type Rows = List<List<Text?>>
 data WrongAnswer {}
@@ -74,6 +74,20 @@ fn reloaded(edit rng: Rng) {
   }
 }
 
+// In a table that was loaded twice, each row gets its own id and its load's number. The other
+// fields' dependencies stay.
+fn renumbered(edit rng: Rng) {
+  rows = drawn(20_000, 30, 2000 + rng.below(2000), edit rng)
+  var loaded = rows + rows
+  plain = table_of(loaded)
+  (found, limits) = timed(() => plain.discover(3))
+
+  for id, edit row in loaded { row.extend(["{id}", "{id / rows.size}"]) }
+  records = table_of(loaded)
+  exact = Set.of(tasks.isolated(limits: limits, () => records.discover(3).exact))
+  if not found.exact.all(rule => exact.has(rule)) { fail WrongAnswer {} }
+}
+
 // Thousands of rules hold by chance. Ranking them costs little more than finding them, whether
 // they're kept for the support of a few repeated rows, or because no strength is asked for.
 fn ranked(edit rng: Rng) {
@@ -114,6 +128,7 @@ fn main() -> u8 {
     match command.shape {
       :reordered => reordered(edit rng)
       :reloaded => reloaded(edit rng)
+      :renumbered => renumbered(edit rng)
       :ranked => ranked(edit rng)
       :sought => sought(edit rng)
     }

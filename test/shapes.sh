@@ -4,4 +4,4 @@ set -e
 work=$(mktemp -d)
 trap 'rm -rf "$work"' EXIT
 stet build bench/shapes.stet -o "$work/shapes"
-for shape in reordered reloaded ranked sought; do "$work/shapes" $shape; done
+for shape in reordered reloaded renumbered ranked sought; do "$work/shapes" $shape; done
