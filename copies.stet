@@ -4,7 +4,7 @@
 // But nor can it break a rule that determines one of them, so the search can skip it.
 
 import ./column { Column, Row }
-import ./groups { Groups }
+import ./groups { Groups, are_within, is_part_of, keeps_varied }
 import ./rules
 import ./tally { Tally }
 import ./trail { grouped_by }
@@ -17,11 +17,24 @@ pub type Copies {
 }
 
 pub spec fn Copies.are_of(self, columns: [Column]) -> Bool {
-  every target: Size {
+  (@originals.size == 0 or @originals.size == rules.row_count(columns)) and every target: Size {
     if @match_on(target) {
       @originals.size == rules.row_count(columns)
         and every row, original in @originals { rules.same_code(columns, target, row, original) }
     }
+  }
+}
+
+// `varied` stands in for `all`, for each target that copies match on.
+pub spec fn Copies.are_skipped(self, varied: [[Row]], all: [[Row]], columns: [Column]) -> Bool {
+  is_part_of(varied, all) and every target: Size {
+    if @match_on(target) { keeps_varied(varied, all, rules.codes_of(columns, target)) }
+  }
+}
+
+spec fn are_originals(originals: [Row], columns: [Column], fields: [Size]) -> Bool {
+  every row, original in originals {
+    original == row or rules.agree(columns, fields, row, original)
   }
 }
 
@@ -39,8 +52,14 @@ pub fn Copies.new(columns: [Column], fields: [Size], edit tally: Tally) -> Copie
 
   var originals = List.filled_by(row_count, row => Row(row))
   for index in 0..groups.count() {
+    invariant are_originals(originals, columns, fields)
+
     group = groups.group(index)
-    for row in group { originals[row] = group[0] }
+    for row in group {
+      invariant are_originals(originals, columns, fields)
+
+      originals[row] = group[0]
+    }
   }
 
   Copies { is_shared: List.filled_by(columns.size, field => fields.has(field)), originals }
@@ -50,6 +69,9 @@ pub fn Copies.match_on(self, target: Size) -> Bool { @is_shared.get(target) == t
 
 // Returns the groups that have more than one row and its copies. They only serve for the targets
 // that copies match on, so if there are no copies, there's no need for them.
-pub fn Copies.skipped_in(self, groups: Groups) -> Groups {
+pub fn Copies.skipped_in(self, groups: Groups, columns: [Column]) -> Groups {
+  proved require @are_of(columns) and are_within(groups.lists, rules.row_count(columns))
+  claim @are_skipped(result.lists, groups.lists, columns)
+
   if @originals.is_empty() { Groups.whole(0) } else { groups.varied(@originals) }
 }

@@ -101,9 +101,10 @@ pub proof fn sizes_add_up(groups: Groups) {
 // often alike. Half are shared out by the groups' sizes and half evenly, so that one huge group,
 // such as that of the blank rows, is neither missed nor all that's seen.
 pub fn Groups.sample(self, size: Size) -> Groups {
-  require 0 < size <= @size()
+  require size > 0
   claim is_part_of(result.lists, @lists)
 
+  if @size() <= size { return self }
   mean_size = @size() / @count()
   step = 2 * @size().ceil_div(size)
 
@@ -147,9 +148,13 @@ fn scattered(group: [Row], count: Size, edit rng: Rng) -> List<Row> {
 // The groups whose rows don't all have the same code.
 pub fn Groups.varied(self, codes: [Row]) -> Groups {
   proved require are_within(@lists, codes.size)
+  claim is_part_of(result.lists, @lists) and keeps_varied(result.lists, @lists, codes)
 
   var varied = Groups {}
   for index in 0..@count() {
+    invariant is_part_of(varied.lists, @lists[..index])
+    invariant keeps_varied(varied.lists, @lists[..index], codes)
+
     group = @group(index)
     if group.any(row => codes[row] != codes[group[0]]) { varied.add(group) }
   }
@@ -171,6 +176,15 @@ pub spec fn is_part_of(part: [[Row]], whole: [[Row]]) -> Bool {
   every a: Row {
     every b: Row {
       if together(part, a, b) { together(whole, a, b) }
+    }
+  }
+}
+
+// Rows that have different codes stay together.
+pub spec fn keeps_varied(part: [[Row]], whole: [[Row]], codes: [Row]) -> Bool {
+  every a: Row {
+    every b: Row {
+      if together(whole, a, b) and code_of(codes, a) != code_of(codes, b) { together(part, a, b) }
     }
   }
 }
@@ -221,7 +235,10 @@ fn Groups.add_parts(edit self, group: [Row], codes: [Row], edit tally: Tally) {
   claim adds_parts(old @lists, @lists, group, codes)
 
   // A group of copies never splits, so this is most of the work on a table that has many.
-  if codes.size > 1 and codes.all(code => code == codes[0]) { return @add(group) }
+  if codes.size > 1 and codes.all(code => code == codes[0]) {
+    proof is_one_part(@lists, group, codes)
+    return @add(group)
+  }
 
   tally.clear()
   for at, code in codes {

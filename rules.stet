@@ -3,7 +3,7 @@
 
 import ./column { Column, Row, max_rows }
 import ./exceptions { Exception, conflict, removes }
-import ./groups { are_within, code_of, is_refinement, together }
+import ./groups { are_disjoint, are_within, code_of, is_refinement, together }
 
 pub spec fn codes_of(columns: [Column], field: Int) -> [Row] {
   if 0 <= field < columns.size { columns[field].codes } else { [] }
@@ -108,6 +108,16 @@ pub spec fn is_sample(lists: [[Row]], columns: [Column], fields: [Size]) -> Bool
   }
 }
 
+// A sample that has every pair of rows that breaks this target's rule, so it gives the same answer
+// as a grouping.
+pub spec fn has_conflicts(lists: [[Row]], columns: [Column], fields: [Size], target: Int) -> Bool {
+  is_sample(lists, columns, fields) and every a: Row {
+    every b: Row {
+      if breaks(columns, fields, target, a, b) { together(lists, a, b) }
+    }
+  }
+}
+
 pub proof fn one_more_field(
   after: [[Row]],
   before: [[Row]],
@@ -118,6 +128,11 @@ pub proof fn one_more_field(
   require is_refinement(after, before, codes_of(columns, field))
   claim if is_grouping(before, columns, fields) { is_grouping(after, columns, fields + [field]) }
   claim if is_sample(before, columns, fields) { is_sample(after, columns, fields + [field]) }
+  claim every target: Size {
+    if has_conflicts(before, columns, fields, target) {
+      has_conflicts(after, columns, fields + [field], target)
+    }
+  }
 }
 
 // The rows that have to go from a sample have to go from the whole table too.
@@ -148,7 +163,8 @@ pub proof fn grouping_answers(
   target: Int,
   found: [Exception],
 ) {
-  require is_grouping(lists, columns, fields), row_count(columns) <= max_rows
+  require has_conflicts(lists, columns, fields, target), are_disjoint(lists)
+  require row_count(columns) <= max_rows
   require exceptions.resolves(lists, codes_of(columns, target), found)
   require exceptions.needs(lists, codes_of(columns, target), found.size)
   require exceptions.is_in_order(found),
@@ -160,6 +176,23 @@ pub proof fn grouping_answers(
       conflict(lists, codes_of(columns, target), a, b) == breaks(columns, fields, target, a, b)
     }
   }
+
+  // A row that agrees with a counterexample's two rows conflicts with one of them.
+  prove every it in found {
+    every row in 0..it.conflicts_with {
+      if agree(columns, fields, row, it.conflicts_with) {
+        any list in lists {
+          exceptions.is_in(list, row) and exceptions.is_in(list, it.conflicts_with)
+        }
+      }
+    }
+  } by {
+    prove breaks(columns, fields, target, it.row, it.conflicts_with)
+    prove breaks(columns, fields, target, row, it.conflicts_with)
+      or breaks(columns, fields, target, row, it.row)
+  }
+
+  prove keeps_earliest(columns, fields, target, found)
 }
 
 // Taking fields away can't lower the number of rows that have to go.

@@ -33,6 +33,10 @@ fn Query.tries(self, target: Size, size: Size) -> Bool {
   not @left_out.has(target) and (size < @max_fields or @is_sought.get(target) == true)
 }
 
+fn Query.needs_evidence(self, target: Size) -> Bool {
+  @min_strength is not none and @is_sought.get(target) == true
+}
+
 fn Query.targets(self, size: Size) -> List<Size> {
   claim @are_targets(result, size)
 
@@ -289,6 +293,8 @@ fn inherited(level: Level, fields: [Size], targets: [Size], target_count: Size) 
 
   var wanted = wanting(targets, target_count)
   for at, field in fields {
+    invariant inherits(level, fields, at, wanted) and drops_no_more(level, fields, targets, wanted)
+
     before = try level.get(fields[..at] + fields[at + 1..])
     if before[field] is :nothing { return none }
     for target in targets { wanted[target] = narrower(wanted[target], before[target]) }
@@ -318,7 +324,7 @@ fn Search.examine(edit self, fields: [Size], targets: [Size], edit wanted: [Want
   if open.is_empty() { return }
 
   groups = @trail.groups_for(fields, @can_skip_copies(open), @columns, edit @tally)
-  varied = @trail.copies.skipped_in(groups)
+  varied = @trail.copies.skipped_in(groups, @columns)
   var coarser = Groupings()
   for at, target in open {
     invariant every later in open[at..] { wanted[later] == (old wanted)[later] }
@@ -335,6 +341,7 @@ fn Search.examine(edit self, fields: [Size], targets: [Size], edit wanted: [Want
     limit = wanted[target].limit(@query.max_exceptions)
     relevant = if @trail.copies.match_on(target) { varied } else { groups }
     spec lists = relevant.lists
+    prove rules.has_conflicts(lists, @columns, fields, target)
     in_the_way = exceptions_in(relevant, @columns[target].codes, limit, edit @tally) else {
       proof rules.sample_needs(lists, @columns, fields, target, limit + 1)
       continue
@@ -384,7 +391,10 @@ fn Search.offer(
   take in_the_way: List<Exception>,
   edit coarser: Groupings,
 ) {
-  proved require rules.is_grouping(groups.lists, @columns, fields)
+  proved require if @query.needs_evidence(target) {
+    rules.is_grouping(groups.lists, @columns, fields)
+  }
+
   proved require Finding { fields, target, exceptions: in_the_way, evidence: none }.is_right(
     @columns, @query.max_fields, @query.max_exceptions,
   )
@@ -428,6 +438,7 @@ fn Search.unrefuted(edit self, fields: [Size], targets: [Size], wanted: [Wanted]
   claim is_open_list(result, wanted)
   claim is_spent_but(@columns, fields, wanted, @query.max_exceptions, result)
   claim @has_settings_of(old self)
+  claim never panics  // Without this, the index in the closure below isn't proved.
 
   var open = targets.filter(target => wanted[target] is not :nothing)
   last = fields.last() else return open
@@ -439,7 +450,7 @@ fn Search.unrefuted(edit self, fields: [Size], targets: [Size], wanted: [Wanted]
       and is_spent_but(@columns, fields, wanted, @query.max_exceptions, open)
 
     sample = @trail.sample_with(last, size, @columns, edit @tally)
-    open = @survivors(sample, open, wanted)
+    open = @survivors(fields, sample, open, wanted)
     size *= sample_growth
   }
 
@@ -447,15 +458,36 @@ fn Search.unrefuted(edit self, fields: [Size], targets: [Size], wanted: [Wanted]
 }
 
 // Returns the targets that don't have too many exceptions in a sample.
-fn Search.survivors(edit self, sample: Groups, open: [Size], wanted: [Wanted]) -> List<Size> {
-  varied = @trail.copies.skipped_in(sample)
+fn Search.survivors(
+  edit self,
+  fields: [Size],
+  sample: Groups,
+  open: [Size],
+  wanted: [Wanted],
+) -> List<Size> {
+  proved require rules.is_sample(sample.lists, @columns, fields) and is_open_list(open, wanted)
+  proved require is_spent_but(@columns, fields, wanted, @query.max_exceptions, open)
+  claim is_open_list(result, wanted)
+  claim is_spent_but(@columns, fields, wanted, @query.max_exceptions, result)
+  claim @has_settings_of(old self) and identical(@trail, old @trail)
+
+  varied = @trail.copies.skipped_in(sample, @columns)
   var left = List<Size>()
-  for target in open {
+  for at, target in open {
+    invariant is_open_list(left, wanted) and every it in left { open[..at].has(it) }
+    invariant every it in open[..at] {
+      left.has(it) or rules.needs(@columns, fields, it, wanted[it].limit(@query.max_exceptions) + 1)
+    }
+
     limit = wanted[target].limit(@query.max_exceptions)
     relevant = if @trail.copies.match_on(target) { varied } else { sample }
-    if exceptions.find(relevant, @columns[target].codes, limit, edit @tally) is not none {
-      left.push(target)
+    prove rules.is_sample(relevant.lists, @columns, fields)
+    if exceptions.find(relevant, @columns[target].codes, limit, edit @tally) is none {
+      proof rules.sample_needs(relevant.lists, @columns, fields, target, limit + 1)
+      continue
     }
+
+    left.push(target)
   }
 
   left
@@ -463,9 +495,7 @@ fn Search.survivors(edit self, sample: Groups, open: [Size], wanted: [Wanted]) -
 
 // Copies are needed to break a key, or to count toward a rule's support.
 fn Search.can_skip_copies(self, targets: [Size]) -> Bool {
-  targets.all(target => {
-    @trail.copies.match_on(target) and (@query.min_strength is none or not @query.is_sought[target])
-  })
+  targets.all(target => @trail.copies.match_on(target) and not @query.needs_evidence(target))
 }
 
 // The claims above are written in terms of these definitions.

@@ -23,15 +23,17 @@ pub type Trail {
 pub spec fn Trail.is_of(self, columns: [Column]) -> Bool {
   @steps.size == @fields.size + 1
     and (every size, step in @steps { rules.is_grouping(step.lists, columns, @fields[..size]) })
+    and @copies.are_of(columns)
+    and @copies.are_skipped(@varied.lists, @steps[@fields.size].lists, columns)
     and every _, sample in @samples { rules.is_sample(sample.lists, columns, @fields) }
 }
 
 pub fn Trail.new(columns: [Column], take copies: Copies) -> Trail {
-  proved require rules.is_table(columns)
+  proved require rules.is_table(columns) and copies.are_of(columns)
   claim result.is_of(columns)
 
   whole = Groups.whole(columns[0].codes.size)
-  varied = copies.skipped_in(whole)
+  varied = copies.skipped_in(whole, columns)
   Trail { fields: [], steps: [whole], copies, varied }
 }
 
@@ -55,7 +57,7 @@ pub fn Trail.sample_with(
   columns: [Column],
   edit tally: Tally,
 ) -> Groups {
-  proved require @is_of(columns) and field < columns.size and 0 < size <= @groups().size()
+  proved require @is_of(columns) and field < columns.size and size > 0
   proved require rules.is_table(columns) and tally.capacity() == rules.row_count(columns)
   claim @is_of(columns) and @fields == old @fields
   claim rules.is_sample(result.lists, columns, @fields + [field])
@@ -77,12 +79,16 @@ pub fn Trail.groups_for(
 ) -> Groups {
   proved require @is_of(columns) and every field in fields { field < columns.size }
   proved require rules.is_table(columns) and tally.capacity() == rules.row_count(columns)
-  claim @is_of(columns) and rules.is_grouping(result.lists, columns, fields)
+  claim @is_of(columns) and identical(@copies, old @copies)
+  claim skips_copies or rules.is_grouping(result.lists, columns, fields)
+  claim every target: Size {
+    if @copies.match_on(target) { rules.has_conflicts(result.lists, columns, fields, target) }
+  }
 
   last = fields.last() else return @steps[0]
   @move_to(fields[..fields.size - 1], columns, edit tally)
   groups = @last_step(skips_copies).refined(columns[last].codes, edit tally)
-  proof rules.one_more_field(groups.lists, @groups().lists, columns, @fields, last)
+  proof rules.one_more_field(groups.lists, @last_step(skips_copies).lists, columns, @fields, last)
   groups
 }
 
@@ -115,7 +121,7 @@ pub fn Trail.move_to(edit self, fields: [Size], columns: [Column], edit tally: T
     prove @fields[..at + 1] == before + [fields[at]]
   }
 
-  @varied = @copies.skipped_in(@groups())
+  @varied = @copies.skipped_in(@groups(), columns)
 }
 
 // The groups for just one list of fields, with none kept for the lists that it starts with.

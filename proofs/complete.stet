@@ -188,7 +188,7 @@ proof fn spare_is_not_minimal(columns: [Column], fields: [Size], target: Int, li
 
 proof fn skips_nothing(search: Search, level: Level, next: Level, order: [Size], fields: [Size]) {
   require is_order(order, search.columns.size - 1, search.query.left_out)
-  require is_set(order, fields), fields.size <= Size.max_items()
+  require is_set(order, fields), fields.size <= min(search.query.max_fields, Size.max_items())
   require is_level(level, fields.size - 1, order, search.columns, search.query)
   require is_full(level, fields.size - 1, order, search.columns)
   require any at in 0..fields.size { rules_out(level, fields, at) }

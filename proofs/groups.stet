@@ -100,6 +100,13 @@ proof fn parts_are_right(
   }
 }
 
+proof fn is_one_part(lists: [[Row]], group: [Row], codes: [Row]) {
+  require group.size == codes.size, codes.size > 0, every code in codes { code == codes[0] }
+  claim adds_parts(lists, lists + [group], group, codes)
+
+  rows_with_has(group, codes, codes[0])
+}
+
 proof fn refine_one(
   before: [[Row]],
   after: [[Row]],
