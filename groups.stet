@@ -109,7 +109,7 @@ pub fn Groups.sample(self, size: Size) -> Groups {
   step = 2 * @size().ceil_div(size)
 
   // Rows only conflict within a group, so it's better to skip some groups than to thin them all.
-  fewest = 2 * size.isqrt()
+  fewest = 2 * max(size.isqrt(), run_size)
 
   var sample = Groups {}, rng = random.new(size)
   for index, end in @ends {
@@ -120,25 +120,30 @@ pub fn Groups.sample(self, size: Size) -> Groups {
     if due >= group.size {
       sample.add(group)
     } else if due > fewest {
-      sample.add(scattered(group, due, edit rng))
+      sample.add(scattered(group, due / run_size, edit rng))
     }
   }
 
   sample
 }
 
-// One row from each of `count` even stretches of a group.
+// A few neighbors cost hardly more to read than one row does.
+const run_size = 8
+
+// A run of rows from each of `count` even stretches of a group.
 fn scattered(group: [Row], count: Size, edit rng: Rng) -> List<Row> {
-  proved require count <= group.size and is_ascending(group)
-  claim result.size == count and is_ascending(result) and every row in result { group.has(row) }
+  proved require count * run_size <= group.size and is_ascending(group)
+  claim result.size == count * run_size
+  claim is_ascending(result) and every row in result { group.has(row) }
 
   var rows = List<Row>(), start = 0
   for done in 0..count {
-    invariant rows.size == done and 0 <= start <= group.size - (count - done)
+    invariant rows.size == done * run_size and 0 <= start <= group.size - (count - done) * run_size
     invariant is_ascending(rows) and every row in rows { group[..start].has(row) }
 
     stretch = (group.size - start) / (count - done)
-    rows.push(group[start + rng.below(stretch)])
+    first = start + rng.below(stretch - run_size + 1)
+    rows.extend(group[first..first + run_size])
     start += stretch
   }
 

@@ -457,7 +457,7 @@ fn Search.unrefuted(edit self, fields: [Size], targets: [Size], wanted: [Wanted]
   open
 }
 
-// Returns the targets that don't have too many exceptions in a sample.
+// Returns the open targets, less some that have too many exceptions in this sample.
 fn Search.survivors(
   edit self,
   fields: [Size],
@@ -488,6 +488,13 @@ fn Search.survivors(
     }
 
     left.push(target)
+
+    // If most targets survive, the sample is too small. The next one starts with those not tried.
+    // Targets that copies match on don't stop it, since refuting the rest lets it skip the copies.
+    refuted = at + 1 - left.size
+    if left.size > refuted + 2 and not @trail.copies.match_on(target) {
+      return open[at + 1..] + left
+    }
   }
 
   left
