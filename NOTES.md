@@ -1,10 +1,7 @@
 # Notes
 
 ## Open questions about the spec
-- **How should two long names that start alike be shortened?** The ticket cuts every name of more
-  than N characters. But `Rate the staff` and `Rate the store` would then both be `Rate the…` at 8,
-  and two rules would print alike, against rule 9. So such names are printed whole. Would you rather
-  have them cut just after they differ, or numbered?
+None.
 
 ## Rules that must always hold
 1. A key or a dependency that I'm told is exact holds in all of my records. For the demo, that's
@@ -18,7 +15,7 @@
 7. A rule that I'm told of names only my table's fields, and none twice. I'm told of it only once.
 8. No call panics or runs forever, whatever I pass it, as long as there's enough memory.
 9. A printed rule can't be taken for another, whatever my fields are called, and even if their names
-   are shortened.
+   are shortened. They differ in their bytes, and may still look alike.
 10. The shortlist has exactly those rules of `discover`, under the same limits, that I seek, that
     name no field that I left out, and that are strong enough. Each comes once, with the same
     exceptions. The strongest come first, then those with fewer exceptions, and then `discover`'s
@@ -55,7 +52,7 @@
   that count, so a rougher near miss may hide a closer one.
 - A near miss doesn't hide an exact rule that has more fields. Both are reported.
 - Rows that are the same in every field count separately, so such a table has no exact key, unless
-  a distinct null tells them apart.
+  a distinct null tells them apart. A row that's a copy of another counts as support.
 - An empty text is a value and not a null. Only the demo reads an empty CSV cell as a null, even if
   it's quoted. It refuses a file in which two columns have no name, or the same one, even if
   `--without` names them.

@@ -105,11 +105,13 @@ An empty cell is a null. In a file of one column, so is each blank line after th
 the end. A stray blank line can't be told from a null there, so it counts as a row too. Blank lines
 before the header, or in a file of several columns, are skipped.
 
+It splits only at commas, so it may read a file with tabs or semicolons as one column.
+
 ## Speed
 bench/main.stet searches a million rows of 20 fields in 4 to 6 s for up to three fields, and 12 to
 17 s for up to four, on one core and in under 300 MB. The work grows with the number of sets of
-fields, so on a wide table, start with a small `max_fields`. Fields that are nearly constant, or a
-`max_exceptions` in the thousands, can make a search 10 to 25 times slower than on random data.
+fields, so on a wide table, start with a small `max_fields`. The times here come from several
+machines, and a busy one took up to twice as long.
 
 Each rule that's found takes about 200 bytes, and a key brings a dependency for nearly every other
 field. A wide table with few rows has many keys by chance, so its answer can be huge. With
@@ -117,20 +119,48 @@ field. A wide table with few rows has many keys by chance, so its answer can be 
 more than 23 GB.
 
 `shortlist` drops a rule as soon as it's found, so only those that it keeps take memory. These were
-measured on one core, where `discover` takes 2.6 s for the million rows:
+measured on one core, where `discover` takes 3 to 5 s for the million rows:
 
 | Run | Table and limits | Rules listed | Time | Peak memory |
 |-|-|-|-|-|
 | bench/wide.stet | 100 rows of 1,000 fields, each cell drawn from 100 values; up to two fields, no exceptions and a least strength of 5 | 303,112 | 5 to 6 s | under 100 MB |
-| bench/main.stet `--strength 1` | A million rows of 20 fields; up to three fields and 100 exceptions | 665 | 10 to 11 s | 290 MB |
+| bench/main.stet `--strength 1` | A million rows of 20 fields; up to three fields and 100 exceptions | 665 | 7 to 13 s | 290 MB |
 
 With the demo's one exception, such a wide table took 8 to 10 s and 150 MB. Its rules are keys by
-chance, which can still be strong. Leaving fields out shortens the search, while seeking less only
-saves counting evidence. A margin groups the rows again without each field, so `evidence` on a
-million rows took 0.07 s for a rule of three fields, and 3 s for one of 20.
+chance, which can still be strong. Leaving fields out shortens the search. So does seeking less,
+since the largest sets are then tried only on what's sought. A shortlist's margins share their
+counts, but `evidence` groups the rows again without each field. On a million rows, it took 0.07 s
+for a rule of three fields, and 3 s for one of 20.
 
 Shortening compares each name with all of the table's. That added 1 to 2 s to printing 300,000 keys
 of a table with 1,000 long names.
+
+The order of the rows matters little, and so do repeated rows. These are runs of the demo, and
+include reading the file:
+
+| Table | Options | Time |
+|-|-|-|
+| 300,000 rows of 60 fields, where half of the rows leave 30 blank, in any of four orders | `--fields 3` | 4 to 6 s |
+| 100,000 rows of 100 fields | | 3 to 5 s |
+| The same, loaded twice | | 6 to 9 s |
+| Loaded twice, with a new id and a batch number | | 8 to 12 s |
+| Loaded twice, where the copies support 485,100 rules | `--strength 1` | 30 s |
+| 100,000 rows of 60 fields, with one row repeated | `--strength 1` | 6 to 10 s |
+| 100 rows of 2,000 fields | `--for f0` | 5 s |
+
+### What's still slow
+Samples of the rows refute most rules. One that holds or comes close has to be checked in full, and
+so a table with many of those can take minutes.
+- **A nearly constant field,** such as a rare flag. One that's set in three rows took the 300,000
+  rows above from 5 s to 107 s.
+- **A join,** which repeats whole records of other tables. 200,000 rows, each with 50 fields from
+  each of two tables, took a minute.
+- **A `max_exceptions` in the thousands.** With up to three fields, 200,000 rows of 30 took 1 s with
+  one exception, and 90 s with 5,000.
+- **Thousands of fields, if everything is sought.** The 2,000 fields above took 270 s with
+  `--strength 5` in place of `--for f0`.
+- **A shortlist of a million rows whose fields all have many values,** or the `evidence` of a rule
+  with hundreds of fields. Allow a minute or so.
 
 ## What's proved
 These hold for every table. They're stated in keydeps.stet, in terms of the cells that were added.
@@ -196,12 +226,14 @@ rely on what Stet's own library claims, such as that its sorts sort.
   no two print alike. A shortened rule is quoted and laid out by the same code.
 - The demo, including how it reads a CSV file.
 - That a large table is practical. A script looks for the rules planted in a million rows,
-  another shortlists the 1,000 fields, and a third shortens 1,000 long names. The times and memory
+  another shortlists the 1,000 fields, and a third shortens 1,000 long names. Four more give the
+  demo 45 s for blank rows, a doubled table, a repeated row and one field of 2,000.
+  bench/shapes.stet draws more tables of those kinds, and compares their times. The times and memory
   above were measured by hand, and no test sets a limit on memory.
 - That the claims mean what the spec does. A brute-force model, written from the spec's words, has
   to give the same rules, exceptions, counterexamples, evidence and shortlists on small generated
   tables, in the same order. It leaves a field out by deleting it from the table. On tables of 4,500
-  rows, `discover` is compared with `exceptions` of every rule, and `shortlist` with both of those
-  and `evidence`.
+  rows or more, `discover` is compared with `exceptions` of every rule, and `shortlist` with both of
+  those and `evidence`.
 
 No test fills a table to its limit of rows, which would take at least 16 GB.

@@ -1,5 +1,7 @@
 # Reviews
 
+The bugs from the reviews at 8d3b234 and 9f42f90 are fixed, and their questions are settled.
+
 ## 2027-01-08, at 8d3b234
 
 I found no wrong answer and no panic, and one case that's far too slow.
