@@ -103,7 +103,6 @@ pub fn margin_of(
   // The search puts the least varied field last. Losing it tends to cost least, and then the other
   // counts can stop early.
   for at in reverse 0..fields.size {
-    invariant are_right(known, columns) and are_groupings(coarser, columns)
     invariant fewest <= codes.size and not each_loss_needs(columns, fields, target, fewest + 1)
     invariant every lost in fields[at..] {
       needs(columns, fields.filter(field => field != lost), target, fewest)

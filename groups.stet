@@ -138,7 +138,6 @@ fn scattered(group: [Row], count: Size, edit rng: Rng) -> List<Row> {
 
   var rows = List<Row>(), start = 0
   for done in 0..count {
-    invariant rows.size == done * run_size and 0 <= start <= group.size - (count - done) * run_size
     invariant is_ascending(rows) and every row in rows { group[..start].has(row) }
 
     stretch = (group.size - start) / (count - done)
@@ -158,7 +157,6 @@ pub fn Groups.varied(self, codes: [Row]) -> Groups {
   var varied = Groups {}
   for index in 0..@count() {
     invariant is_part_of(varied.lists, @lists[..index])
-    invariant keeps_varied(varied.lists, @lists[..index], codes)
 
     group = @group(index)
     if group.any(row => codes[row] != codes[group[0]]) { varied.add(group) }

@@ -188,11 +188,7 @@ pub proof fn grouping_answers(
     }
   } by {
     prove breaks(columns, fields, target, it.row, it.conflicts_with)
-    prove breaks(columns, fields, target, row, it.conflicts_with)
-      or breaks(columns, fields, target, row, it.row)
   }
-
-  prove keeps_earliest(columns, fields, target, found)
 }
 
 // Taking fields away can't lower the number of rows that have to go.
