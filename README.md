@@ -159,8 +159,8 @@ so a table with many of those can take minutes.
   one exception, and 90 s with 5,000.
 - **Thousands of fields, if everything is sought.** The 2,000 fields above took 270 s with
   `--strength 5` in place of `--for f0`.
-- **A shortlist of a million rows whose fields all have many values,** or the `evidence` of a rule
-  with hundreds of fields. Allow a minute or so.
+- **The `evidence` of a rule with hundreds of fields.** A key of 300 sparse ones took 46 s on
+  100,000 rows.
 
 ## What's proved
 These hold for every table. They're stated in keydeps.stet, in terms of the cells that were added.
