@@ -145,6 +145,7 @@ fn count_up_to(
   claim are_right(known, columns) and are_groupings(coarser, columns)
   claim result <= most and needs(columns, fields, target, result)
   claim result == most or not needs(columns, fields, target, result + 1)
+  claim known.size <= max(old known.size, (row_count(columns) / cells_per_count + 1) * columns.size)
 
   codes = columns[target].codes
   rule = (copy fields, target)
