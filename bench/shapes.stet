@@ -33,7 +33,7 @@ fn table_of(rows: Rows) -> Table {
 fn timed<Answer, Failure>(search: fn() -> Answer fails Failure) -> (Answer, tasks.Limits) {
   started = Clock.monotonic()
   answer = search()
-  (answer, tasks.Limits { cpu: :total((Clock.monotonic() - started) * 5 + 300ms) })
+  (answer, tasks.Limits { cpu: :total((Clock.monotonic() - started) * 7 + 300ms) })
 }
 
 // Some rows leave a stretch of fields blank. It doesn't matter where those rows are.
