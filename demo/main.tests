@@ -1,8 +1,11 @@
+import shlex
+
 const orders: Str = embed "orders.csv"
 
-// What the demo prints for a file that holds this text.
+// What the demo prints for a file that holds this text. The flags are written as in a shell.
 fn run(text: Str, flags: Str) -> Text {
-  report(text, cli.parse<Options>("demo", flags.words().list()))
+  words = shlex.split(flags) else panic("a quote in the flags is never closed")
+  report(text, cli.parse<Options>("demo", words.map(word => word[..])))
 }
 
 test "the sample's key is found, and so is its misspelled city" {
@@ -196,18 +199,14 @@ test "--shorten cuts the names in the shortlist" {
     """
 }
 
-fn shortened_survey_for(name: Str) -> Text {
-  report(survey, cli.parse<Options>("demo", ["--fields", "1", "--shorten", "10", "--for", name]))
-}
-
 test "an option still takes a name in full" {
-  expect shortened_survey_for("In which town is that store?") == """
+  expect run(survey, "--fields 1 --shorten 10 --for 'In which town is that store?'") == """
     Shortlist:
       (Which stor…) -> In which t…, but for 1 row: strength 2, support 2, margin 2
         line 7 conflicts with line 5
 
     """
-  printed = shortened_survey_for("In which t…") catch e { "{e}" }
+  printed = run(survey, "--fields 1 --shorten 10 --for 'In which t…'") catch e { "{e}" }
   expect printed == `the table has no field named "In which t…"`
 }
 
@@ -224,6 +223,5 @@ test "a name that starts like another stays whole, even if the other is left out
   text = "question 1,question 2,remarks\na,x,ok\nb,x,ok\n"
   expect run(text, "--fields 0 --exceptions 0 --shorten 4")
     == "Exact:\n  () -> question 2\n  () -> rema…\nNear misses:\n"
-  options = cli.parse<Options>("demo", ["--shorten", "4", "--without", "question 1"])
-  expect report(text, options).contains("\n  () -> question 2: ")
+  expect run(text, "--shorten 4 --without 'question 1'").contains("\n  () -> question 2: ")
 }
