@@ -111,6 +111,50 @@ test "a row with too many cells is refused, even in a file of one column" {
   expect run(text, "") fails csv.ParseError { line: 4, kind: :wrong_cell_count }
 }
 
+test "a file with semicolons is read as one column" {
+  expect run("id;size\n1;a\n1;b\n", "--exceptions 0") == "Exact:\n  key (id;size)\nNear misses:\n"
+}
+
+test "two columns with one name are refused, even if it's left out" {
+  printed = run("id,a,a\n1,2,3\n", each("", "--without a")) catch e { "{e}" }
+  expect printed == "two columns have the same name, on line 1"
+}
+
+test "with only a header, every rule holds with no fields, and none has any strength" {
+  expect run("a,b\n", "") == "Exact:\n  () -> a\n  () -> b\n  key ()\nNear misses:\n"
+  expect run("a,b\n", "--strength 1") == "Shortlist:\n"
+}
+
+test "cells are compared as text, once their quotes are off" {
+  expect run("n\n1\n01\n1.0\n 1\n\"1\"\n", "")
+    == "Exact:\nNear misses:\n  key (n), but for 1 row\n    line 6 conflicts with line 2\n"
+}
+
+test "a typo is found among rows that were loaded again with new ids" {
+  text = "id,zip,city\n1,10,Oslo\n2,20,Rome\n3,30,Rome\n4,10,Oslo\n5,20,Roma\n6,30,Rome\n"
+  expect run(text, "--for city") == """
+    Shortlist:
+      (zip) -> city, but for 1 row: strength 2, support 2, margin 2
+        line 6 conflicts with line 3
+
+    """
+}
+
+test "a distinct null tells a row from its copy" {
+  text = "a,b\n1,x\n2,\n1,x\n2,\n"
+  expect run(text, "--fields 1") == "Exact:\n  (a) -> b\n  (b) -> a\nNear misses:\n"
+  expect run(text, "--fields 1 --nulls distinct") == """
+    Exact:
+      (b) -> a
+    Near misses:
+      (a) -> b, but for 1 row
+        line 5 conflicts with line 3
+      key (b), but for 1 row
+        line 4 conflicts with line 2
+
+    """
+}
+
 // This is how pandas saves a table, with no name for its index.
 test "a field with no name isn't printed as no field" {
   text = ",name\n0,Ann\n1,Ann\n2,Bo\n"

@@ -1,4 +1,4 @@
-import keydeps { Evidence, Rule }
+import keydeps { Evidence, Findings, Rule }
 import ./model { Sample }
 import ./tables { numbers, orders, table_of }
 
@@ -20,6 +20,14 @@ test "a field that's listed twice counts once" {
   expect orders().evidence(:dependency(["item", "item"], "price"))
     == Evidence { support: 10, margin: 5, exception_count: 0 }
   expect numbers(orders().evidence(:key(["line", "order", "line"]))) == "7/13/7"
+}
+
+test "a field that determines itself has evidence, but isn't reported" {
+  records = table_of(["a", "x", "x", "y"])
+  rule = Rule.dependency(["a"], "a")
+  expect records.exceptions(rule) == []
+  expect records.evidence(rule) == Evidence { support: 1, margin: 1, exception_count: 0 }
+  expect records.discover(1) == Findings { exact: [], near_misses: [] }
 }
 
 test "a row with a distinct null in any of a key's fields doesn't support it" {
