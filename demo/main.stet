@@ -39,83 +39,101 @@ fn Options.wants_shortlist(self) -> Bool {
   @strength is not none or not @without.is_empty() or @seek() is not :everything
 }
 
-// Returns a file's table, and the line that each of its rows starts on.
-fn read_table(text: Str, nulls: Nulls) -> (Table, List<Size>) {
+// A file's table, and the line that each of its rows starts on.
+type Sheet { records: Table, lines: List<Size> = [] }
+
+fn read_sheet(text: Str, nulls: Nulls) -> Sheet {
   var reader = csv.named_reader(text, ',')
-  var records = Table.new(reader.names, nulls), lines = List<Size>()
-
-  // With one column, a blank line is how a null is written, and the named reader would skip it.
-  if records.fields.size == 1 {
-    header_line = reader.line
-    while reader.next() {}  // Only the named reader refuses a row of the wrong width.
-    reader = csv.reader_with_blank_lines(text.trim_prefix("\u{feff}"), ',')
-    for _ in 0..header_line { _ = reader.next() }
+  var sheet = Sheet { records: Table.new(reader.names, nulls) }
+  if reader.names.size == 1 {
+    sheet.add_rows_and_blank_lines(edit reader, text.count("\n"))
+  } else {
+    while reader.next() { sheet.add(reader.row, reader.line) }
   }
 
+  sheet
+}
+
+// With one column, a blank line is how a null is written. The reader skips those, so they're the
+// gaps between its rows. At the end of the file, one counts only if a line break ends it.
+fn Sheet.add_rows_and_blank_lines(edit self, edit reader: csv.Reader, line_breaks: Size) {
+  var next_line = line_after(reader.names[0], reader.line)
   while reader.next() {
-    records.add(reader.row.map(cell => if cell.is_empty() { none } else { some(cell) }))
-    lines.push(reader.line)
+    for line in next_line..reader.line { @add([""], line) }
+    @add(reader.row, reader.line)
+    next_line = line_after(reader.row[0], reader.line)
   }
 
-  (records, lines)
+  for line in next_line..=line_breaks { @add([""], line) }
+}
+
+// A quoted cell may take several lines.
+fn line_after(cell: Str, first_line: Size) -> Size { first_line + cell.count("\n") + 1 }
+
+fn Sheet.add(edit self, cells: [Text], line: Size) {
+  @records.add(cells.map(cell => if cell.is_empty() { none } else { some(cell) }))
+  @lines.push(line)
 }
 
 fn report(text: Str, options: Options) -> Text {
-  (records, lines) = read_table(text, options.nulls)
+  sheet = read_sheet(text, options.nulls)
+  printer = Printer { sheet, max_chars: options.shorten }
   if not options.wants_shortlist() {
-    found = records.discover(options.fields, options.exceptions)
-    return findings_text(records, found, lines, options.shorten)
+    return printer.findings_text(sheet.records.discover(options.fields, options.exceptions))
   }
 
-  listed = records.shortlist(
+  listed = sheet.records.shortlist(
     options.fields,
     options.exceptions,
     options.strength else 1,
     options.without,
     options.seek(),
   )
-  shortlist_text(records, listed, lines, options.shorten)
+  printer.shortlist_text(listed)
 }
 
-fn findings_text(records: Table, found: Findings, lines: [Size], max_chars: Size?) -> Text {
+// Prints a sheet's rules. Their names are in full if `max_chars` is none.
+type Printer { sheet: read Sheet, max_chars: Size? = none }
+
+fn Printer.findings_text(self, found: Findings) -> Text {
   var out = "Exact:\n"
-  for rule in found.exact { out.add("  {rule_text(records, rule, max_chars)}\n") }
+  for rule in found.exact { out.add("  {@rule_text(rule)}\n") }
 
   out.add("Near misses:\n")
   for miss in found.near_misses {
-    out.add("  {rule_text(records, miss.rule, max_chars)}{but_for(miss.exceptions)}\n")
-    add_conflicts(edit out, miss.exceptions, lines)
+    out.add("  {@rule_text(miss.rule)}{but_for(miss.exceptions)}\n")
+    @add_conflicts(edit out, miss.exceptions)
   }
 
   out
 }
 
-fn shortlist_text(records: Table, listed: [RankedRule], lines: [Size], max_chars: Size?) -> Text {
+fn Printer.shortlist_text(self, listed: [RankedRule]) -> Text {
   var out = "Shortlist:\n"
   for it in listed {
-    out.add("  {rule_text(records, it.rule, max_chars)}{but_for(it.exceptions)}")
+    out.add("  {@rule_text(it.rule)}{but_for(it.exceptions)}")
     out.add(": strength {it.evidence.strength()}, support {it.evidence.support}")
     if it.evidence.margin is some(margin) { out.add(", margin {margin}") }
     out.add("\n")
-    add_conflicts(edit out, it.exceptions, lines)
+    @add_conflicts(edit out, it.exceptions)
   }
 
   out
 }
 
-fn rule_text(records: Table, rule: Rule, max_chars: Size?) -> Text {
-  if max_chars is some(limit) { records.shortened_text(rule, limit) } else { "{rule}" }
+fn Printer.rule_text(self, rule: Rule) -> Text {
+  if @max_chars is some(limit) { @sheet.records.shortened_text(rule, limit) } else { "{rule}" }
+}
+
+fn Printer.add_conflicts(self, edit out: Text, exceptions: [Exception]) {
+  lines = @sheet.lines
+  for it in exceptions {
+    out.add("    line {lines[it.row]} conflicts with line {lines[it.conflicts_with]}\n")
+  }
 }
 
 fn but_for(exceptions: [Exception]) -> Text {
   if exceptions.is_empty() { "" } else { ", but for {exceptions.size.with_noun("row", "rows")}" }
-}
-
-// `lines` has the line of the file that each row starts on.
-fn add_conflicts(edit out: Text, exceptions: [Exception], lines: [Size]) {
-  for it in exceptions {
-    out.add("    line {lines[it.row]} conflicts with line {lines[it.conflicts_with]}\n")
-  }
 }
 
 fn main() -> u8 {

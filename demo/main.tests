@@ -102,8 +102,9 @@ test "the answer is about all the rows that were written, on their lines" (
   if file.ends_last_line or text.ends_with("\n") { text.add(ending) }
 
   // With this many allowed, every row but the first is an exception to `key ()`.
+  sheet = Sheet { records, lines }
   expect run(text, "--exceptions {lines.size} --nulls {nulls.name}")
-    == findings_text(records, records.discover(2, lines.size), lines, none)
+    == Printer { sheet }.findings_text(records.discover(2, lines.size))
 }
 
 test "a row with too many cells is refused, even in a file of one column" {
