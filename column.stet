@@ -52,6 +52,8 @@ pub fn Column.new(nulls: Nulls) -> Column {
   Column { nulls }
 }
 
+pub fn Column.row_count(self) -> Size { @codes.size }
+
 // How many sets of matching cells there are.
 pub fn Column.variety(self) -> Size {
   var firsts = 0

@@ -6,8 +6,7 @@
 import ./column { Column, Row }
 import ./groups { Groups, are_within, is_part_of, keeps_varied }
 import ./rules
-import ./tally { Tally }
-import ./trail { grouped_by }
+import ./scanner { Scanner }
 
 pub type Copies {
   // Whether copies match in each column. If there are none worth skipping, both lists are empty.
@@ -39,30 +38,29 @@ spec fn are_originals(originals: [Row], columns: [Column], fields: [Size]) -> Bo
 }
 
 // Finds the rows that match on all of these fields.
-pub fn Copies.new(columns: [Column], fields: [Size], edit tally: Tally) -> Copies {
-  proved require rules.is_table(columns) and tally.capacity() == rules.row_count(columns)
-  proved require every field in fields { field < columns.size }
-  claim result.are_of(columns)
+pub fn Copies.new(fields: [Size], edit scanner: Scanner) -> Copies {
+  proved require every field in fields { field < scanner.columns.size }
+  claim result.are_of(scanner.columns)
 
-  groups = grouped_by(columns, fields, edit tally)
-  row_count = columns[0].codes.size
+  groups = scanner.grouped_by(fields)
+  row_count = scanner.row_count()
 
   // It's quicker to read a few copies for every target than to look for them among all the groups.
-  if groups.size() <= row_count / columns.size { return Copies {} }
+  if groups.size() <= row_count / scanner.columns.size { return Copies {} }
 
   var originals = List.filled_by(row_count, row => Row(row))
   for index in 0..groups.count() {
-    invariant are_originals(originals, columns, fields)
+    invariant are_originals(originals, scanner.columns, fields)
 
     group = groups.group(index)
     for row in group {
-      invariant are_originals(originals, columns, fields)
+      invariant are_originals(originals, scanner.columns, fields)
 
       originals[row] = group[0]
     }
   }
 
-  Copies { is_shared: List.filled_by(columns.size, field => fields.has(field)), originals }
+  Copies { is_shared: List.filled_by(scanner.columns.size, field => fields.has(field)), originals }
 }
 
 pub fn Copies.match_on(self, target: Size) -> Bool { @is_shared.get(target) == true }

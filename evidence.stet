@@ -1,12 +1,10 @@
-// Counts the evidence for a rule. Its fields and target are positions in a list of columns, and a
-// key's target is the last of them.
+// Counts the evidence for a rule. Its fields and target are positions, as in scanner.stet.
 
 import ./column { Column, Row }
 import ./exceptions { is_in, is_in_first }
 import ./groups { Groups, are_disjoint, is_ascending, sizes_add_up }
 import ./rules { agree, holds_without, needs, row_count }
-import ./tally { Tally }
-import ./trail { grouped_by }
+import ./scanner { Scanner }
 
 part proofs/evidence
 
@@ -30,36 +28,36 @@ pub fn Evidence.strength(self) -> Size {
 
 // A rule's support, given the groups for its fields.
 pub fn support_of(
-  columns: [Column],
   fields: [Size],
   target: Size,
   groups: Groups,
   exception_count: Size,
+  scanner: Scanner,
 ) -> Size {
-  proved require rules.is_table(columns) and every field in fields { field < columns.size }
-  proved require rules.is_grouping(groups.lists, columns, fields)
-  proved require needs(columns, fields, target, exception_count)
-  proved require not needs(columns, fields, target, exception_count + 1)
-  claim is_support(columns, fields, target, exception_count, result)
+  proved require every field in fields { field < scanner.columns.size }
+  proved require rules.is_grouping(groups.lists, scanner.columns, fields)
+  proved require needs(scanner.columns, fields, target, exception_count)
+  proved require not needs(scanner.columns, fields, target, exception_count + 1)
+  claim is_support(scanner.columns, fields, target, exception_count, result)
 
-  proof support_from_totals(groups, columns, fields, target, exception_count)
+  proof support_from_totals(groups, scanner.columns, fields, target, exception_count)
 
   // A row with a distinct null matches no other, so it's never one of a key's exceptions.
-  if target == columns.size - 1 { return comparable_rows(columns, fields) - exception_count }
+  if target == scanner.key_target() { return comparable_rows(fields, scanner) - exception_count }
 
   // Each group has a first row that stays, and the others that stay all match it.
   groups.size() - groups.count() - exception_count
 }
 
 // How many rows have no distinct null in any of these fields.
-fn comparable_rows(columns: [Column], fields: [Size]) -> Size {
-  proved require rules.is_table(columns) and every field in fields { field < columns.size }
-  claim result
-    == range_list(0, row_count(columns)).count(row => is_comparable(columns, fields, row))
+fn comparable_rows(fields: [Size], scanner: Scanner) -> Size {
+  proved require every field in fields { field < scanner.columns.size }
+  claim result == range_list(0, row_count(scanner.columns))
+    .count(row => is_comparable(scanner.columns, fields, row))
 
   var count = 0
-  for row in 0..columns[0].codes.size {
-    if not fields.any(field => columns[field].is_distinct_null(row)) { count += 1 }
+  for row in 0..scanner.row_count() {
+    if not fields.any(field => scanner.columns[field].is_distinct_null(row)) { count += 1 }
   }
 
   count
@@ -79,45 +77,44 @@ const cells_per_count = 16
 
 // A rule's margin. `coarser` is filled when a count isn't known, and a set's rules can share it.
 pub fn margin_of(
-  columns: [Column],
   fields: [Size],
   target: Size,
   exception_count: Size,
   edit known: Counts,
   edit coarser: Groupings,
-  edit tally: Tally,
+  edit scanner: Scanner,
 ) -> Size? {
-  proved require rules.is_table(columns) and tally.capacity() == row_count(columns)
-  proved require target < columns.size and every field in fields { field < columns.size }
-  proved require are_right(known, columns) and are_groupings(coarser, columns)
-  proved require needs(columns, fields, target, exception_count)
-  claim are_right(known, columns) and are_groupings(coarser, columns)
-  claim is_margin(columns, fields, target, exception_count, result)
+  proved require target < scanner.columns.size
+    and every field in fields { field < scanner.columns.size }
+  proved require are_right(known, scanner.columns) and are_groupings(coarser, scanner.columns)
+  proved require needs(scanner.columns, fields, target, exception_count)
+  claim are_right(known, scanner.columns) and are_groupings(coarser, scanner.columns)
+  claim is_margin(scanner.columns, fields, target, exception_count, result)
 
   if fields.is_empty() { return none }
 
-  codes = columns[target].codes
-  var fewest: Size = codes.size
-  proof rules.needs_at_most_all(columns, fields.filter(field => field != fields[0]), target)
+  var fewest: Size = scanner.row_count()
+  proof rules.needs_at_most_all(scanner.columns, fields.filter(field => field != fields[0]), target)
 
   // The search puts the least varied field last. Losing it tends to cost least, and then the other
   // counts can stop early.
   for at in reverse 0..fields.size {
-    invariant fewest <= codes.size and not each_loss_needs(columns, fields, target, fewest + 1)
+    invariant fewest <= scanner.row_count()
+      and not each_loss_needs(scanner.columns, fields, target, fewest + 1)
     invariant every lost in fields[at..] {
-      needs(columns, fields.filter(field => field != lost), target, fewest)
+      needs(scanner.columns, fields.filter(field => field != lost), target, fewest)
     }
 
     rest = fields.filter(field => field != fields[at])
-    fewest = count_up_to(columns, rest, target, fewest, edit known, edit coarser, edit tally)
+    fewest = count_up_to(rest, target, fewest, edit known, edit coarser, edit scanner)
   }
 
   // Losing a field never lowers the count.
   prove every lost in fields {
-    needs(columns, fields.filter(field => field != lost), target, exception_count)
+    needs(scanner.columns, fields.filter(field => field != lost), target, exception_count)
   } by {
     rules.fewer_fields(
-      columns,
+      scanner.columns,
       fields.filter(field => field != lost),
       fields,
       target,
@@ -130,39 +127,40 @@ pub fn margin_of(
 
 // Returns how many exceptions a rule has, or `most` if that's less.
 fn count_up_to(
-  columns: [Column],
   fields: [Size],
   target: Size,
   most: Size,
   edit known: Counts,
   edit coarser: Groupings,
-  edit tally: Tally,
+  edit scanner: Scanner,
 ) -> Size {
-  proved require rules.is_table(columns) and tally.capacity() == row_count(columns)
-  proved require target < columns.size and every field in fields { field < columns.size }
-  proved require are_right(known, columns) and are_groupings(coarser, columns)
-  proved require most <= row_count(columns)
-  claim are_right(known, columns) and are_groupings(coarser, columns)
-  claim result <= most and needs(columns, fields, target, result)
-  claim result == most or not needs(columns, fields, target, result + 1)
-  claim known.size <= max(old known.size, (row_count(columns) / cells_per_count + 1) * columns.size)
+  proved require target < scanner.columns.size
+    and every field in fields { field < scanner.columns.size }
+  proved require are_right(known, scanner.columns) and are_groupings(coarser, scanner.columns)
+  proved require most <= row_count(scanner.columns)
+  claim are_right(known, scanner.columns) and are_groupings(coarser, scanner.columns)
+  claim result <= most and needs(scanner.columns, fields, target, result)
+  claim result == most or not needs(scanner.columns, fields, target, result + 1)
+  claim known.size <= max(
+    old known.size,
+    (row_count(scanner.columns) / cells_per_count + 1) * scanner.columns.size,
+  )
 
-  codes = columns[target].codes
   rule = (copy fields, target)
   limit = match known.get(rule) {
     some(:exactly(count)) => return min(count, most)
     some(:more_than(count)) if count >= most => return most
     // A count only stops early once, so that it's never made a third time.
-    some(:more_than(_)) => codes.size
+    some(:more_than(_)) => scanner.row_count()
     none => most
   }
 
   // The counts mustn't outgrow the table, since the rules that needed them may have been dropped.
-  if known.size / columns.size > codes.size / cells_per_count { known.clear() }
+  if known.size / scanner.columns.size > scanner.row_count() / cells_per_count { known.clear() }
 
-  if not coarser.has(fields) { coarser[fields] = grouped_by(columns, fields, edit tally) }
-  proof rules.grouping_needs(coarser[fields].lists, columns, fields, target)
-  count = exceptions.count(coarser[fields], codes, limit, edit tally) else {
+  if not coarser.has(fields) { coarser[fields] = scanner.grouped_by(fields) }
+  proof rules.grouping_needs(coarser[fields].lists, scanner.columns, fields, target)
+  count = scanner.count_exceptions(coarser[fields], target, limit) else {
     known[rule] = :more_than(limit)
     return most
   }
@@ -212,7 +210,7 @@ pub spec fn supports(
   row: Int,
 ) -> Bool {
   not gone.has(row)
-    and if target == columns.size - 1 {
+    and if target == rules.key_target(columns) {
       is_comparable(columns, fields, row)
     } else {
       repeats(columns, fields, gone, row)

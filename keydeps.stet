@@ -9,9 +9,8 @@ import ./evidence { Counts, Groupings, margin_of, support_of }
 import ./exceptions
 import ./printing { quoted, quoted_if_needed, short_form, shortened, stay_apart }
 import ./rules
+import ./scanner { Scanner }
 import ./search
-import ./tally { Tally }
-import ./trail { grouped_by }
 
 part proofs/keydeps, proofs/implied, proofs/shortlist, proofs/agreement
 
@@ -425,9 +424,9 @@ pub fn Table.exceptions(self, rule: Rule) -> List<Exception> fails Problem {
 
   fields = @positions(rule.fields())
   target = if rule.dependent() is some(name) { @position(name) } else { @fields.size }
-  var tally = Tally.new(@row_count)
-  groups = grouped_by(@columns, fields, edit tally)
-  found = exceptions.find(groups, @columns[target].codes, @row_count, edit tally) else {
+  var scanner = Scanner.new(@columns)
+  groups = scanner.grouped_by(fields)
+  found = scanner.find_exceptions(groups, target, @row_count) else {
     proof rules.sample_needs(groups.lists, @columns, fields, target, @row_count + 1)
     proof rules.needs_at_most_all(@columns, fields, target)
     never  // There can't be more exceptions than rows.
@@ -451,18 +450,17 @@ pub fn Table.evidence(self, rule: Rule) -> Evidence fails Problem {
   fields = without_repeats(@positions(rule.fields()))
   target = if rule.dependent() is some(name) { @position(name) } else { @fields.size }
 
-  var tally = Tally.new(@row_count)
-  groups = grouped_by(@columns, fields, edit tally)
+  var scanner = Scanner.new(@columns)
+  groups = scanner.grouped_by(fields)
   proof rules.grouping_needs(groups.lists, @columns, fields, target)
-  exception_count = exceptions.count(groups, @columns[target].codes, @row_count, edit tally) else {
+  exception_count = scanner.count_exceptions(groups, target, @row_count) else {
     proof rules.needs_at_most_all(@columns, fields, target)
     never  // There can't be more exceptions than rows.
   }
 
-  support = support_of(@columns, fields, target, groups, exception_count)
+  support = support_of(fields, target, groups, exception_count, scanner)
   var known = Counts(), coarser = Groupings()
-  margin =
-    margin_of(@columns, fields, target, exception_count, edit known, edit coarser, edit tally)
+  margin = margin_of(fields, target, exception_count, edit known, edit coarser, edit scanner)
   counted = Evidence { support, margin, exception_count }
   proof same_evidence(self, rule, fields, target, counted)
   counted

@@ -11,11 +11,17 @@ pub spec fn codes_of(columns: [Column], field: Int) -> [Row] {
 
 pub spec fn row_count(columns: [Column]) -> Int { codes_of(columns, 0).size }
 
+// Every column but the last is a field's.
+pub spec fn field_count(columns: [Column]) -> Int { columns.size - 1 }
+
+// A key is a rule that determines the last column.
+pub spec fn key_target(columns: [Column]) -> Int { columns.size - 1 }
+
 // The columns all have the same rows, and no two of those match in the last one.
 pub spec fn is_table(columns: [Column]) -> Bool {
   columns.size > 0
     and (every it in columns { it.codes.size == row_count(columns) })
-    and columns[columns.size - 1].codes.all_distinct(code => code)
+    and columns[key_target(columns)].codes.all_distinct(code => code)
 }
 
 // Whether two rows are different, are both in the table, and match on all of these fields.
@@ -253,7 +259,7 @@ pub proof fn spare_field(columns: [Column], fields: [Size], at: Int, target: Int
 }
 
 pub proof fn key_determines_all(columns: [Column], fields: [Size], target: Int) {
-  require is_table(columns), not needs(columns, fields, columns.size - 1, 1)
+  require is_table(columns), not needs(columns, fields, key_target(columns), 1)
   claim not needs(columns, fields, target, 1)
 }
 

@@ -1,16 +1,15 @@
 // The level-by-level search. Level k tries the sets of k fields, and skips whatever a smaller set
 // has already settled.
 //
-// Fields and targets are positions in a list of columns. The last column isn't a field: no two
-// rows match in it, so a set that determines it is a key.
+// Fields and targets are positions, as in scanner.stet.
 
-import ./column { Column, Row }
+import ./column { Column }
 import ./copies { Copies }
 import ./evidence { Counts, Evidence, Groupings, are_groupings, margin_of, support_of }
 import ./exceptions { Exception }
-import ./groups { Groups, can_count }
+import ./groups { Groups }
 import ./rules
-import ./tally { Tally }
+import ./scanner { Scanner }
 import ./trail { Trail }
 
 part proofs/search, proofs/complete
@@ -84,21 +83,20 @@ const sample_growth = 4
 const max_rereads = 20.0
 
 type Search {
-  columns: [Column],
+  scanner: Scanner,
   query: Query,
   trail: Trail,
-  tally: Tally,
   // About how many cells have been read to confirm rules, since the trail's copies were found.
   cells_read: F64 = 0.0,
   counts: Counts = Counts(),
   found: List<Finding> = [],
 }
-  claim rules.is_table(@columns) and @tally.capacity() == rules.row_count(@columns)
-  claim @trail.is_of(@columns) and evidence.are_right(@counts, @columns)
+  claim @trail.is_of(@scanner.columns) and evidence.are_right(@counts, @scanner.columns)
   claim every finding in @found {
-    finding.is_right(@columns, @query.max_fields, @query.max_exceptions)
+    finding.is_right(@scanner.columns, @query.max_fields, @query.max_exceptions)
   }
-  claim @query.fits(@columns) and every finding in @found { finding.answers(@columns, @query) }
+  claim @query.fits(@scanner.columns)
+    and every finding in @found { finding.answers(@scanner.columns, @query) }
   claim are_different(@found)
 
 // Returns the findings in the order that they're reported in.
@@ -112,11 +110,12 @@ pub fn run(columns: [Column], query: Query) -> List<Finding> {
   claim are_sorted(result) and every finding in result { is_ascending(finding.fields) }
   claim misses_nothing(result, columns, query)
 
-  key = columns.size - 1
-  order = by_variety(columns[..key], query.left_out)
-  var tally = Tally.new(columns[key].codes.size)
-  copies = Copies.new(columns, order, edit tally)
-  var search = Search { columns, query, trail: Trail.new(columns, copies), tally }
+  var scanner = Scanner.new(columns)
+  key = scanner.key_target()
+  order = by_variety(columns[..scanner.field_count()], query.left_out)
+  copies = Copies.new(order, edit scanner)
+  trail = Trail.new(scanner, copies)
+  var search = Search { scanner, query, trail }
 
   targets = query.targets(0)
   var level = Level(), at_start = wanting(targets, columns.size)
@@ -188,19 +187,19 @@ fn by_variety(columns: [Column], left_out: [Size]) -> List<Size> {
 // Tries the sets of `size` fields, given the level before theirs.
 fn Search.next_level(edit self, level: Level, size: Size, order: [Size]) -> Level {
   proved require 1 <= size <= @query.max_fields
-    and is_order(order, @columns.size - 1, @query.left_out)
-  proved require is_level(level, size - 1, order, @columns, @query)
+    and is_order(order, rules.field_count(@scanner.columns), @query.left_out)
+  proved require is_level(level, size - 1, order, @scanner.columns, @query)
   proved require are_sets(@found, order, size - 1)
   proved require @has_finished(level, size - 1, order)
   claim @has_finished(result, size, order)
-  claim is_level(result, size, order, @columns, @query)
+  claim is_level(result, size, order, @scanner.columns, @query)
   claim are_sets(@found, order, size)
   claim @has_settings_of(old self)
 
   targets = @query.targets(size)
   var next = Level()
   for parent, _ in level {
-    invariant @has_settings_of(old self) and is_level(next, size, order, @columns, @query)
+    invariant @has_settings_of(old self) and is_level(next, size, order, @scanner.columns, @query)
     invariant are_sets(@found, order, size)
     invariant every it in @found {
       it.fields.size < size or not _rest.has(it.fields[..size - 1])
@@ -228,18 +227,18 @@ fn Search.extend(
   edit next: Level,
 ) {
   proved require parent.size < @query.max_fields
-    and is_order(order, @columns.size - 1, @query.left_out)
+    and is_order(order, rules.field_count(@scanner.columns), @query.left_out)
   proved require is_set(order, parent) and @query.are_targets(targets, parent.size + 1)
-  proved require is_level(level, parent.size, order, @columns, @query)
-  proved require is_level(next, parent.size + 1, order, @columns, @query)
+  proved require is_level(level, parent.size, order, @scanner.columns, @query)
+  proved require is_level(next, parent.size + 1, order, @scanner.columns, @query)
   proved require every it in @found { not extends(it.fields, parent) }
-  proved require is_full(level, parent.size, order, @columns)
-  claim is_level(next, parent.size + 1, order, @columns, @query)
+  proved require is_full(level, parent.size, order, @scanner.columns)
+  claim is_level(next, parent.size + 1, order, @scanner.columns, @query)
   claim adds_extensions(old @found, @found, parent, order, 0)
   claim @has_extended(next, parent, order, 0) and keeps_sets(old next, next)
   claim @has_settings_of(old self)
 
-  key = @columns.size - 1
+  key = @scanner.key_target()
   for at, field in reverse order {
     invariant adds_extensions(old @found, @found, parent, order, at)
     invariant @has_extended(next, parent, order, at) and keeps_sets(old next, next)
@@ -247,15 +246,15 @@ fn Search.extend(
     if parent.last() == field { break }
     fields = copy parent + [field]
     proof one_later(order, parent, at)
-    var wanted = inherited(level, fields, targets, @columns.size) else {
+    var wanted = inherited(level, fields, targets, @scanner.columns.size) else {
       proof skips_nothing(self, level, next, order, fields)
       continue
     }
 
     spec before = self
     spec next_before = next
-    proof inherits_due(level, parent.size, order, @columns, fields, targets, wanted, @query)
-    proof inherits_open(level, parent.size, order, @columns, fields, wanted, @query)
+    proof inherits_due(level, parent.size, order, @scanner.columns, fields, targets, wanted, @query)
+    proof inherits_open(level, parent.size, order, @scanner.columns, fields, wanted, @query)
     @examine(fields, targets, edit wanted)
 
     // A key determines everything, so it leaves nothing for a larger set to find.
@@ -307,77 +306,66 @@ fn inherited(level: Level, fields: [Size], targets: [Size], target_count: Size) 
 // Tries a set of fields on each target that's still wanted.
 fn Search.examine(edit self, fields: [Size], targets: [Size], edit wanted: [Wanted]) {
   proved require fields.size <= @query.max_fields
-    and every field in fields { field < @columns.size - 1 }
+    and every field in fields { field < rules.field_count(@scanner.columns) }
   proved require fields.all_distinct(field => field) and @query.allows(fields)
-  proved require is_open(@columns, fields, wanted, @query.max_exceptions)
+  proved require is_open(@scanner.columns, fields, wanted, @query.max_exceptions)
   proved require every it in @found { it.fields != fields }
   proved require @query.are_targets(targets, fields.size)
-  proved require is_settled(@columns, fields, wanted, @query)
-  proved require wants_all_due(@columns, fields, wanted, @query)
-  claim is_spent(@columns, fields, wanted, @query.max_exceptions)
-  claim is_settled(@columns, fields, wanted, @query)
-  claim covers(@found, @columns, fields, @query)
+  proved require is_settled(@scanner.columns, fields, wanted, @query)
+  proved require wants_all_due(@scanner.columns, fields, wanted, @query)
+  claim is_spent(@scanner.columns, fields, wanted, @query.max_exceptions)
+  claim is_settled(@scanner.columns, fields, wanted, @query)
+  claim covers(@found, @scanner.columns, fields, @query)
   claim adds_only(old @found, @found, fields)
   claim @has_settings_of(old self)
 
   open = @unrefuted(fields, targets, wanted)
   if open.is_empty() { return }
 
-  groups = @trail.groups_for(fields, @can_skip_copies(open), @columns, edit @tally)
-  varied = @trail.copies.skipped_in(groups, @columns)
+  groups = @trail.groups_for(fields, @can_skip_copies(open), edit @scanner)
+  varied = @trail.copies.skipped_in(groups, @scanner.columns)
   var coarser = Groupings()
   for at, target in open {
     invariant every later in open[at..] { wanted[later] == (old wanted)[later] }
-    invariant is_spent_but(@columns, fields, wanted, @query.max_exceptions, open[at..])
+    invariant is_spent_but(@scanner.columns, fields, wanted, @query.max_exceptions, open[at..])
     invariant every it in @found { it.fields != fields or not open[at..].has(it.target) }
     invariant every it in 0..wanted.size {
       wanted[it] == (old wanted)[it]
         or reports(@found, fields, it)
-        or not @query.asks_for(@columns, fields, it)
+        or not @query.asks_for(@scanner.columns, fields, it)
     }
 
-    invariant are_groupings(coarser, @columns)
+    invariant are_groupings(coarser, @scanner.columns)
 
     limit = wanted[target].limit(@query.max_exceptions)
     relevant = if @trail.copies.match_on(target) { varied } else { groups }
     spec lists = relevant.lists
-    prove rules.has_conflicts(lists, @columns, fields, target)
-    in_the_way = exceptions_in(relevant, @columns[target].codes, limit, edit @tally) else {
-      proof rules.sample_needs(lists, @columns, fields, target, limit + 1)
+    prove rules.has_conflicts(lists, @scanner.columns, fields, target)
+    in_the_way = @scanner.find_exceptions(relevant, target, limit) else {
+      proof rules.sample_needs(lists, @scanner.columns, fields, target, limit + 1)
       continue
     }
 
-    proof rules.grouping_answers(lists, @columns, fields, target, in_the_way)
-    proof rules.answer_is_enough(@columns, fields, target, in_the_way)
+    proof rules.grouping_answers(lists, @scanner.columns, fields, target, in_the_way)
+    proof rules.answer_is_enough(@scanner.columns, fields, target, in_the_way)
     wanted[target] = if in_the_way.is_empty() { :nothing } else { :exact }
     @offer(fields, groups, target, in_the_way, edit coarser)
     @cells_read += F64(relevant.size())
   }
 
-  if @cells_read > max_rereads * F64(@columns.size) * F64(@columns[0].codes.size) {
+  if @cells_read > max_rereads * F64(@scanner.columns.size) * F64(@scanner.row_count()) {
     @find_copies(fields + targets.filter(target => wanted[target] is not :near_or_exact))
   }
-}
-
-// A wide table has millions of rules with no groups, and this saves a call for each.
-inline fn exceptions_in(
-  groups: Groups,
-  codes: [Row],
-  limit: Size,
-  edit tally: Tally,
-) -> List<Exception>? {
-  proved require can_count(groups.lists, codes, tally)
-
-  if groups.count() == 0 { some([]) } else { exceptions.find(groups, codes, limit, edit tally) }
 }
 
 // From now on, rows count as copies if they match on these fields. So the search learns to skip
 // rows that were loaded again with, say, a new id.
 fn Search.find_copies(edit self, fields: [Size]) {
-  proved require every field in fields { field < @columns.size }
+  proved require every field in fields { field < @scanner.columns.size }
   claim @has_settings_of(old self)
 
-  @trail = Trail.new(@columns, Copies.new(@columns, fields, edit @tally))
+  copies = Copies.new(fields, edit @scanner)
+  @trail = Trail.new(@scanner, copies)
   @cells_read = 0.0
 }
 
@@ -392,17 +380,17 @@ fn Search.offer(
   edit coarser: Groupings,
 ) {
   proved require if @query.needs_evidence(target) {
-    rules.is_grouping(groups.lists, @columns, fields)
+    rules.is_grouping(groups.lists, @scanner.columns, fields)
   }
 
   proved require Finding { fields, target, exceptions: in_the_way, evidence: none }.is_right(
-    @columns, @query.max_fields, @query.max_exceptions,
+    @scanner.columns, @query.max_fields, @query.max_exceptions,
   )
   proved require @query.allows(fields) and not @query.left_out.has(target)
   proved require not reports(@found, fields, target)
-  proved require are_groupings(coarser, @columns)
-  claim are_groupings(coarser, @columns)
-  claim if @query.asks_for(@columns, fields, target) { reports(@found, fields, target) }
+  proved require are_groupings(coarser, @scanner.columns)
+  claim are_groupings(coarser, @scanner.columns)
+  claim if @query.asks_for(@scanner.columns, fields, target) { reports(@found, fields, target) }
   claim adds_only(old @found, @found, fields)
   claim every at in (old @found.size)..@found.size { @found[at].target == target }
   claim @has_settings_of(old self)
@@ -412,16 +400,15 @@ fn Search.offer(
   var counted: Frozen<Evidence>? = none
   if @query.min_strength is some(least) {
     exception_count = in_the_way.size
-    proof rules.answer_is_enough(@columns, fields, target, in_the_way)
-    support = support_of(@columns, fields, target, groups, exception_count)
+    proof rules.answer_is_enough(@scanner.columns, fields, target, in_the_way)
+    support = support_of(fields, target, groups, exception_count, @scanner)
 
     // No other evidence fits this rule, so dropping it can't lose one that's strong enough.
-    proof evidence.only_support(@columns, fields, target, exception_count, support)
+    proof evidence.only_support(@scanner.columns, fields, target, exception_count, support)
     if support < least { return }  // This saves counting the margin, which is far slower.
 
-    margin =
-      margin_of(@columns, fields, target, exception_count, edit @counts, edit coarser, edit @tally)
-    proof evidence.only_margin(@columns, fields, target, exception_count, margin)
+    margin = margin_of(fields, target, exception_count, edit @counts, edit coarser, edit @scanner)
+    proof evidence.only_margin(@scanner.columns, fields, target, exception_count, margin)
     if margin is some(rise) and rise < least { return }
     counted = Frozen.of(Evidence { support, margin, exception_count })
   }
@@ -432,24 +419,25 @@ fn Search.offer(
 // Returns the wanted targets, less some that have too many exceptions in just a sample of the rows.
 // Most sets determine nothing, and this shows it without grouping all the rows by their last field.
 fn Search.unrefuted(edit self, fields: [Size], targets: [Size], wanted: [Wanted]) -> List<Size> {
-  proved require wanted.size == @columns.size and every field in fields { field < @columns.size }
+  proved require wanted.size == @scanner.columns.size
+    and every field in fields { field < @scanner.columns.size }
   proved require @query.are_targets(targets, fields.size)
-  proved require is_settled(@columns, fields, wanted, @query)
+  proved require is_settled(@scanner.columns, fields, wanted, @query)
   claim is_open_list(result, wanted)
-  claim is_spent_but(@columns, fields, wanted, @query.max_exceptions, result)
+  claim is_spent_but(@scanner.columns, fields, wanted, @query.max_exceptions, result)
   claim @has_settings_of(old self)
   claim never panics  // Without this, the index in the closure below isn't proved.
 
   var open = targets.filter(target => wanted[target] is not :nothing)
   last = fields.last() else return open
-  @trail.move_to(fields[..fields.size - 1], @columns, edit @tally)
+  @trail.move_to(fields[..fields.size - 1], edit @scanner)
   var size = first_sample
   while not open.is_empty()
       and size * sample_growth <= @trail.last_step(@can_skip_copies(open)).size() {
     invariant is_open_list(open, wanted)
-      and is_spent_but(@columns, fields, wanted, @query.max_exceptions, open)
+      and is_spent_but(@scanner.columns, fields, wanted, @query.max_exceptions, open)
 
-    sample = @trail.sample_with(last, size, @columns, edit @tally)
+    sample = @trail.sample_with(last, size, edit @scanner)
     open = @survivors(fields, sample, open, wanted)
     size *= sample_growth
   }
@@ -465,25 +453,27 @@ fn Search.survivors(
   open: [Size],
   wanted: [Wanted],
 ) -> List<Size> {
-  proved require rules.is_sample(sample.lists, @columns, fields) and is_open_list(open, wanted)
-  proved require is_spent_but(@columns, fields, wanted, @query.max_exceptions, open)
+  proved require rules.is_sample(sample.lists, @scanner.columns, fields)
+    and is_open_list(open, wanted)
+  proved require is_spent_but(@scanner.columns, fields, wanted, @query.max_exceptions, open)
   claim is_open_list(result, wanted)
-  claim is_spent_but(@columns, fields, wanted, @query.max_exceptions, result)
+  claim is_spent_but(@scanner.columns, fields, wanted, @query.max_exceptions, result)
   claim @has_settings_of(old self) and identical(@trail, old @trail)
 
-  varied = @trail.copies.skipped_in(sample, @columns)
+  varied = @trail.copies.skipped_in(sample, @scanner.columns)
   var left = List<Size>()
   for at, target in open {
     invariant is_open_list(left, wanted) and every it in left { open[..at].has(it) }
     invariant every it in open[..at] {
-      left.has(it) or rules.needs(@columns, fields, it, wanted[it].limit(@query.max_exceptions) + 1)
+      left.has(it)
+        or rules.needs(@scanner.columns, fields, it, wanted[it].limit(@query.max_exceptions) + 1)
     }
 
     limit = wanted[target].limit(@query.max_exceptions)
     relevant = if @trail.copies.match_on(target) { varied } else { sample }
-    prove rules.is_sample(relevant.lists, @columns, fields)
-    if exceptions.find(relevant, @columns[target].codes, limit, edit @tally) is none {
-      proof rules.sample_needs(relevant.lists, @columns, fields, target, limit + 1)
+    prove rules.is_sample(relevant.lists, @scanner.columns, fields)
+    if @scanner.find_exceptions(relevant, target, limit) is none {
+      proof rules.sample_needs(relevant.lists, @scanner.columns, fields, target, limit + 1)
       continue
     }
 
@@ -521,7 +511,7 @@ pub spec fn Finding.is_right(
   max_exceptions: Int,
 ) -> Bool {
   @fields.size <= max_fields
-    and (every field in @fields { field < columns.size - 1 })
+    and (every field in @fields { field < rules.field_count(columns) })
     and @fields.all_distinct(field => field)
     and @target < columns.size
     and not @fields.has(@target)
@@ -536,7 +526,8 @@ pub spec fn Finding.is_right(
 }
 
 pub spec fn Query.fits(self, columns: [Column]) -> Bool {
-  @is_sought.size == columns.size and every field in @left_out { field < columns.size - 1 }
+  @is_sought.size == columns.size
+    and every field in @left_out { field < rules.field_count(columns) }
 }
 
 pub spec fn Query.allows(self, fields: [Size]) -> Bool {
@@ -613,7 +604,9 @@ pub spec fn covers(found: [Finding], columns: [Column], fields: [Size], query: Q
 pub spec fn misses_nothing(found: [Finding], columns: [Column], query: Query) -> Bool {
   opaque
   every fields: List<Size> {
-    if is_choice(fields, columns.size - 1, query) { covers(found, columns, fields, query) }
+    if is_choice(fields, rules.field_count(columns), query) {
+      covers(found, columns, fields, query)
+    }
   }
 }
 

@@ -7,7 +7,7 @@ import ./column { Column }
 import ./copies { Copies }
 import ./groups { Groups }
 import ./rules
-import ./tally { Tally }
+import ./scanner { Scanner }
 
 pub type Trail {
   pub readonly fields: List<Size>,
@@ -28,12 +28,12 @@ pub spec fn Trail.is_of(self, columns: [Column]) -> Bool {
     and every _, sample in @samples { rules.is_sample(sample.lists, columns, @fields) }
 }
 
-pub fn Trail.new(columns: [Column], take copies: Copies) -> Trail {
-  proved require rules.is_table(columns) and copies.are_of(columns)
-  claim result.is_of(columns)
+pub fn Trail.new(scanner: Scanner, take copies: Copies) -> Trail {
+  proved require copies.are_of(scanner.columns)
+  claim result.is_of(scanner.columns)
 
-  whole = Groups.whole(columns[0].codes.size)
-  varied = copies.skipped_in(whole, columns)
+  whole = Groups.whole(scanner.row_count())
+  varied = copies.skipped_in(whole, scanner.columns)
   Trail { fields: [], steps: [whole], copies, varied }
 }
 
@@ -50,21 +50,14 @@ pub fn Trail.last_step(self, skips_copies: Bool) -> read Groups {
 }
 
 // Returns a sample of up to `size` rows, grouped by the trail's fields and one more.
-pub fn Trail.sample_with(
-  edit self,
-  field: Size,
-  size: Size,
-  columns: [Column],
-  edit tally: Tally,
-) -> Groups {
-  proved require @is_of(columns) and field < columns.size and size > 0
-  proved require rules.is_table(columns) and tally.capacity() == rules.row_count(columns)
-  claim @is_of(columns) and @fields == old @fields
-  claim rules.is_sample(result.lists, columns, @fields + [field])
+pub fn Trail.sample_with(edit self, field: Size, size: Size, edit scanner: Scanner) -> Groups {
+  proved require @is_of(scanner.columns) and field < scanner.columns.size and size > 0
+  claim @is_of(scanner.columns) and @fields == old @fields
+  claim rules.is_sample(result.lists, scanner.columns, @fields + [field])
 
   if not @samples.has(size) { @samples[size] = @groups().sample(size) }
-  sample = @samples[size].refined(columns[field].codes, edit tally)
-  proof rules.one_more_field(sample.lists, @samples[size].lists, columns, @fields, field)
+  sample = scanner.refined(@samples[size], field)
+  proof rules.one_more_field(sample.lists, @samples[size].lists, scanner.columns, @fields, field)
   sample
 }
 
@@ -74,29 +67,34 @@ pub fn Trail.groups_for(
   edit self,
   fields: [Size],
   skips_copies: Bool,
-  columns: [Column],
-  edit tally: Tally,
+  edit scanner: Scanner,
 ) -> Groups {
-  proved require @is_of(columns) and every field in fields { field < columns.size }
-  proved require rules.is_table(columns) and tally.capacity() == rules.row_count(columns)
-  claim @is_of(columns) and identical(@copies, old @copies)
-  claim skips_copies or rules.is_grouping(result.lists, columns, fields)
+  proved require @is_of(scanner.columns) and every field in fields { field < scanner.columns.size }
+  claim @is_of(scanner.columns) and identical(@copies, old @copies)
+  claim skips_copies or rules.is_grouping(result.lists, scanner.columns, fields)
   claim every target: Size {
-    if @copies.match_on(target) { rules.has_conflicts(result.lists, columns, fields, target) }
+    if @copies.match_on(target) {
+      rules.has_conflicts(result.lists, scanner.columns, fields, target)
+    }
   }
 
   last = fields.last() else return @steps[0]
-  @move_to(fields[..fields.size - 1], columns, edit tally)
-  groups = @last_step(skips_copies).refined(columns[last].codes, edit tally)
-  proof rules.one_more_field(groups.lists, @last_step(skips_copies).lists, columns, @fields, last)
+  @move_to(fields[..fields.size - 1], edit scanner)
+  groups = scanner.refined(@last_step(skips_copies), last)
+  proof rules.one_more_field(
+    groups.lists,
+    @last_step(skips_copies).lists,
+    scanner.columns,
+    @fields,
+    last,
+  )
   groups
 }
 
-pub fn Trail.move_to(edit self, fields: [Size], columns: [Column], edit tally: Tally) {
-  proved require @is_of(columns) and every field in fields { field < columns.size }
-  proved require rules.is_table(columns) and tally.capacity() == rules.row_count(columns)
-  claim @is_of(columns) and @fields == fields
-  claim rules.is_grouping(@groups().lists, columns, fields)
+pub fn Trail.move_to(edit self, fields: [Size], edit scanner: Scanner) {
+  proved require @is_of(scanner.columns) and every field in fields { field < scanner.columns.size }
+  claim @is_of(scanner.columns) and @fields == fields
+  claim rules.is_grouping(@groups().lists, scanner.columns, fields)
 
   if fields == @fields { return }
   @samples.clear()
@@ -114,28 +112,12 @@ pub fn Trail.move_to(edit self, fields: [Size], columns: [Column], edit tally: T
 
   for at in shared..fields.size {
     spec before = @fields
-    groups = @groups().refined(columns[fields[at]].codes, edit tally)
-    proof rules.one_more_field(groups.lists, @groups().lists, columns, before, fields[at])
+    groups = scanner.refined(@groups(), fields[at])
+    proof rules.one_more_field(groups.lists, @groups().lists, scanner.columns, before, fields[at])
     @steps.push(groups)
     @fields.push(fields[at])
     prove @fields[..at + 1] == before + [fields[at]]
   }
 
-  @varied = @copies.skipped_in(@groups(), columns)
-}
-
-// The groups for just one list of fields, with none kept for the lists that it starts with.
-pub fn grouped_by(columns: [Column], fields: [Size], edit tally: Tally) -> Groups {
-  proved require rules.is_table(columns) and tally.capacity() == rules.row_count(columns)
-  proved require every field in fields { field < columns.size }
-  claim rules.is_grouping(result.lists, columns, fields)
-
-  var groups = Groups.whole(columns[0].codes.size)
-  for at, field in fields {
-    invariant rules.is_grouping(groups.lists, columns, fields[..at])
-
-    groups = groups.refined(columns[field].codes, edit tally)
-  }
-
-  groups
+  @varied = @copies.skipped_in(@groups(), scanner.columns)
 }

@@ -67,7 +67,7 @@ spec fn has_spare(columns: [Column], fields: [Size]) -> Bool {
 
 // Every larger set has a field to spare.
 spec fn is_dead_end(columns: [Column], fields: [Size]) -> Bool {
-  has_spare(columns, fields) or not rules.needs(columns, fields, columns.size - 1, 1)
+  has_spare(columns, fields) or not rules.needs(columns, fields, rules.key_target(columns), 1)
 }
 
 // The level has every set of this size, except for dead ends.
@@ -89,8 +89,10 @@ spec fn keeps_sets(before: Level, after: Level) -> Bool {
 // A set's rules have been found, and it's in the level if a larger set could need it.
 spec fn Search.has_handled(self, level: Level, fields: [Size]) -> Bool {
   opaque
-  covers(@found, @columns, fields, @query)
-    and (fields.size >= @query.max_fields or level.has(fields) or is_dead_end(@columns, fields))
+  covers(@found, @scanner.columns, fields, @query)
+    and (fields.size >= @query.max_fields
+      or level.has(fields)
+      or is_dead_end(@scanner.columns, fields))
 }
 
 // Each set that has the parent's fields and then one of `order[from..]` has been handled.
@@ -106,9 +108,11 @@ spec fn Search.has_extended(self, next: Level, parent: [Size], order: [Size], fr
 
 // The rules of every set up to this size have been found, and the level is ready for the next.
 spec fn Search.has_finished(self, level: Level, size: Int, order: [Size]) -> Bool {
-  (size >= @query.max_fields or is_full(level, size, order, @columns))
+  (size >= @query.max_fields or is_full(level, size, order, @scanner.columns))
     and every fields: List<Size> {
-      if fields.size <= size and is_set(order, fields) { covers(@found, @columns, fields, @query) }
+      if fields.size <= size and is_set(order, fields) {
+        covers(@found, @scanner.columns, fields, @query)
+      }
     }
 }
 
@@ -148,7 +152,7 @@ proof fn past_a_dead_end(columns: [Column], fields: [Size], at: Int) {
   claim has_spare(columns, fields)
 
   rest = fields.without(at)
-  if not rules.needs(columns, rest, columns.size - 1, 1) {
+  if not rules.needs(columns, rest, rules.key_target(columns), 1) {
     rules.key_determines_all(columns, rest, fields[at])
   }
 
@@ -187,20 +191,20 @@ proof fn spare_is_not_minimal(columns: [Column], fields: [Size], target: Int, li
 }
 
 proof fn skips_nothing(search: Search, level: Level, next: Level, order: [Size], fields: [Size]) {
-  require is_order(order, search.columns.size - 1, search.query.left_out)
+  require is_order(order, rules.field_count(search.scanner.columns), search.query.left_out)
   require is_set(order, fields), fields.size <= min(search.query.max_fields, Size.max_items())
-  require is_level(level, fields.size - 1, order, search.columns, search.query)
-  require is_full(level, fields.size - 1, order, search.columns)
+  require is_level(level, fields.size - 1, order, search.scanner.columns, search.query)
+  require is_full(level, fields.size - 1, order, search.scanner.columns)
   require any at in 0..fields.size { rules_out(level, fields, at) }
   claim search.has_handled(next, fields)
 
   prove every at in 0..fields.size {
-    if rules_out(level, fields, at) { has_spare(search.columns, fields) }
+    if rules_out(level, fields, at) { has_spare(search.scanner.columns, fields) }
   } by {
-    if not level.has(fields.without(at)) { past_a_dead_end(search.columns, fields, at) }
+    if not level.has(fields.without(at)) { past_a_dead_end(search.scanner.columns, fields, at) }
   }
 
-  spare_is_never_due(search.columns, fields, search.query.max_exceptions)
+  spare_is_never_due(search.scanner.columns, fields, search.query.max_exceptions)
 }
 
 proof fn stays_handled(before: Search, next_before: Level, after: Search, next: Level) {
@@ -236,28 +240,28 @@ proof fn level_is_finished(
   } by {
     parent = fields.without(size - 1)
     if not level.has(parent) {
-      past_a_dead_end(after.columns, fields, size - 1)
-      spare_is_never_due(after.columns, fields, after.query.max_exceptions)
+      past_a_dead_end(after.scanner.columns, fields, size - 1)
+      spare_is_never_due(after.scanner.columns, fields, after.query.max_exceptions)
     }
   }
 }
 
 // Any choice of fields is one of the search's sets, in another order.
 proof fn nothing_is_missed(search: Search, level: Level, order: [Size], sorted: [Finding]) {
-  require is_order(order, search.columns.size - 1, search.query.left_out)
+  require is_order(order, rules.field_count(search.scanner.columns), search.query.left_out)
   require are_sorted_forms(sorted, search.found)
   require search.has_finished(level, min(search.query.max_fields, order.size), order)
-  claim misses_nothing(sorted, search.columns, search.query)
+  claim misses_nothing(sorted, search.scanner.columns, search.query)
 
   prove every fields: List<Size> {
-    if is_choice(fields, search.columns.size - 1, search.query) {
-      covers(sorted, search.columns, fields, search.query)
+    if is_choice(fields, rules.field_count(search.scanner.columns), search.query) {
+      covers(sorted, search.scanner.columns, fields, search.query)
     }
   } by {
     set = order.filter(field => fields.has(field))
     filter_is_set(order, fields, order.size)
     pigeonhole(set, field => field, fields)
-    covers_when_sorted(search.found, sorted, search.columns, set, fields, search.query)
+    covers_when_sorted(search.found, sorted, search.scanner.columns, set, fields, search.query)
   }
 }
 

@@ -137,7 +137,7 @@ proof fn support_from_totals(
   target: Int,
   count: Int,
 ) {
-  spec total = if target == columns.size - 1 {
+  spec total = if target == rules.key_target(columns) {
     range_list(0, row_count(columns)).count(row => is_comparable(columns, fields, row))
   } else {
     groups.size() - groups.count()

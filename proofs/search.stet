@@ -73,7 +73,7 @@ spec fn is_open_list(open: [Size], wanted: [Wanted]) -> Bool {
 }
 
 spec fn Search.has_settings_of(self, other: Search) -> Bool {
-  identical(@columns, other.columns) and identical(@query, other.query)
+  identical(@scanner.columns, other.scanner.columns) and identical(@query, other.query)
 }
 
 // No more is wanted than of the set without any one of its first `count` fields.
