@@ -26,21 +26,66 @@ pub fn Evidence.strength(self) -> Size {
   if @margin is some(rise) { min(@support, rise) } else { @support }
 }
 
-// A rule's support, given the groups for its fields.
-pub fn support_of(
-  fields: [Size],
-  target: Size,
-  groups: Groups,
-  exception_count: Size,
-  scanner: Scanner,
-) -> Size {
-  proved require every field in fields { field < scanner.columns.size }
-  proved require rules.is_grouping(groups.lists, scanner.columns, fields)
-  proved require needs(scanner.columns, fields, target, exception_count)
-  proved require not needs(scanner.columns, fields, target, exception_count + 1)
-  claim is_support(scanner.columns, fields, target, exception_count, result)
+// A rule whose exceptions have been counted, with all the groups for its fields.
+pub data CheckedRule { fields: [Size], target: Size, groups: read Groups, exception_count: Size }
 
-  proof support_from_totals(groups, scanner.columns, fields, target, exception_count)
+// Counts the evidence for one table's rules, and remembers the work that their margins share.
+pub type Weigher {
+  // The counts of exceptions that margins have needed, by their rules' fields and targets. Many
+  // rules share each one: `(a, b) -> x` and `(a, c) -> x` both need that of `(a) -> x`.
+  counts: Map<(List<Size>, Size), Count> = Map(),
+  latest_fields: List<Size> = [],
+  // The groups for some lists that are `latest_fields` less one. They're too large to keep longer.
+  groupings: Map<List<Size>, Groups> = Map(),
+}
+
+type Count = exactly(Size) | more_than(Size)
+
+// A count takes about as much memory as this many cells.
+const cells_per_count = 16
+
+pub fn Weigher.new() -> Weigher { Weigher {} }
+
+// Returns a rule's evidence, or none if it's weaker than `min_strength`. It's inline because a wide
+// table has millions of rules with no support.
+pub inline fn Weigher.weigh(
+  edit self,
+  rule: CheckedRule,
+  min_strength: Size,
+  edit scanner: Scanner,
+) -> Evidence? {
+  spec columns = (old scanner).columns
+
+  proved require @is_of(columns) and rule.is_of(columns)
+  claim @is_of(columns)
+  claim if result is some(counted) {
+    is_evidence(columns, rule.fields, rule.target, counted) and counted.strength() >= min_strength
+  } else {
+    min_strength > 0 and every counted: Evidence {
+      if is_evidence(columns, rule.fields, rule.target, counted) {
+        counted.strength() < min_strength
+      }
+    }
+  }
+
+  support = support_of(rule, scanner)
+  proof only_support(columns, rule.fields, rule.target, rule.exception_count, support)
+  if support < min_strength { return none }  // This saves counting the margin, which is far slower.
+
+  margin = @margin_of(rule, edit scanner)
+  proof only_margin(columns, rule.fields, rule.target, rule.exception_count, margin)
+  if margin is some(rise) and rise < min_strength { return none }
+  Evidence { support, margin, exception_count: rule.exception_count }
+}
+
+fn support_of(rule: CheckedRule, scanner: Scanner) -> Size {
+  spec columns = scanner.columns
+
+  proved require rule.is_of(columns)
+  claim is_support(columns, rule.fields, rule.target, rule.exception_count, result)
+
+  CheckedRule { fields, target, groups, exception_count } = rule
+  proof support_from_totals(groups, columns, fields, target, exception_count)
 
   // A row with a distinct null matches no other, so it's never one of a key's exceptions.
   if target == scanner.key_target() { return comparable_rows(fields, scanner) - exception_count }
@@ -51,9 +96,11 @@ pub fn support_of(
 
 // How many rows have no distinct null in any of these fields.
 fn comparable_rows(fields: [Size], scanner: Scanner) -> Size {
-  proved require every field in fields { field < scanner.columns.size }
-  claim result == range_list(0, row_count(scanner.columns))
-    .count(row => is_comparable(scanner.columns, fields, row))
+  spec columns = scanner.columns
+
+  proved require every field in fields { field < columns.size }
+  claim result
+    == range_list(0, row_count(columns)).count(row => is_comparable(columns, fields, row))
 
   var count = 0
   for row in 0..scanner.row_count() {
@@ -63,58 +110,42 @@ fn comparable_rows(fields: [Size], scanner: Scanner) -> Size {
   count
 }
 
-// The groups for some lists of fields.
-pub type Groupings = Map<List<Size>, Groups>
+fn Weigher.margin_of(edit self, rule: CheckedRule, edit scanner: Scanner) -> Size? {
+  spec columns = (old scanner).columns
 
-// The counts of exceptions that margins have needed, by their rules' fields and targets. Many rules
-// share each one: `(a, b) -> x` and `(a, c) -> x` both need that of `(a) -> x`.
-pub type Counts = Map<(List<Size>, Size), Count>
+  proved require @is_of(columns) and rule.is_of(columns)
+  claim @is_of(columns)
+  claim is_margin(columns, rule.fields, rule.target, rule.exception_count, result)
 
-pub type Count = exactly(Size) | more_than(Size)
-
-// A count takes about as much memory as this many cells.
-const cells_per_count = 16
-
-// A rule's margin. `coarser` is filled when a count isn't known, and a set's rules can share it.
-pub fn margin_of(
-  fields: [Size],
-  target: Size,
-  exception_count: Size,
-  edit known: Counts,
-  edit coarser: Groupings,
-  edit scanner: Scanner,
-) -> Size? {
-  proved require target < scanner.columns.size
-    and every field in fields { field < scanner.columns.size }
-  proved require are_right(known, scanner.columns) and are_groupings(coarser, scanner.columns)
-  proved require needs(scanner.columns, fields, target, exception_count)
-  claim are_right(known, scanner.columns) and are_groupings(coarser, scanner.columns)
-  claim is_margin(scanner.columns, fields, target, exception_count, result)
-
+  CheckedRule { fields, target, exception_count, .. } = rule
   if fields.is_empty() { return none }
+  if fields != @latest_fields {
+    @latest_fields = fields
+    @groupings.clear()
+  }
 
-  var fewest: Size = scanner.row_count()
-  proof rules.needs_at_most_all(scanner.columns, fields.filter(field => field != fields[0]), target)
+  var fewest = scanner.row_count()
+  proof rules.needs_at_most_all(columns, fields.filter(field => field != fields[0]), target)
 
   // The search puts the least varied field last. Losing it tends to cost least, and then the other
   // counts can stop early.
   for at in reverse 0..fields.size {
-    invariant fewest <= scanner.row_count()
-      and not each_loss_needs(scanner.columns, fields, target, fewest + 1)
+    invariant fewest <= row_count(columns)
+    invariant not each_loss_needs(columns, fields, target, fewest + 1)
     invariant every lost in fields[at..] {
-      needs(scanner.columns, fields.filter(field => field != lost), target, fewest)
+      needs(columns, fields.filter(field => field != lost), target, fewest)
     }
 
     rest = fields.filter(field => field != fields[at])
-    fewest = count_up_to(rest, target, fewest, edit known, edit coarser, edit scanner)
+    fewest = @count_up_to(rest, target, fewest, edit scanner)
   }
 
   // Losing a field never lowers the count.
   prove every lost in fields {
-    needs(scanner.columns, fields.filter(field => field != lost), target, exception_count)
+    needs(columns, fields.filter(field => field != lost), target, exception_count)
   } by {
     rules.fewer_fields(
-      scanner.columns,
+      columns,
       fields.filter(field => field != lost),
       fields,
       target,
@@ -126,28 +157,25 @@ pub fn margin_of(
 }
 
 // Returns how many exceptions a rule has, or `most` if that's less.
-fn count_up_to(
+fn Weigher.count_up_to(
+  edit self,
   fields: [Size],
   target: Size,
   most: Size,
-  edit known: Counts,
-  edit coarser: Groupings,
   edit scanner: Scanner,
 ) -> Size {
-  proved require target < scanner.columns.size
-    and every field in fields { field < scanner.columns.size }
-  proved require are_right(known, scanner.columns) and are_groupings(coarser, scanner.columns)
-  proved require most <= row_count(scanner.columns)
-  claim are_right(known, scanner.columns) and are_groupings(coarser, scanner.columns)
-  claim result <= most and needs(scanner.columns, fields, target, result)
-  claim result == most or not needs(scanner.columns, fields, target, result + 1)
-  claim known.size <= max(
-    old known.size,
-    (row_count(scanner.columns) / cells_per_count + 1) * scanner.columns.size,
-  )
+  spec columns = (old scanner).columns
+
+  proved require @is_of(columns) and most <= row_count(columns)
+  proved require target < columns.size and every field in fields { field < columns.size }
+  claim @is_of(columns)
+  claim result <= most and needs(columns, fields, target, result)
+  claim result == most or not needs(columns, fields, target, result + 1)
+  claim @counts.size
+    <= max(old @counts.size, (row_count(columns) / cells_per_count + 1) * columns.size)
 
   rule = (copy fields, target)
-  limit = match known.get(rule) {
+  limit = match @counts.get(rule) {
     some(:exactly(count)) => return min(count, most)
     some(:more_than(count)) if count >= most => return most
     // A count only stops early once, so that it's never made a third time.
@@ -156,34 +184,40 @@ fn count_up_to(
   }
 
   // The counts mustn't outgrow the table, since the rules that needed them may have been dropped.
-  if known.size / scanner.columns.size > scanner.row_count() / cells_per_count { known.clear() }
+  if @counts.size / scanner.columns.size > scanner.row_count() / cells_per_count { @counts.clear() }
 
-  if not coarser.has(fields) { coarser[fields] = scanner.grouped_by(fields) }
-  proof rules.grouping_needs(coarser[fields].lists, scanner.columns, fields, target)
-  count = scanner.count_exceptions(coarser[fields], target, limit) else {
-    known[rule] = :more_than(limit)
+  if not @groupings.has(fields) { @groupings[fields] = scanner.grouped_by(fields) }
+  proof rules.grouping_needs(@groupings[fields].lists, columns, fields, target)
+  count = scanner.count_exceptions(@groupings[fields], target, limit) else {
+    @counts[rule] = :more_than(limit)
     return most
   }
 
-  known[rule] = :exactly(count)
+  @counts[rule] = :exactly(count)
   min(count, most)
 }
 
 // The claims above are written in terms of these definitions.
 
-pub spec fn are_right(known: Counts, columns: [Column]) -> Bool {
-  every (fields, target), it in known {
-    match it {
-      :exactly(count) => {
-        needs(columns, fields, target, count) and not needs(columns, fields, target, count + 1)
-      }
-      :more_than(count) => needs(columns, fields, target, count + 1)
-    }
-  }
+pub spec fn CheckedRule.is_of(self, columns: [Column]) -> Bool {
+  @target < columns.size
+    and (every field in @fields { field < columns.size })
+    and rules.is_grouping(@groups.lists, columns, @fields)
+    and needs(columns, @fields, @target, @exception_count)
+    and not needs(columns, @fields, @target, @exception_count + 1)
 }
 
-pub spec fn are_groupings(groupings: Groupings, columns: [Column]) -> Bool {
-  every fields, it in groupings { rules.is_grouping(it.lists, columns, fields) }
+// All that it remembers is true of these columns.
+pub spec fn Weigher.is_of(self, columns: [Column]) -> Bool {
+  (every fields, it in @groupings { rules.is_grouping(it.lists, columns, fields) })
+    and every (fields, target), it in @counts {
+      match it {
+        :exactly(count) => {
+          needs(columns, fields, target, count) and not needs(columns, fields, target, count + 1)
+        }
+        :more_than(count) => needs(columns, fields, target, count + 1)
+      }
+    }
 }
 
 spec fn is_comparable(columns: [Column], fields: [Size], row: Int) -> Bool {

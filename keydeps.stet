@@ -5,7 +5,7 @@ pub module
 must not panic
 
 import ./column { Column, max_rows }
-import ./evidence { Counts, Groupings, margin_of, support_of }
+import ./evidence { CheckedRule, Weigher }
 import ./exceptions
 import ./printing { quoted, quoted_if_needed, short_form, shortened, stay_apart }
 import ./rules
@@ -458,10 +458,9 @@ pub fn Table.evidence(self, rule: Rule) -> Evidence fails Problem {
     never  // There can't be more exceptions than rows.
   }
 
-  support = support_of(fields, target, groups, exception_count, scanner)
-  var known = Counts(), coarser = Groupings()
-  margin = margin_of(fields, target, exception_count, edit known, edit coarser, edit scanner)
-  counted = Evidence { support, margin, exception_count }
+  var weigher = Weigher.new()
+  checked = CheckedRule { fields, target, groups, exception_count }
+  counted = weigher.weigh(checked, 0, edit scanner) else never  // No rule is weaker than 0.
   proof same_evidence(self, rule, fields, target, counted)
   counted
 }

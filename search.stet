@@ -5,7 +5,7 @@
 
 import ./column { Column }
 import ./copies { Copies }
-import ./evidence { Counts, Evidence, Groupings, are_groupings, margin_of, support_of }
+import ./evidence { CheckedRule, Evidence, Weigher }
 import ./exceptions { Exception }
 import ./groups { Groups }
 import ./rules
@@ -88,10 +88,10 @@ type Search {
   trail: Trail,
   // About how many cells have been read to confirm rules, since the trail's copies were found.
   cells_read: F64 = 0.0,
-  counts: Counts = Counts(),
+  weigher: Weigher = Weigher.new(),
   found: List<Finding> = [],
 }
-  claim @trail.is_of(@scanner.columns) and evidence.are_right(@counts, @scanner.columns)
+  claim @trail.is_of(@scanner.columns) and @weigher.is_of(@scanner.columns)
   claim every finding in @found {
     finding.is_right(@scanner.columns, @query.max_fields, @query.max_exceptions)
   }
@@ -324,7 +324,6 @@ fn Search.examine(edit self, fields: [Size], targets: [Size], edit wanted: [Want
 
   groups = @trail.groups_for(fields, @can_skip_copies(open), edit @scanner)
   varied = @trail.copies.skipped_in(groups, @scanner.columns)
-  var coarser = Groupings()
   for at, target in open {
     invariant every later in open[at..] { wanted[later] == (old wanted)[later] }
     invariant is_spent_but(@scanner.columns, fields, wanted, @query.max_exceptions, open[at..])
@@ -334,8 +333,6 @@ fn Search.examine(edit self, fields: [Size], targets: [Size], edit wanted: [Want
         or reports(@found, fields, it)
         or not @query.asks_for(@scanner.columns, fields, it)
     }
-
-    invariant are_groupings(coarser, @scanner.columns)
 
     limit = wanted[target].limit(@query.max_exceptions)
     relevant = if @trail.copies.match_on(target) { varied } else { groups }
@@ -349,7 +346,7 @@ fn Search.examine(edit self, fields: [Size], targets: [Size], edit wanted: [Want
     proof rules.grouping_answers(lists, @scanner.columns, fields, target, in_the_way)
     proof rules.answer_is_enough(@scanner.columns, fields, target, in_the_way)
     wanted[target] = if in_the_way.is_empty() { :nothing } else { :exact }
-    @offer(fields, groups, target, in_the_way, edit coarser)
+    @offer(fields, groups, target, in_the_way)
     @cells_read += F64(relevant.size())
   }
 
@@ -370,14 +367,13 @@ fn Search.find_copies(edit self, fields: [Size]) {
 }
 
 // Keeps a rule, if the query asks for it. The search goes on in the same way if it's dropped, so
-// that never brings in a rule with more fields. A set's rules share `coarser` for their margins.
+// that never brings in a rule with more fields.
 fn Search.offer(
   edit self,
   fields: [Size],
   groups: Groups,
   target: Size,
   take in_the_way: List<Exception>,
-  edit coarser: Groupings,
 ) {
   proved require if @query.needs_evidence(target) {
     rules.is_grouping(groups.lists, @scanner.columns, fields)
@@ -388,8 +384,6 @@ fn Search.offer(
   )
   proved require @query.allows(fields) and not @query.left_out.has(target)
   proved require not reports(@found, fields, target)
-  proved require are_groupings(coarser, @scanner.columns)
-  claim are_groupings(coarser, @scanner.columns)
   claim if @query.asks_for(@scanner.columns, fields, target) { reports(@found, fields, target) }
   claim adds_only(old @found, @found, fields)
   claim every at in (old @found.size)..@found.size { @found[at].target == target }
@@ -399,18 +393,9 @@ fn Search.offer(
 
   var counted: Frozen<Evidence>? = none
   if @query.min_strength is some(least) {
-    exception_count = in_the_way.size
     proof rules.answer_is_enough(@scanner.columns, fields, target, in_the_way)
-    support = support_of(fields, target, groups, exception_count, @scanner)
-
-    // No other evidence fits this rule, so dropping it can't lose one that's strong enough.
-    proof evidence.only_support(@scanner.columns, fields, target, exception_count, support)
-    if support < least { return }  // This saves counting the margin, which is far slower.
-
-    margin = margin_of(fields, target, exception_count, edit @counts, edit coarser, edit @scanner)
-    proof evidence.only_margin(@scanner.columns, fields, target, exception_count, margin)
-    if margin is some(rise) and rise < least { return }
-    counted = Frozen.of(Evidence { support, margin, exception_count })
+    rule = CheckedRule { fields, target, groups, exception_count: in_the_way.size }
+    counted = Frozen.of(@weigher.weigh(rule, least, edit @scanner) else return)
   }
 
   @found.push(Finding { fields, target, exceptions: in_the_way, evidence: counted })

@@ -161,13 +161,7 @@ proof fn support_from_totals(
 }
 
 // A rule has just one support and one margin, so a rule that's dropped really is too weak.
-pub proof fn only_support(
-  columns: [Column],
-  fields: [Size],
-  target: Int,
-  count: Int,
-  support: Int,
-) {
+proof fn only_support(columns: [Column], fields: [Size], target: Int, count: Int, support: Int) {
   require needs(columns, fields, target, count), not needs(columns, fields, target, count + 1)
   require is_support(columns, fields, target, count, support)
   claim every counted: Evidence {
@@ -175,7 +169,7 @@ pub proof fn only_support(
   }
 }
 
-pub proof fn only_margin(columns: [Column], fields: [Size], target: Int, count: Int, margin: Int?) {
+proof fn only_margin(columns: [Column], fields: [Size], target: Int, count: Int, margin: Int?) {
   require needs(columns, fields, target, count), not needs(columns, fields, target, count + 1)
   require is_margin(columns, fields, target, count, margin)
   claim every counted: Evidence {
