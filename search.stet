@@ -1,16 +1,16 @@
 // The level-by-level search. Level k tries the sets of k fields, and skips whatever a smaller set
-// has already settled.
+// has already settled. A Checker says which of a set's rules hold, and a Weigher counts their
+// evidence.
 //
 // Fields and targets are positions, as in scanner.stet.
 
+import ./checker { Checker, Trial }
 import ./column { Column }
-import ./copies { Copies }
 import ./evidence { CheckedRule, Evidence, Weigher }
 import ./exceptions { Exception }
 import ./groups { Groups }
 import ./rules
 import ./scanner { Scanner }
-import ./trail { Trail }
 
 part proofs/search, proofs/complete
 
@@ -32,15 +32,32 @@ fn Query.tries(self, target: Size, size: Size) -> Bool {
   not @left_out.has(target) and (size < @max_fields or @is_sought.get(target) == true)
 }
 
-fn Query.needs_evidence(self, target: Size) -> Bool {
-  @min_strength is not none and @is_sought.get(target) == true
-}
-
 fn Query.targets(self, size: Size) -> List<Size> {
   claim @are_targets(result, size)
 
   all: List<Size> = List.filled_by(@is_sought.size, target => target)
   all.filter(target => @tries(target, size))
+}
+
+// A trial for each of these targets that's still wanted.
+fn Query.trials(self, targets: [Size], wanted: [Wanted]) -> List<Trial> {
+  proved require wanted.size == @is_sought.size and targets.all_distinct(target => target)
+  proved require every target in targets { target < wanted.size }
+  claim @are_trials(result, wanted)
+  claim every target in targets { wanted[target] is :nothing or has_target(result, target) }
+
+  var trials = List<Trial>()
+  trials.reserve(targets.size)
+  for at, target in targets {
+    invariant @are_trials(trials, wanted) and every it in trials { targets[..at].has(it.target) }
+    invariant every it in targets[..at] { wanted[it] is :nothing or has_target(trials, it) }
+
+    if wanted[target] is :nothing { continue }
+    needs_evidence = @min_strength is not none and @is_sought[target]
+    trials.push(Trial { target, limit: wanted[target].limit(@max_exceptions), needs_evidence })
+  }
+
+  trials
 }
 
 // The fields determine the target once the exceptions are gone.
@@ -75,23 +92,14 @@ table narrower(a: Wanted, b: Wanted) -> Wanted {
 // start with the same fields are next to each other.
 type Level = Map<List<Size>, List<Wanted>>
 
-// The first sample's rows, and how much larger each next one is.
-const first_sample = 256
-const sample_growth = 4
-
-// How many times over the table may be read before it's worth looking for other copies.
-const max_rereads = 20.0
-
 type Search {
   scanner: Scanner,
   query: Query,
-  trail: Trail,
-  // About how many cells have been read to confirm rules, since the trail's copies were found.
-  cells_read: F64 = 0.0,
+  checker: Checker,
   weigher: Weigher = Weigher.new(),
   found: List<Finding> = [],
 }
-  claim @trail.is_of(@scanner.columns) and @weigher.is_of(@scanner.columns)
+  claim @checker.is_of(@scanner.columns) and @weigher.is_of(@scanner.columns)
   claim every finding in @found {
     finding.is_right(@scanner.columns, @query.max_fields, @query.max_exceptions)
   }
@@ -113,9 +121,8 @@ pub fn run(columns: [Column], query: Query) -> List<Finding> {
   var scanner = Scanner.new(columns)
   key = scanner.key_target()
   order = by_variety(columns[..scanner.field_count()], query.left_out)
-  copies = Copies.new(order, edit scanner)
-  trail = Trail.new(scanner, copies)
-  var search = Search { scanner, query, trail }
+  checker = Checker.new(order, edit scanner)
+  var search = Search { scanner, query, checker }
 
   targets = query.targets(0)
   var level = Level(), at_start = wanting(targets, columns.size)
@@ -319,51 +326,31 @@ fn Search.examine(edit self, fields: [Size], targets: [Size], edit wanted: [Want
   claim adds_only(old @found, @found, fields)
   claim @has_settings_of(old self)
 
-  open = @unrefuted(fields, targets, wanted)
-  if open.is_empty() { return }
+  trials = @checker.unrefuted(fields, @query.trials(targets, wanted), edit @scanner)
+  if trials.is_empty() { return }
 
-  groups = @trail.groups_for(fields, @can_skip_copies(open), edit @scanner)
-  varied = @trail.copies.skipped_in(groups, @scanner.columns)
-  for at, target in open {
-    invariant every later in open[at..] { wanted[later] == (old wanted)[later] }
-    invariant is_spent_but(@scanner.columns, fields, wanted, @query.max_exceptions, open[at..])
-    invariant every it in @found { it.fields != fields or not open[at..].has(it.target) }
+  groups = @checker.groups_for(fields, trials, edit @scanner)
+  varied = @checker.varied(groups, @scanner)
+  for at, trial in trials {
+    invariant every later in trials[at..] { wanted[later.target] == (old wanted)[later.target] }
+    invariant is_spent_but(@scanner.columns, fields, wanted, @query.max_exceptions, trials[at..])
+    invariant every it in @found {
+      it.fields != fields or not has_target(trials[at..], it.target)
+    }
+
     invariant every it in 0..wanted.size {
       wanted[it] == (old wanted)[it]
         or reports(@found, fields, it)
         or not @query.asks_for(@scanner.columns, fields, it)
     }
 
-    limit = wanted[target].limit(@query.max_exceptions)
-    relevant = if @trail.copies.match_on(target) { varied } else { groups }
-    spec lists = relevant.lists
-    prove rules.has_conflicts(lists, @scanner.columns, fields, target)
-    in_the_way = @scanner.find_exceptions(relevant, target, limit) else {
-      proof rules.sample_needs(lists, @scanner.columns, fields, target, limit + 1)
-      continue
-    }
-
-    proof rules.grouping_answers(lists, @scanner.columns, fields, target, in_the_way)
-    proof rules.answer_is_enough(@scanner.columns, fields, target, in_the_way)
-    wanted[target] = if in_the_way.is_empty() { :nothing } else { :exact }
-    @offer(fields, groups, target, in_the_way)
-    @cells_read += F64(relevant.size())
+    in_the_way = @checker.confirm(trial, groups, varied, edit @scanner) else continue
+    proof rules.answer_is_enough(@scanner.columns, fields, trial.target, in_the_way)
+    wanted[trial.target] = if in_the_way.is_empty() { :nothing } else { :exact }
+    @offer(fields, groups, trial.target, in_the_way)
   }
 
-  if @cells_read > max_rereads * F64(@scanner.columns.size) * F64(@scanner.row_count()) {
-    @find_copies(fields + targets.filter(target => wanted[target] is not :near_or_exact))
-  }
-}
-
-// From now on, rows count as copies if they match on these fields. So the search learns to skip
-// rows that were loaded again with, say, a new id.
-fn Search.find_copies(edit self, fields: [Size]) {
-  proved require every field in fields { field < @scanner.columns.size }
-  claim @has_settings_of(old self)
-
-  copies = Copies.new(fields, edit @scanner)
-  @trail = Trail.new(@scanner, copies)
-  @cells_read = 0.0
+  @checker.learn_from(fields, targets, it => wanted[it] is not :near_or_exact, edit @scanner)
 }
 
 // Keeps a rule, if the query asks for it. The search goes on in the same way if it's dropped, so
@@ -375,7 +362,7 @@ fn Search.offer(
   target: Size,
   take in_the_way: List<Exception>,
 ) {
-  proved require if @query.needs_evidence(target) {
+  proved require if @query.min_strength is not none and @query.seeks(target) {
     rules.is_grouping(groups.lists, @scanner.columns, fields)
   }
 
@@ -399,85 +386,6 @@ fn Search.offer(
   }
 
   @found.push(Finding { fields, target, exceptions: in_the_way, evidence: counted })
-}
-
-// Returns the wanted targets, less some that have too many exceptions in just a sample of the rows.
-// Most sets determine nothing, and this shows it without grouping all the rows by their last field.
-fn Search.unrefuted(edit self, fields: [Size], targets: [Size], wanted: [Wanted]) -> List<Size> {
-  proved require wanted.size == @scanner.columns.size
-    and every field in fields { field < @scanner.columns.size }
-  proved require @query.are_targets(targets, fields.size)
-  proved require is_settled(@scanner.columns, fields, wanted, @query)
-  claim is_open_list(result, wanted)
-  claim is_spent_but(@scanner.columns, fields, wanted, @query.max_exceptions, result)
-  claim @has_settings_of(old self)
-  claim never panics  // Without this, the index in the closure below isn't proved.
-
-  var open = targets.filter(target => wanted[target] is not :nothing)
-  last = fields.last() else return open
-  @trail.move_to(fields[..fields.size - 1], edit @scanner)
-  var size = first_sample
-  while not open.is_empty()
-      and size * sample_growth <= @trail.last_step(@can_skip_copies(open)).size() {
-    invariant is_open_list(open, wanted)
-      and is_spent_but(@scanner.columns, fields, wanted, @query.max_exceptions, open)
-
-    sample = @trail.sample_with(last, size, edit @scanner)
-    open = @survivors(fields, sample, open, wanted)
-    size *= sample_growth
-  }
-
-  open
-}
-
-// Returns the open targets, less some that have too many exceptions in this sample.
-fn Search.survivors(
-  edit self,
-  fields: [Size],
-  sample: Groups,
-  open: [Size],
-  wanted: [Wanted],
-) -> List<Size> {
-  proved require rules.is_sample(sample.lists, @scanner.columns, fields)
-    and is_open_list(open, wanted)
-  proved require is_spent_but(@scanner.columns, fields, wanted, @query.max_exceptions, open)
-  claim is_open_list(result, wanted)
-  claim is_spent_but(@scanner.columns, fields, wanted, @query.max_exceptions, result)
-  claim @has_settings_of(old self) and identical(@trail, old @trail)
-
-  varied = @trail.copies.skipped_in(sample, @scanner.columns)
-  var left = List<Size>()
-  for at, target in open {
-    invariant is_open_list(left, wanted) and every it in left { open[..at].has(it) }
-    invariant every it in open[..at] {
-      left.has(it)
-        or rules.needs(@scanner.columns, fields, it, wanted[it].limit(@query.max_exceptions) + 1)
-    }
-
-    limit = wanted[target].limit(@query.max_exceptions)
-    relevant = if @trail.copies.match_on(target) { varied } else { sample }
-    prove rules.is_sample(relevant.lists, @scanner.columns, fields)
-    if @scanner.find_exceptions(relevant, target, limit) is none {
-      proof rules.sample_needs(relevant.lists, @scanner.columns, fields, target, limit + 1)
-      continue
-    }
-
-    left.push(target)
-
-    // If most targets survive, the sample is too small. The next one starts with those not tried.
-    // Targets that copies match on don't stop it, since refuting the rest lets it skip the copies.
-    refuted = at + 1 - left.size
-    if left.size > refuted + 2 and not @trail.copies.match_on(target) {
-      return open[at + 1..] + left
-    }
-  }
-
-  left
-}
-
-// Copies are needed to break a key, or to count toward a rule's support.
-fn Search.can_skip_copies(self, targets: [Size]) -> Bool {
-  targets.all(target => @trail.copies.match_on(target) and not @query.needs_evidence(target))
 }
 
 // The claims above are written in terms of these definitions.

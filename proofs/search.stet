@@ -58,18 +58,27 @@ spec fn is_spent_but(
   fields: [Size],
   wanted: [Wanted],
   max_exceptions: Size,
-  open: [Size],
+  trials: [Trial],
 ) -> Bool {
   wanted.size == columns.size and every target, it in wanted {
     it is :nothing
-      or open.has(target)
+      or has_target(trials, target)
       or rules.needs(columns, fields, target, it.limit(max_exceptions) + 1)
   }
 }
 
-spec fn is_open_list(open: [Size], wanted: [Wanted]) -> Bool {
-  open.all_distinct(it => it)
-    and every target in open { target < wanted.size and wanted[target] is not :nothing }
+spec fn has_target(trials: [Trial], target: Int) -> Bool {
+  any it in trials { it.target == target }
+}
+
+// Each trial asks for just what's wanted of its target, and no target comes twice.
+spec fn Query.are_trials(self, trials: [Trial], wanted: [Wanted]) -> Bool {
+  trials.all_distinct(it => it.target) and every it in trials {
+    it.target < wanted.size
+      and wanted[it.target] is not :nothing
+      and it.limit == wanted[it.target].limit(@max_exceptions)
+      and it.needs_evidence == (@min_strength is not none and @is_sought.get(it.target) == true)
+  }
 }
 
 spec fn Search.has_settings_of(self, other: Search) -> Bool {
