@@ -4,7 +4,7 @@
 // survives them is checked in full, apart from any groups of copies that can't break it.
 
 import ./column { Column }
-import ./copies { Copies }
+import ./copies { Copies, Sifted }
 import ./exceptions { Exception }
 import ./groups { Groups }
 import ./rules
@@ -20,8 +20,12 @@ pub data Trial {
 }
 
 pub type Checker {
+  // It stops short of a set's last field, so that it keeps its samples for the next set.
   trail: Trail,
-  // About how many cells have been read to confirm rules, since the trail's copies were found.
+  copies: Copies,
+  // The trail's groups less those of copies, or none if there are no copies.
+  varied: Groups?,
+  // About how many cells have been read to confirm rules, since the copies were found.
   cells_read: F64 = 0.0,
 }
 
@@ -45,7 +49,9 @@ pub fn Checker.new(fields: [Size], edit scanner: Scanner) -> Checker {
   claim result.is_of(scanner.columns)
 
   copies = Copies.new(fields, edit scanner)
-  Checker { trail: Trail.new(scanner, copies) }
+  trail = Trail.new(scanner)
+  varied = copies.varied_in(trail.groups(), scanner)
+  Checker { trail, copies, varied }
 }
 
 // Returns the trials, less some that have too many exceptions in just a sample of the rows. Most
@@ -62,10 +68,11 @@ pub fn Checker.unrefuted(
   claim @is_of(columns) and drops_only_refuted(columns, fields, old trials, result)
 
   last = fields.last() else return trials
-  @trail.move_to(fields[..fields.size - 1], edit scanner)
+  @move_to(fields[..fields.size - 1], edit scanner)
   var size = first_sample
   while not trials.is_empty() and size * min_sample_saving <= @rows_to_group(trials) {
     invariant @is_of(columns) and drops_only_refuted(columns, fields, old trials, trials)
+    decreases Size.largest() - size
 
     sample = @trail.sample_with(last, size, edit scanner)
     trials = @survivors(proof_only(fields), sample, trials, edit scanner)
@@ -79,7 +86,7 @@ pub fn Checker.unrefuted(
 fn Checker.survivors(
   self,
   fields: ProofOnly<List<Size>>,
-  sample: Groups,
+  take sample: Groups,
   trials: [Trial],
   edit scanner: Scanner,
 ) -> List<Trial> {
@@ -89,14 +96,14 @@ fn Checker.survivors(
   proved require rules.is_sample(sample.lists, columns, fields)
   claim drops_only_refuted(columns, fields, trials, result)
 
-  varied = @varied(sample, scanner)
+  sifted = @copies.sift(sample, scanner)
   var left = List<Trial>()
   for at, trial in trials {
     invariant drops_only_refuted(columns, fields, trials[..at], left)
 
-    relevant = if @trail.copies.match_on(trial.target) { varied } else { sample }
-    if trial.exceptions_in(relevant, edit scanner) is none {
-      proof rules.sample_needs(relevant.lists, columns, fields, trial.target, trial.limit + 1)
+    groups = @copies.groups_to_check(sifted, trial.target)
+    if scanner.find_exceptions(groups, trial.target, trial.limit) is none {
+      proof rules.sample_needs(groups.lists, columns, fields, trial.target, trial.limit + 1)
       continue
     }
 
@@ -105,7 +112,7 @@ fn Checker.survivors(
     // If the sample is too small, the next one starts with the trials that this one didn't reach.
     // Targets that copies match on don't stop it, since refuting the rest lets it skip the copies.
     refuted = at + 1 - left.size
-    if left.size > refuted + max_survivor_lead and not @trail.copies.match_on(trial.target) {
+    if left.size > refuted + max_survivor_lead and not @copies.match_on(trial.target) {
       return trials[at + 1..] + left
     }
   }
@@ -119,35 +126,53 @@ pub fn Checker.groups_for(
   fields: [Size],
   trials: [Trial],
   edit scanner: Scanner,
-) -> Groups {
+) -> Sifted {
   spec columns = (old scanner).columns
 
   proved require @is_of(columns) and can_try(columns, fields, trials)
   claim @is_of(columns)
+  claim every trial in trials { @can_confirm(columns, fields, trial, result) }
 
-  @trail.groups_for(fields, @can_skip_copies(trials), edit scanner)
-}
+  last = fields.last() else return @copies.sift(Groups.whole(scanner.row_count()), scanner)
+  @move_to(fields[..fields.size - 1], edit scanner)
+  if @varied_if_enough(trials) is some(varied) {
+    groups = scanner.refined(varied, last)
+    proof rules.one_more_field(groups.lists, varied.lists, columns, @trail.fields, last)
 
-// Returns the groups that aren't just copies of one row.
-pub fn Checker.varied(self, groups: Groups, scanner: Scanner) -> Groups {
-  proved require @is_of(scanner.columns) and scanner.can_scan(groups, 0)
+    // A varied group often splits into groups of copies.
+    return :only_varied(@copies.varied_in(groups, scanner) else groups)
+  }
 
-  @trail.copies.skipped_in(groups, scanner.columns)
+  groups = scanner.refined(@trail.groups(), last)
+  proof rules.one_more_field(groups.lists, @trail.groups().lists, columns, @trail.fields, last)
+  @copies.sift(groups, scanner)
 }
 
 // Checks a trial in full. Returns its exceptions, or none if there are too many.
 pub inline fn Checker.confirm(
   edit self,
+  fields: ProofOnly<List<Size>>,
   trial: Trial,
-  groups: Groups,
-  varied: Groups,
+  sifted: Sifted,
   edit scanner: Scanner,
 ) -> List<Exception>? {
-  proved require scanner.can_scan(groups, trial.target) and scanner.can_scan(varied, trial.target)
+  spec columns = (old scanner).columns
 
-  relevant = if @trail.copies.match_on(trial.target) { varied } else { groups }
-  in_the_way = try trial.exceptions_in(relevant, edit scanner)
-  @cells_read += F64(relevant.size())
+  proved require trial.target < columns.size and @can_confirm(columns, fields, trial, sifted)
+  claim if result is some(in_the_way) {
+    in_the_way.size <= trial.limit and rules.is_answer(columns, fields, trial.target, in_the_way)
+  } else {
+    rules.needs(columns, fields, trial.target, trial.limit + 1)
+  }
+
+  groups = @copies.groups_to_check(sifted, trial.target)
+  in_the_way = scanner.find_exceptions(groups, trial.target, trial.limit) else {
+    proof rules.sample_needs(groups.lists, columns, fields, trial.target, trial.limit + 1)
+    return none
+  }
+
+  proof rules.grouping_answers(groups.lists, columns, fields, trial.target, in_the_way)
+  @cells_read += F64(groups.size())
   in_the_way
 }
 
@@ -166,31 +191,61 @@ pub fn Checker.learn_from(
   proved require @is_of(columns) and every it in fields + targets { it < columns.size }
   claim @is_of(columns)
 
-  if @cells_read > max_rereads * F64(scanner.columns.size) * F64(scanner.row_count()) {
-    self = Checker.new(fields + targets.filter(is_determined), edit scanner)
-  }
+  if @cells_read <= max_rereads * F64(scanner.columns.size) * F64(scanner.row_count()) { return }
+  @copies = Copies.new(fields + targets.filter(is_determined), edit scanner)
+  @varied = @copies.varied_in(@trail.groups(), scanner)
+  @cells_read = 0.0
 }
 
-inline fn Trial.exceptions_in(self, groups: Groups, edit scanner: Scanner) -> List<Exception>? {
-  proved require scanner.can_scan(groups, @target)
+fn Checker.move_to(edit self, fields: [Size], edit scanner: Scanner) {
+  proved require @is_of(scanner.columns) and every field in fields { field < scanner.columns.size }
+  claim @is_of(scanner.columns) and @trail.fields == fields
 
-  scanner.find_exceptions(groups, @target, @limit)
+  if fields == @trail.fields { return }
+  @trail.move_to(fields, edit scanner)
+  @varied = @copies.varied_in(@trail.groups(), scanner)
 }
 
 // How many rows a full check of these trials would have to group.
-inline fn Checker.rows_to_group(self, trials: [Trial]) -> Size {
-  @trail.last_step(@can_skip_copies(trials)).size()
+fn Checker.rows_to_group(self, trials: [Trial]) -> Size {
+  (@varied_if_enough(trials) else @trail.groups()).size()
 }
 
-// Copies are needed to break a key, or to count toward a rule's support.
-fn Checker.can_skip_copies(self, trials: [Trial]) -> Bool {
-  trials.all(trial => @trail.copies.match_on(trial.target) and not trial.needs_evidence)
+// Returns the trail's varied groups, unless there are no copies or a trial needs them. They're
+// needed to break a rule whose target they don't match on, such as a key, and to count support.
+fn Checker.varied_if_enough(self, trials: [Trial]) -> read Groups? {
+  varied = try @varied
+  is_enough = trials.all(trial => @copies.match_on(trial.target) and not trial.needs_evidence)
+  if is_enough { varied } else { none }
 }
 
 // The claims above are written in terms of these definitions.
 
 // All that it remembers is true of these columns.
-pub spec fn Checker.is_of(self, columns: [Column]) -> Bool { @trail.is_of(columns) }
+pub spec fn Checker.is_of(self, columns: [Column]) -> Bool {
+  @trail.is_of(columns)
+    and @copies.are_of(columns)
+    and if @varied is some(varied) {
+      @copies.are_varied(varied.lists, @trail.groups().lists, columns)
+    } else {
+      true
+    }
+}
+
+// The groups have every pair of rows that breaks the trial's rule. If it needs evidence, none of
+// the groups is missing.
+pub spec fn Checker.can_confirm(
+  self,
+  columns: [Column],
+  fields: [Size],
+  trial: Trial,
+  sifted: Sifted,
+) -> Bool {
+  lists = @copies.groups_to_check(sifted, trial.target).lists
+  rules.has_conflicts(lists, columns, fields, trial.target)
+    and (not trial.needs_evidence
+      or (sifted is not :only_varied(_) and rules.is_grouping(sifted.all().lists, columns, fields)))
+}
 
 // The fields and the targets are the table's, and no target comes twice.
 pub spec fn can_try(columns: [Column], fields: [Size], trials: [Trial]) -> Bool {

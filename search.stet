@@ -329,8 +329,7 @@ fn Search.examine(edit self, fields: [Size], targets: [Size], edit wanted: [Want
   trials = @checker.unrefuted(fields, @query.trials(targets, wanted), edit @scanner)
   if trials.is_empty() { return }
 
-  groups = @checker.groups_for(fields, trials, edit @scanner)
-  varied = @checker.varied(groups, @scanner)
+  sifted = @checker.groups_for(fields, trials, edit @scanner)
   for at, trial in trials {
     invariant every later in trials[at..] { wanted[later.target] == (old wanted)[later.target] }
     invariant is_spent_but(@scanner.columns, fields, wanted, @query.max_exceptions, trials[at..])
@@ -344,48 +343,43 @@ fn Search.examine(edit self, fields: [Size], targets: [Size], edit wanted: [Want
         or not @query.asks_for(@scanner.columns, fields, it)
     }
 
-    in_the_way = @checker.confirm(trial, groups, varied, edit @scanner) else continue
+    in_the_way = @checker.confirm(proof_only(fields), trial, sifted, edit @scanner) else continue
     proof rules.answer_is_enough(@scanner.columns, fields, trial.target, in_the_way)
     wanted[trial.target] = if in_the_way.is_empty() { :nothing } else { :exact }
-    @offer(fields, groups, trial.target, in_the_way)
+    if trial.needs_evidence {
+      @keep_if_strong(fields, trial.target, in_the_way, sifted.all())
+    } else if @query.is_sought[trial.target] {
+      @found.push(Finding { fields, target: trial.target, exceptions: in_the_way, evidence: none })
+    }
   }
 
   @checker.learn_from(fields, targets, it => wanted[it] is not :near_or_exact, edit @scanner)
 }
 
-// Keeps a rule, if the query asks for it. The search goes on in the same way if it's dropped, so
-// that never brings in a rule with more fields.
-fn Search.offer(
+// Keeps a rule with its evidence, unless it's too weak. The search goes on in the same way if it's
+// dropped, so that never brings in a rule with more fields.
+fn Search.keep_if_strong(
   edit self,
   fields: [Size],
-  groups: Groups,
   target: Size,
   take in_the_way: List<Exception>,
+  groups: Groups,
 ) {
-  proved require if @query.min_strength is not none and @query.seeks(target) {
-    rules.is_grouping(groups.lists, @scanner.columns, fields)
-  }
-
+  proved require rules.is_grouping(groups.lists, @scanner.columns, fields)
   proved require Finding { fields, target, exceptions: in_the_way, evidence: none }.is_right(
     @scanner.columns, @query.max_fields, @query.max_exceptions,
   )
-  proved require @query.allows(fields) and not @query.left_out.has(target)
+  proved require @query.allows(fields) and @query.seeks(target) and @query.min_strength is not none
   proved require not reports(@found, fields, target)
   claim if @query.asks_for(@scanner.columns, fields, target) { reports(@found, fields, target) }
   claim adds_only(old @found, @found, fields)
   claim every at in (old @found.size)..@found.size { @found[at].target == target }
   claim @has_settings_of(old self)
 
-  if not @query.is_sought[target] { return }
-
-  var counted: Frozen<Evidence>? = none
-  if @query.min_strength is some(least) {
-    proof rules.answer_is_enough(@scanner.columns, fields, target, in_the_way)
-    rule = CheckedRule { fields, target, groups, exception_count: in_the_way.size }
-    counted = Frozen.of(@weigher.weigh(rule, least, edit @scanner) else return)
-  }
-
-  @found.push(Finding { fields, target, exceptions: in_the_way, evidence: counted })
+  proof rules.answer_is_enough(@scanner.columns, fields, target, in_the_way)
+  rule = CheckedRule { fields, target, groups, exception_count: in_the_way.size }
+  counted = @weigher.weigh(rule, @query.min_strength else never, edit @scanner) else return
+  @found.push(Finding { fields, target, exceptions: in_the_way, evidence: Frozen.of(counted) })
 }
 
 // The claims above are written in terms of these definitions.

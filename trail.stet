@@ -1,10 +1,10 @@
-// The groups for a list of fields, and for each list that it starts with.
+// The groups for a list of fields and for each list that it starts with, and samples of the groups
+// for the whole list.
 //
 // Keeping a whole level's groups would take memory for every set in it. Neighbors in a level mostly
 // start with the same fields, so this gets by with one grouping for each field.
 
 import ./column { Column }
-import ./copies { Copies }
 import ./groups { Groups }
 import ./rules
 import ./scanner { Scanner }
@@ -14,40 +14,22 @@ pub type Trail {
   steps: List<Groups>,
   // Samples of the last step, by their sizes. All the sets that extend its fields share them.
   samples: Map<Size, Groups> = Map(),
-  pub readonly copies: Copies,
-  // The last step, less its groups of copies.
-  varied: Groups,
 }
+  claim @steps.size == @fields.size + 1
 
 // Whether these are the groups that the columns give.
 pub spec fn Trail.is_of(self, columns: [Column]) -> Bool {
-  @steps.size == @fields.size + 1
-    and (every size, step in @steps { rules.is_grouping(step.lists, columns, @fields[..size]) })
-    and @copies.are_of(columns)
-    and @copies.are_skipped(@varied.lists, @steps[@fields.size].lists, columns)
+  (every size, step in @steps { rules.is_grouping(step.lists, columns, @fields[..size]) })
     and every _, sample in @samples { rules.is_sample(sample.lists, columns, @fields) }
 }
 
-pub fn Trail.new(scanner: Scanner, take copies: Copies) -> Trail {
-  proved require copies.are_of(scanner.columns)
+pub fn Trail.new(scanner: Scanner) -> Trail {
   claim result.is_of(scanner.columns)
 
-  whole = Groups.whole(scanner.row_count())
-  varied = copies.skipped_in(whole, scanner.columns)
-  Trail { fields: [], steps: [whole], copies, varied }
+  Trail { fields: [], steps: [Groups.whole(scanner.row_count())] }
 }
 
-pub fn Trail.groups(self) -> read Groups {
-  proved require @steps.size == @fields.size + 1
-
-  @steps[@fields.size]
-}
-
-pub fn Trail.last_step(self, skips_copies: Bool) -> read Groups {
-  proved require @steps.size == @fields.size + 1
-
-  if skips_copies { @varied } else { @groups() }
-}
+pub fn Trail.groups(self) -> read Groups { @steps[@fields.size] }
 
 // Returns a sample of up to `size` rows, grouped by the trail's fields and one more.
 pub fn Trail.sample_with(edit self, field: Size, size: Size, edit scanner: Scanner) -> Groups {
@@ -61,42 +43,11 @@ pub fn Trail.sample_with(edit self, field: Size, size: Size, edit scanner: Scann
   sample
 }
 
-// Returns the groups for these fields. The trail stops short of the last one, so that it keeps its
-// samples for the next set.
-pub fn Trail.groups_for(
-  edit self,
-  fields: [Size],
-  skips_copies: Bool,
-  edit scanner: Scanner,
-) -> Groups {
-  proved require @is_of(scanner.columns) and every field in fields { field < scanner.columns.size }
-  claim @is_of(scanner.columns) and identical(@copies, old @copies)
-  claim skips_copies or rules.is_grouping(result.lists, scanner.columns, fields)
-  claim every target: Size {
-    if @copies.match_on(target) {
-      rules.has_conflicts(result.lists, scanner.columns, fields, target)
-    }
-  }
-
-  last = fields.last() else return @steps[0]
-  @move_to(fields[..fields.size - 1], edit scanner)
-  groups = scanner.refined(@last_step(skips_copies), last)
-  proof rules.one_more_field(
-    groups.lists,
-    @last_step(skips_copies).lists,
-    scanner.columns,
-    @fields,
-    last,
-  )
-  groups
-}
-
 pub fn Trail.move_to(edit self, fields: [Size], edit scanner: Scanner) {
   proved require @is_of(scanner.columns) and every field in fields { field < scanner.columns.size }
   claim @is_of(scanner.columns) and @fields == fields
   claim rules.is_grouping(@groups().lists, scanner.columns, fields)
 
-  if fields == @fields { return }
   @samples.clear()
 
   var shared = 0
@@ -118,6 +69,4 @@ pub fn Trail.move_to(edit self, fields: [Size], edit scanner: Scanner) {
     @fields.push(fields[at])
     prove @fields[..at + 1] == before + [fields[at]]
   }
-
-  @varied = @copies.skipped_in(@groups(), scanner.columns)
 }
