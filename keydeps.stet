@@ -337,15 +337,11 @@ pub fn Table.shortlist(
 pub fn Table.exceptions(self, rule: Rule) -> List<Exception> fails Problem {
   claim terminates
   claim succeeds == @has_fields_of(rule)
-  claim succeeds
-    or (fails :unknown_field(name)
-      and not @fields.has(name)
-      and (rule.fields().has(name) or rule.dependent() == name))
+  claim succeeds or (fails :unknown_field(name) and @lacks_field_of(rule, name))
   claim if succeeds { @has_exceptions(rule, result) }
   claim if succeeds { is_by_row(result) and @keeps_earliest(rule, result) }
 
-  fields = @positions(rule.fields())
-  target = if rule.dependent() is some(name) { @position(name) } else { @fields.size }
+  (fields, target) = @fields_and_target(rule)
   var scanner = Scanner.new(@columns)
   groups = scanner.grouped_by(fields)
   found = scanner.find_exceptions(groups, target, @row_count) else {
@@ -363,14 +359,11 @@ pub fn Table.exceptions(self, rule: Rule) -> List<Exception> fails Problem {
 pub fn Table.evidence(self, rule: Rule) -> Evidence fails Problem {
   claim terminates
   claim succeeds == @has_fields_of(rule)
-  claim succeeds
-    or (fails :unknown_field(name)
-      and not @fields.has(name)
-      and (rule.fields().has(name) or rule.dependent() == name))
+  claim succeeds or (fails :unknown_field(name) and @lacks_field_of(rule, name))
   claim if succeeds { @has_evidence(rule, result) }
 
-  fields = without_repeats(@positions(rule.fields()))
-  target = if rule.dependent() is some(name) { @position(name) } else { @fields.size }
+  (listed, target) = @fields_and_target(rule)
+  fields = without_repeats(listed)
 
   var scanner = Scanner.new(@columns)
   groups = scanner.grouped_by(fields)
@@ -392,10 +385,7 @@ pub fn Table.evidence(self, rule: Rule) -> Evidence fails Problem {
 pub fn Table.shortened_text(self, rule: Rule, max_chars: Size) -> Text fails Problem {
   claim terminates
   claim succeeds == @has_fields_of(rule)
-  claim succeeds
-    or (fails :unknown_field(name)
-      and not @fields.has(name)
-      and (rule.fields().has(name) or rule.dependent() == name))
+  claim succeeds or (fails :unknown_field(name) and @lacks_field_of(rule, name))
   claim if succeeds {
     any short: Rule {
       @is_short_form(short, rule, max_chars) and result == short.text()

@@ -14,6 +14,19 @@ fn Table.positions(self, names: [Text]) -> List<Size> fails Problem {
   names.map(name => @position(name))
 }
 
+// A key's target is the column that comes after the fields.
+fn Table.key_target(self) -> Size { @fields.size }
+
+fn Table.fields_and_target(self, rule: Rule) -> (List<Size>, Size) fails Problem {
+  claim succeeds == @has_fields_of(rule)
+  claim if succeeds {
+    @are_at(rule.fields(), result.0) and @is_target(rule.dependent(), result.1)
+  }
+
+  fields = @positions(rule.fields())
+  (fields, if rule.dependent() is some(name) { @position(name) } else { @key_target() })
+}
+
 fn without_repeats(fields: [Size]) -> List<Size> {
   claim rules.same_fields(result, fields)
 
@@ -32,7 +45,7 @@ fn Table.sought_targets(self, seek: Seek) -> List<Bool> fails Problem {
     for field in @positions(names) { is_sought[field] = true }
   }
 
-  is_sought[@fields.size] = seek is not :dependencies(_)
+  is_sought[@key_target()] = seek is not :dependencies(_)
   is_sought
 }
 
@@ -42,7 +55,7 @@ fn Table.rule(self, fields: [Size], target: Size) -> Rule {
   claim @are_at(result.fields(), fields) and @is_target(result.dependent(), target)
 
   names = fields.map(field => @fields[field])
-  if target == @fields.size { :key(names) } else { :dependency(names, @fields[target]) }
+  if target == @key_target() { :key(names) } else { :dependency(names, @fields[target]) }
 }
 
 // The result is only for printing, since its names may not be the table's.
@@ -56,6 +69,5 @@ fn Table.with_short_names(self, rule: Rule, max_chars: Size) -> Rule fails Probl
 }
 
 fn Table.short_name(self, name: Text, max_chars: Size) -> Text fails Problem {
-  if not @fields.has(name) { fail :unknown_field(name) }
-  shortened(name, @fields, max_chars)
+  shortened(@fields[@position(name)], @fields, max_chars)
 }

@@ -13,6 +13,11 @@ pub spec fn Table.has_fields_of(self, rule: Rule) -> Bool {
     and if rule.dependent() is some(name) { @fields.has(name) } else { true }
 }
 
+// The rule has this name, and the table doesn't.
+pub spec fn Table.lacks_field_of(self, rule: Rule, name: Text) -> Bool {
+  not @fields.has(name) and (rule.fields().has(name) or rule.dependent() == name)
+}
+
 // A field's position. A name that the table doesn't have comes after them all.
 pub spec fn Table.place(self, name: Text) -> Size { @fields.find(name) else @fields.size }
 
