@@ -11,8 +11,3 @@ test "a row of the wrong width is refused, and changes nothing" {
   expect people.columns.map(it => it.codes) == before.columns.map(it => it.codes)
   expect people.row_count == 1
 }
-
-expect "{Problem.wrong_cell_count(2, 1)}" == "the row has 1 cell, and should have 2"
-expect "{Problem.unknown_field("City")}" == `the table has no field named "City"`
-expect "{Problem.repeated_field("id")}" == `two fields are both named "id"`
-expect "{Problem.too_many_rows}" == "a table can't have more than 4,294,967,295 rows"

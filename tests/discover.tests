@@ -120,7 +120,7 @@ test "it finds just what the model does, in order" (
 }
 
 test "on a large table, it finds what asking about every rule does" {
-  model = large_model(each(0..10), each(Nulls.all))
+  model = large_model(each(0..10), each(Nulls.all), has_copies: each(false, true))
   records = model.table()
   rules = model.rules().filter(rule => fields_of(rule).size <= 4)
   counts = Map.of(rules, rule => (rule, records.exceptions(rule).size))

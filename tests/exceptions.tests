@@ -76,5 +76,3 @@ test "every group of six rows keeps the rows that the model does" {
 
 expect zip_gives_city.fields() == ["zip"] and zip_gives_city.dependent() == "city"
 expect Rule.key(["id"]).fields() == ["id"] and Rule.key(["id"]).dependent() is none
-expect "{zip_gives_city}" == "(zip) -> city"
-expect "{Rule.key(["order", "line"])}" == "key (order, line)"

@@ -1,5 +1,13 @@
 import keydeps { Problem, Rule }
 
+expect "{Rule.dependency(["zip"], "city")}" == "(zip) -> city"
+expect "{Rule.key(["order", "line"])}" == "key (order, line)"
+
+expect "{Problem.wrong_cell_count(2, 1)}" == "the row has 1 cell, and should have 2"
+expect "{Problem.unknown_field("City")}" == `the table has no field named "City"`
+expect "{Problem.repeated_field("id")}" == `two fields are both named "id"`
+expect "{Problem.too_many_rows}" == "a table can't have more than 4,294,967,295 rows"
+
 test "one field with a comma in its name isn't printed as two" {
   expect "{Rule.key(["last, first"])}" == `key ("last, first")`
   expect "{Rule.key(["last", "first"])}" == "key (last, first)"

@@ -68,7 +68,7 @@ const letters: List<Text> = ["a", "å", "…", " ", ",", "\n"]
 type Letter = Int where 0 <= it < letters.size
 type Limit = Int where 0 <= it <= 4
 
-// The ticket's own rule, which doesn't look at the other fields.
+// Cuts a long name, without looking at the other fields.
 fn cut(name: Text, max_chars: Size) -> Text {
   chars = name.char_list()
   if chars.size <= max_chars { name } else { chars[..max_chars].map(c => "{c}").join("") + "…" }

@@ -121,7 +121,7 @@ fn chosen(names: [Text], is_chosen: [Bool]) -> List<Text> {
 }
 
 test "on a large table, it has the search's rules, with the evidence that each has by name" {
-  records = large_model(each(0..10), each(Nulls.all)).table()
+  records = large_model(each(0..10), each(Nulls.all), has_copies: each(false, true)).table()
   limit = each(0, 3, 100)
   found = records.discover(4, limit)
   all = (found.exact + found.near_misses.map(miss => miss.rule)).map(rule => {

@@ -26,9 +26,9 @@ pub fn numbers(evidence: Evidence) -> Text {
 }
 
 // A table that's large enough to be sampled. Most fields are worked out from two earlier ones, with
-// a few typos and nulls, so some rules look exact until late in the table. From seed 8 on, some
-// rows are then loaded again.
-pub fn large_model(seed: Int, nulls: Nulls) -> Model {
+// a few typos and nulls, so some rules look exact until late in the table. With `has_copies`,
+// some rows are then loaded again.
+pub fn large_model(seed: Int, nulls: Nulls, has_copies: Bool) -> Model {
   var rng = random.new(seed), columns = List<List<Int>>()
   for field in 0..6 {
     values = [2, 3, 10, 60, 2000][rng.below(5)]
@@ -47,6 +47,6 @@ pub fn large_model(seed: Int, nulls: Nulls) -> Model {
     columns.map(column => if column[row] < 0 { none } else { some("{column[row]}") })
   })
 
-  again = if seed >= 8 { rng.below(rows.size) } else { 0 }
+  again = if has_copies { rng.below(rows.size) } else { 0 }
   Model { fields: ["c", "f", "a", "e", "b", "d"], rows: rows + rows[..again], nulls }
 }
