@@ -11,7 +11,8 @@ data Command { shape: Shape }
 
 Command is cli.Cli { shape as "SHAPE" }
 
-type Shape = reordered | reloaded | renumbered | ranked | sought
+// For each but `renumbered`, the script of the same name in test/ runs the demo on one large table.
+type Shape = reordered | reloaded | renumbered | repeated | one_field
 
 type Rows = List<List<Text?>>
 data WrongAnswer {}
@@ -90,7 +91,7 @@ fn renumbered(edit rng: Rng) {
 
 // Thousands of rules hold by chance. Ranking them costs little more than finding them, whether
 // they're kept for the support of a few repeated rows, or because no strength is asked for.
-fn ranked(edit rng: Rng) {
+fn repeated(edit rng: Rng) {
   rows = drawn(20_000, 50, 15_000 + rng.below(30_000), edit rng)
   for (repeats, min_strength) in [(1 + rng.below(3), 1), (0, 0)] {
     records = table_of(rows[..repeats] + copy rows)
@@ -102,7 +103,7 @@ fn ranked(edit rng: Rng) {
 
 // Fields that aren't sought add nothing to the cost of a pair. So a table that's 20 times as wide
 // takes as long as 400 searches of the narrow one.
-fn sought(edit rng: Rng) {
+fn one_field(edit rng: Rng) {
   rows = drawn(20 + rng.below(20), 500, 4 + rng.below(4), edit rng)
   narrow = table_of(rows.map(row => copy row[..25]))
   wide = table_of(rows)
@@ -129,8 +130,8 @@ fn main() -> u8 {
       :reordered => reordered(edit rng)
       :reloaded => reloaded(edit rng)
       :renumbered => renumbered(edit rng)
-      :ranked => ranked(edit rng)
-      :sought => sought(edit rng)
+      :repeated => repeated(edit rng)
+      :one_field => one_field(edit rng)
     }
   }
 

@@ -1,7 +1,6 @@
 #!/bin/sh
 set -e
 # Compares the times of searches that should cost about the same, with an optimized build.
-work=$(mktemp -d)
-trap 'rm -rf "$work"' EXIT
-stet build bench/shapes.stet -o "$work/shapes"
-for shape in reordered reloaded renumbered ranked sought; do "$work/shapes" $shape; done
+. test/support/work.sh
+build_and_enter bench/shapes.stet shapes
+for shape in reordered reloaded renumbered repeated one-field; do ./shapes $shape; done

@@ -1,9 +1,8 @@
 #!/bin/sh
 set -e
 # Has the demo shorten a wide survey's shortlist, and checks that only the names change.
-work=$(mktemp -d)
-trap 'rm -rf "$work"' EXIT
-stet build demo/main.stet -o "$work/demo"
+. test/support/work.sh
+build_and_enter demo/main.stet demo
 
 # Of the 1,000 questions, the first two start alike, so they stay whole.
 awk 'BEGIN {
@@ -14,9 +13,9 @@ awk 'BEGIN {
     for (field = 0; field < 1000; field++) printf "%s%d", (field ? "," : "\n"), rand() * 100
   }
   print ""
-}' > "$work/survey.csv"
+}' > survey.csv
 
-"$work/demo" "$work/survey.csv" --exceptions 0 --strength 5 > "$work/full"
-"$work/demo" "$work/survey.csv" --exceptions 0 --strength 5 --shorten 8 > "$work/short"
-grep -q 'key (Rate the staff, Q[0-9]* How…)' "$work/short"
-sed 's/ happy were you?/…/g' "$work/full" | cmp - "$work/short"
+./demo survey.csv --exceptions 0 --strength 5 > full
+./demo survey.csv --exceptions 0 --strength 5 --shorten 8 > short
+grep -q 'key (Rate the staff, Q[0-9]* How…)' short
+sed 's/ happy were you?/…/g' full | cmp - short

@@ -1,8 +1,6 @@
-# For scripts that run the demo on a large table. They keep their files in $work.
-work=$(mktemp -d)
-trap 'rm -rf "$work"' EXIT
-stet build demo/main.stet -o "$work/demo"
-cd "$work"
+# For scripts that run the demo on a large table.
+. test/support/work.sh
+build_and_enter demo/main.stet demo
 
 # header FIELDS
 header() { seq -s , -f 'f%g' 0 $(($1 - 1)); }

@@ -4,7 +4,7 @@ set -e
 . test/support/demo.sh
 
 draw 100000 100 1000000 > rows
-{ header 100; cat rows rows; } > doubled.csv
+{ header 100; cat rows rows; } > reloaded.csv
 awk 'BEGIN {
   print "Exact:"
   for (a = 0; a < 100; a++) for (b = a + 1; b < 100; b++) for (c = 0; c < 100; c++) {
@@ -13,7 +13,7 @@ awk 'BEGIN {
   print "Near misses:"
 }' > expected
 
-demo doubled.csv > printed
+demo reloaded.csv > printed
 cmp printed expected
-demo doubled.csv --keys > printed
+demo reloaded.csv --keys > printed
 echo 'Shortlist:' | cmp printed -
