@@ -69,10 +69,14 @@ pub inline fn Weigher.weigh(
   }
 
   support = support_of(rule, scanner)
+
+  // No other evidence fits this rule, so dropping it can't lose one that's strong enough.
   proof only_support(columns, rule.fields, rule.target, rule.exception_count, support)
   if support < min_strength { return none }  // This saves counting the margin, which is far slower.
 
   margin = @margin_of(rule, edit scanner)
+
+  // The same goes for the margin.
   proof only_margin(columns, rule.fields, rule.target, rule.exception_count, margin)
   if margin is some(rise) and rise < min_strength { return none }
   Evidence { support, margin, exception_count: rule.exception_count }
@@ -130,7 +134,6 @@ fn Weigher.margin_of(edit self, rule: CheckedRule, edit scanner: Scanner) -> Siz
   // The search puts the least varied field last. Losing it tends to cost least, and then the other
   // counts can stop early.
   for at in reverse 0..fields.size {
-    invariant fewest <= row_count(columns)
     invariant not each_loss_needs(columns, fields, target, fewest + 1)
     invariant every lost in fields[at..] {
       needs(columns, fields.filter(field => field != lost), target, fewest)

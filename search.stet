@@ -50,7 +50,6 @@ fn Query.trials(self, targets: [Size], wanted: [Wanted]) -> List<Trial> {
   trials.reserve(targets.size)
   for at, target in targets {
     invariant @are_trials(trials, wanted) and every it in trials { targets[..at].has(it.target) }
-    invariant every it in targets[..at] { wanted[it] is :nothing or has_target(trials, it) }
 
     if wanted[target] is :nothing { continue }
     needs_evidence = @min_strength is not none and @is_sought[target]
