@@ -352,7 +352,12 @@ fn Search.examine(edit self, fields: [Size], targets: [Size], edit wanted: [Want
     }
   }
 
-  @checker.learn_from(fields, targets, it => wanted[it] is not :near_or_exact, edit @scanner)
+  @checker.learn_from(
+    fields,
+    targets,
+    it => wanted.get(it) is some(:exact | :nothing),
+    edit @scanner,
+  )
 }
 
 // Keeps a rule with its evidence, unless it's too weak. The search goes on in the same way if it's
