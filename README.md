@@ -1,11 +1,21 @@
 # keydeps
 
-A Stet package that finds what really identifies a table's rows. It reports the smallest sets of
-fields that are unique (*keys*) or that determine another field (*dependencies*). For a near miss,
-it returns the fewest rows that stand in the way, each with a counterexample. It can also rank the
-rules by the evidence for each.
+keydeps is a Stet package for a programmer who has inherited a table, and needs to know what really
+identifies its rows. It finds two kinds of *rule*, each with no field to spare. A *key* is a set of
+fields on which no two rows match. A *dependency*, such as `(zip) -> city`, says that rows that match
+on some fields also match on another.
 
-Add it with `stet add DIR local/keydeps`, where DIR is this folder.
+A rule that almost holds is a *near miss*. Its *exceptions* are the fewest rows that stand in its
+way, and each comes with a row that it conflicts with. The package can also rank the rules by the
+evidence for each.
+
+## A first example
+Run these commands in an empty folder, where DIR is the folder that holds this README.
+
+    stet new . tool empty
+    stet add DIR local/keydeps
+
+Replace src/main.stet with this program.
 
 ```stet
 import local/keydeps { Table }
@@ -28,6 +38,9 @@ fn main() {
   }
 }
 ```
+
+Then `stet run src/main.stet` prints the rules, and points out the misspelled city.
+
 ```text
 (name) -> zip
 (name) -> city
@@ -36,6 +49,7 @@ nearly (zip) -> city: row 2 conflicts with row 0
 nearly (city) -> zip: row 5 conflicts with row 3
 ```
 
+## The calls
 | Call | What it does |
 |-|-|
 | `Table.new(fields, nulls)` | Makes an empty table. With `:matching`, one null matches another, and with `:distinct` it doesn't. |
@@ -46,6 +60,9 @@ nearly (city) -> zip: row 5 conflicts with row 3
 | `table.evidence(rule)` | Returns the `support`, `margin`, `strength()` and `exception_count` of any rule. A field that's listed twice counts once. |
 | `table.shortened_text(rule, max_chars)` | Returns a rule's printed form, with its long names cut short. |
 
+A key determines every other field, so `discover` reports those dependencies too, unless fewer fields
+would do.
+
 A near miss has from 1 to `max_exceptions` rows in its way, and would go over that limit if it
 lost a field. So raising the limit can replace a near miss with a rougher one that has fewer fields.
 `exceptions` still gives the rows for any rule that you name.
@@ -53,6 +70,9 @@ lost a field. So raising the limit can replace a near miss with a rougher one th
 A repeated or unknown field name, or a row of the wrong width, fails with a `Problem`.
 
 ## The shortlist
+A shortlist puts the most believable rules first. Add this loop to the end of the example's `main`,
+and it prints three more lines.
+
 ```stet
 for it in people.shortlist(max_fields: 2, max_exceptions: 1) {
   Console.print("{it.rule}: strength {it.evidence.strength()}")
@@ -91,15 +111,51 @@ rule can't be taken for another. `Rate the staff` and `Rate the store` stay whol
 11, and are cut at 12.
 
 ## The demo
-It examines any CSV file that has a header.
+The demo examines any CSV file that has a header. Build it and run it in this folder.
 
     stet build demo/main.stet -o tmp/demo
-    tmp/demo demo/orders.csv --fields 2 --exceptions 1 --nulls distinct
-    tmp/demo demo/orders.csv --strength 5 --without price --keys --for city
-    tmp/demo demo/orders.csv --shorten 4
+    tmp/demo demo/orders.csv
+
+```text
+Exact:
+  () -> currency
+  (order) -> zip
+  (order) -> city
+  (item) -> price
+  (order, line) -> item
+  (order, line) -> price
+  key (order, line)
+Near misses:
+  (zip) -> city, but for 1 row
+    line 7 conflicts with line 2
+  (order, price) -> item, but for 1 row
+    line 5 conflicts with line 4
+  (city, item) -> zip, but for 1 row
+    line 2 conflicts with line 8
+```
+
+| Option | What it sets | Default |
+|-|-|-|
+| `--fields N` | The most determining fields in a rule | 2 |
+| `--exceptions N` | The most rows that may stand in a near miss's way | 1 |
+| `--nulls NAME` | Whether nulls are `matching` or `distinct` | `matching` |
+| `--shorten N` | How many characters of a long name to print | The whole name |
+| `--strength N` | The least strength on the shortlist | 1 |
+| `--without NAME` | A field to leave out | None |
+| `--keys`, `--for NAME` | Whether to seek keys, what determines a field, or both | Everything |
 
 With `--strength`, `--without`, `--keys` or `--for`, it prints a shortlist in place of its two lists.
-`--without` and `--for` may be repeated. `--shorten N` cuts long names in whichever it prints.
+`--without` and `--for` may be repeated.
+
+    tmp/demo demo/orders.csv --keys --for city
+
+```text
+Shortlist:
+  key (order, line): strength 7, support 13, margin 7
+  (order) -> city: strength 6, support 7, margin 6
+  (zip) -> city, but for 1 row: strength 5, support 9, margin 5
+    line 7 conflicts with line 2
+```
 
 An empty cell is a null. In a file of one column, so is each blank line after the header, even at
 the end. A stray blank line can't be told from a null there, so it counts as a row too. Blank lines
@@ -108,62 +164,37 @@ before the header, or in a file of several columns, are skipped.
 It splits only at commas, so it may read a file with tabs or semicolons as one column.
 
 ## Speed
-bench/main.stet searches a million rows of 20 fields in 4 to 6 s for up to three fields, and 12 to
-17 s for up to four, on one core and in under 300 MB. The work grows with the number of sets of
-fields, so on a wide table, start with a small `max_fields`. The times here come from several
-machines, and a busy one took up to twice as long.
+The work grows with the number of sets of fields, so on a wide table, start with a small
+`max_fields`. Leaving fields out or seeking less shortens a shortlist's search. The order of the rows
+matters little, and so do repeated rows. These times are for one core, and a busy machine took up to
+twice as long.
 
-Each rule that's found takes about 200 bytes, and a key brings a dependency for nearly every other
-field. A wide table with few rows has many keys by chance, so its answer can be huge. With
-`max_fields: 2`, 100 random rows of 200 fields gave 690,000 rules in 140 MB, and 1,000 fields needed
-more than 23 GB.
-
-`shortlist` drops a rule as soon as it's found, so only those that it keeps take memory. These were
-measured on one core, where `discover` takes 3 to 5 s for the million rows:
-
-| Run | Table and limits | Rules listed | Time | Peak memory |
-|-|-|-|-|-|
-| bench/wide.stet | 100 rows of 1,000 fields, each cell drawn from 100 values; up to two fields, no exceptions and a least strength of 5 | 303,112 | 5 to 6 s | under 100 MB |
-| bench/main.stet `--strength 1` | A million rows of 20 fields; up to three fields and 100 exceptions | 665 | 7 to 13 s | 290 MB |
-
-With the demo's one exception, such a wide table took 8 to 10 s and 150 MB. Its rules are keys by
-chance, which can still be strong. Leaving fields out shortens the search. So does seeking less,
-since the largest sets are then tried only on what's sought. A shortlist's margins share their
-counts, but `evidence` groups the rows again without each field. On a million rows, it took 0.07 s
-for a rule of three fields, and 3 s for one of 20.
-
-Shortening compares each name with all of the table's. That added 1 to 2 s to printing 300,000 keys
-of a table with 1,000 long names.
-
-The order of the rows matters little, and so do repeated rows. These are runs of the demo, and
-include reading the file:
-
-| Table | Options | Time |
+| Table | Search | Time |
 |-|-|-|
-| 300,000 rows of 60 fields, where half of the rows leave 30 blank, in any of four orders | `--fields 3` | 4 to 6 s |
-| 100,000 rows of 100 fields | | 3 to 5 s |
-| The same, loaded twice | | 6 to 9 s |
-| Loaded twice, with a new id and a batch number | | 8 to 12 s |
-| Loaded twice, where the copies support 485,100 rules | `--strength 1` | 30 s |
-| 100,000 rows of 60 fields, with one row repeated | `--strength 1` | 6 to 10 s |
-| 100 rows of 2,000 fields | `--for f0` | 5 s |
+| A million rows of 20 fields | `discover`, with up to three fields and 100 exceptions | 4 to 6 s |
+| The same | `shortlist`, with those limits | 7 to 13 s |
+| 100 rows of 1,000 fields | `shortlist`, with up to two fields and a least strength of 5 | about 6 s |
+| 100,000 rows of 100 fields, loaded twice | The demo, with its defaults | 6 to 9 s |
+| 100 rows of 2,000 fields | The demo, with `--for f0` | 5 s |
 
-### What's still slow
-Samples of the rows refute most rules. One that holds or comes close has to be checked in full, and
-so a table with many of those can take minutes.
-- **A nearly constant field,** such as a rare flag. One that's set in three rows took the 300,000
-  rows above from 5 s to 107 s.
-- **A join,** which repeats whole records of other tables. 200,000 rows, each with 50 fields from
-  each of two tables, took a minute.
-- **A `max_exceptions` in the thousands.** With up to three fields, 200,000 rows of 30 took 1 s with
-  one exception, and 90 s with 5,000.
-- **Thousands of fields, if everything is sought.** The 2,000 fields above took 270 s with
-  `--strength 5` in place of `--for f0`.
-- **The `evidence` of a rule with hundreds of fields.** A key of 300 sparse ones took 46 s on
-  100,000 rows.
+**`discover` can run out of memory on a wide table.** The million rows need less than 300 MB, but
+each rule that's found takes about 200 bytes, and a wide table with few rows has millions by chance.
+With `max_fields: 2`, the 1,000 fields needed more than 23 GB. `shortlist` drops a weak rule as soon
+as it's found, and needed less than 100 MB for them.
+
+**Some searches are still slow.** Samples of the rows refute most rules, but one that holds or comes
+close has to be checked in full.
+- A nearly constant field, such as a rare flag, took a search of 300,000 rows and 60 fields from 5 s
+  to 107 s, with up to three fields.
+- A join of 200,000 rows, each with 50 fields from each of two tables, took a minute.
+- Allowing 5,000 exceptions in place of one took 200,000 rows of 30 fields from 1 s to 90 s.
+- Seeking everything among the 2,000 fields took 270 s, and shortlisting the table that was loaded
+  twice took 30 s.
+- The `evidence` for a key of 300 sparse fields took 46 s on 100,000 rows.
 
 ## What's proved
-These hold for every table. They're stated in keydeps.stet, in terms of the cells that were added.
+These hold for every table, and `stet prove` checks them. They're stated in keydeps.stet and claims/,
+in terms of the cells that were added.
 
 **What `discover` reports is right.**
 - Every exact key and dependency holds in all the rows, and wouldn't without any one of its
@@ -182,14 +213,14 @@ These hold for every table. They're stated in keydeps.stet, in terms of the cell
 - `keys()` lists just the exact keys, in order. If it's empty, then whichever fields you choose, up
   to `max_fields` of them, two rows match on them all. A key with more fields may still exist.
 
-**Exceptions,** both those of a near miss and those from `exceptions`:
+**The exceptions are right,** both those of a near miss and those from `exceptions`.
 - A rule holds once its exceptions are removed, and removing fewer rows can't make it hold.
 - Each exception breaks the rule together with the row that it `conflicts_with`, and that row stays.
 - Among rows that match on the determining fields, a tie goes to the value that comes first. An
   exception `conflicts_with` the first of those rows that stays.
 - They're in order of their rows, and no row is listed twice.
 
-**Evidence and the shortlist.**
+**The evidence and the shortlist are right.**
 - Support, margin, strength and the count of exceptions are exactly as defined above, over all the
   rows. The support would be the same whichever rows stayed in a tie.
 - A rule is on the shortlist just if `discover` reports it under the same limits, it's sought, it
@@ -197,8 +228,7 @@ These hold for every table. They're stated in keydeps.stet, in terms of the cell
 - It has the same evidence there as `evidence` gives, and the same exceptions as `discover` and
   `exceptions` give.
 
-**Shortened names.** Choosing the names is proved. Quoting them and laying out the rule are only
-tested.
+**Names are shortened as described.** Quoting them and laying out the rule are only tested.
 - `shortened_text` prints the rule that it's given, with only its names changed.
 - A name of more than `max_chars` code points is cut to that many, and `…`, unless another of the
   table's fields would be cut to the same text. Any other name is whole. This is `short_form` in
@@ -207,7 +237,7 @@ tested.
   limit or one is left in full. Names are compared by their bytes, so two may still look the same,
   as Latin and Cyrillic `a` do.
 
-**Calls.**
+**Each call answers or is plainly refused.**
 - In all of the above, nulls match or don't as the table was told, on both sides of a rule.
 - `add` stores just the cells that it's given, and a row that's refused changes nothing.
 - `Table.new` fails just if a name is repeated, `add` if the row has the wrong width or the table is
@@ -222,18 +252,18 @@ A wide table can break those assumptions even with a small `max_fields` (see Spe
 rely on what Stet's own library claims, such as that its sorts sort.
 
 ## What's only tested
-- The printed forms of rules and problems. They're read back, with awkward field names, to see that
-  no two print alike. A shortened rule is quoted and laid out by the same code.
-- The demo, including how it reads a CSV file.
-- That a large table is practical. A script looks for the rules planted in a million rows,
-  another shortlists the 1,000 fields, and a third shortens 1,000 long names. Four more give the
-  demo 45 s for blank rows, a doubled table, a repeated row and one field of 2,000.
-  bench/shapes.stet draws more tables of those kinds, and compares their times. The times and memory
-  above were measured by hand, and no test sets a limit on memory.
-- That the claims mean what the spec does. A brute-force model, written from the spec's words, has
-  to give the same rules, exceptions, counterexamples, evidence and shortlists on small generated
-  tables, in the same order. It leaves a field out by deleting it from the table. On tables of 4,500
-  rows or more, `discover` is compared with `exceptions` of every rule, and `shortlist` with both of
-  those and `evidence`.
+`stet test --scripts` runs these checks.
+- The printed forms of rules and problems are read back, with awkward field names, to see that no
+  two print alike. A shortened rule is quoted and laid out by the same code.
+- The demo is tested, including how it reads a CSV file, and so is the first example above.
+- The scripts in test/ check that large tables are practical. They search a million rows, thousands
+  of fields, and tables with blank or repeated rows. Four limit the demo to 45 s, and one compares
+  the times of searches that should cost about the same. The figures under Speed were measured by
+  hand, and no test sets a limit on memory.
+- A brute-force model, written from the spec's words, checks that the claims mean what the spec
+  does. It has to give the same rules, exceptions, counterexamples, evidence and shortlists on small
+  generated tables, in the same order. It leaves a field out by deleting it from the table. On
+  tables of 4,500 rows or more, `discover` is compared with `exceptions` of every rule, and
+  `shortlist` with both of those and `evidence`.
 
 No test fills a table to its limit of rows, which would take at least 16 GB.
