@@ -2,8 +2,8 @@
 
 keydeps is a Stet package for a programmer who has inherited a table, and needs to know what really
 identifies its rows. It finds two kinds of *rule*, each with no field to spare. A *key* is a set of
-fields on which no two rows match. A *dependency*, such as `(zip) -> city`, says that rows that match
-on some fields also match on another.
+fields on which no two rows match. A *dependency*, such as `(zip) -> city`, says that rows that
+match on some fields also match on another.
 
 A rule that almost holds is a *near miss*. Its *exceptions* are the fewest rows that stand in its
 way, and each comes with a row that it conflicts with. The package can also rank the rules by the
@@ -60,8 +60,8 @@ nearly (city) -> zip: row 5 conflicts with row 3
 | `table.evidence(rule)` | Returns the `support`, `margin`, `strength()` and `exception_count` of any rule. A field that's listed twice counts once. |
 | `table.shortened_text(rule, max_chars)` | Returns a rule's printed form, with its long names cut short. |
 
-A key determines every other field, so `discover` reports those dependencies too, unless fewer fields
-would do.
+A key determines every other field, so `discover` reports those dependencies too, unless fewer
+fields would do.
 
 A near miss has from 1 to `max_exceptions` rows in its way, and would go over that limit if it
 lost a field. So raising the limit can replace a near miss with a rougher one that has fewer fields.
@@ -144,8 +144,8 @@ Near misses:
 | `--without NAME` | A field to leave out | None |
 | `--keys`, `--for NAME` | Whether to seek keys, what determines a field, or both | Everything |
 
-With `--strength`, `--without`, `--keys` or `--for`, it prints a shortlist in place of its two lists.
-`--without` and `--for` may be repeated.
+With `--strength`, `--without`, `--keys` or `--for`, it prints a shortlist in place of its two
+lists. `--without` and `--for` may be repeated.
 
     tmp/demo demo/orders.csv --keys --for city
 
@@ -165,9 +165,9 @@ It splits only at commas, so it may read a file with tabs or semicolons as one c
 
 ## Speed
 The work grows with the number of sets of fields, so on a wide table, start with a small
-`max_fields`. Leaving fields out or seeking less shortens a shortlist's search. The order of the rows
-matters little, and so do repeated rows. These times are for one core, and a busy machine took up to
-twice as long.
+`max_fields`. Leaving fields out or seeking less shortens a shortlist's search. The order of the
+rows matters little, and so do repeated rows. These times are for one core, and a busy machine took
+up to twice as long.
 
 | Table | Search | Time |
 |-|-|-|
@@ -193,8 +193,8 @@ close has to be checked in full.
 - The `evidence` for a key of 300 sparse fields took 46 s on 100,000 rows.
 
 ## What's proved
-These hold for every table, and `stet prove` checks them. They're stated in keydeps.stet and claims/,
-in terms of the cells that were added.
+These hold for every table, and `stet prove` checks them. They're stated in keydeps.stet and
+claims/, in terms of the cells that were added.
 
 **What `discover` reports is right.**
 - Every exact key and dependency holds in all the rows, and wouldn't without any one of its
